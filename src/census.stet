@@ -1,0 +1,47 @@
+// One day's device counts.
+import time
+import ./version { Version }
+
+// Far above any real fleet. It keeps a count times a share in parts per million within an Int.
+pub const max_devices = 1_000_000_000_000
+
+pub type Devices = Int where 0 <= it <= max_devices
+pub data Count { version: Version, devices: Devices }
+
+pub type Census {
+  pub readonly date: time.Date,
+  pub readonly counts: List<Count>,
+  pub readonly total: Devices,
+}
+  claim @total == @counts.sum(count => count.devices)
+  claim is_oldest_first(@counts)
+
+pub spec fn is_oldest_first(counts: [Count]) -> Bool {
+  every i in 0..counts.size {
+    every j in i + 1..counts.size { counts[i].version.parts < counts[j].version.parts }
+  }
+}
+
+pub type Refusal = counted_twice | too_many_devices
+
+pub fn Census.new(date: time.Date) -> Census { Census { date, counts: [], total: 0 } }
+
+pub fn Census.add(edit self, take count: Count) {
+  claim if succeeds { is_permutation(@counts, old @counts + [old count]) }
+
+  at = @position_of(count.version)
+  if at < @counts.size and @counts[at].version.is_same_as(count.version) {
+    fail Refusal.counted_twice
+  }
+
+  @total = Devices.of(@total + count.devices) else fail Refusal.too_many_devices
+  @counts.insert(at, count)
+}
+
+// Returns how many of the counted versions are older than this one.
+fn Census.position_of(self, version: Version) -> Size {
+  claim result <= @counts.size
+  claim every at, count in @counts { (at < result) == (count.version.parts < version.parts) }
+
+  @counts.partition_point(count => count.version.is_older_than(version))
+}

@@ -1,0 +1,36 @@
+import ./fixtures { day }
+import ./input { BadLine }
+
+test "days and versions are put in order, whatever the order of the rows and columns" {
+  days = parse("""
+    \u{feff}Version, Devices ,note,DATE\r
+    2.10,5,,2026-01-02
+    2.9, 7 ,"a, b",2026-01-02
+    2.9,0,,2026-01-03
+    2.9,11,,2026-01-01
+    """)
+  expect days.map(census => (census.date, Int(census.total))) == [(day(0), 11), (day(1), 12)]
+  expect days[1].counts.map(count => "{count.version}={count.devices}") == ["2.9=7", "2.10=5"]
+}
+
+test "a bad row is refused with its line" {
+  (row, message) = each(
+    ("2026-02-30,2.9,1", `"2026-02-30" isn't a date such as 2027-01-31`),
+    ("2026-01-01,beta,1", `"beta" isn't a version such as 2.10.1`),
+    ("2026-01-01,2.8,-1", `"-1" isn't a whole number of devices from 0 to a trillion`),
+    ("2026-01-01,2.8,", `"" isn't a whole number of devices from 0 to a trillion`),
+    ("2026-01-01,2.9.0,1", "2.9.0 is counted twice on 2026-01-01"),
+    ("2026-01-01,2.8,1000000000000", "2026-01-01 has more than a trillion devices"),
+  )
+  text = "date,version,devices\n2026-01-01,2.9,1\n{row}\n"
+  expect parse(text) fails BadLine { line: 3, message }
+}
+
+expect parse("date,version,devices\n2026-01-01,2.9\n") fails BadLine { line: 2, .. }
+
+expect parse("date,version\n") fails BadLine {
+  line: 1,
+  message: "expected the columns date, version and devices",
+}
+
+expect parse("") fails BadLine { line: 1, .. }

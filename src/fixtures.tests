@@ -1,0 +1,10 @@
+// Short ways for tests to write their inputs.
+import time
+import ./version { Version }
+
+pub fn version(name: Str) -> Version { Version.parse(name) else panic("not a version") }
+
+// Day 0 is 2026-01-01.
+pub fn day(number: Int) -> time.Date {
+  time.Date.of(2026, 1, 1)?.plus_days(number) else panic("not a date")
+}
