@@ -1,5 +1,6 @@
 // One day's device counts.
 import time
+import ./share { Share, whole }
 import ./version { Version }
 
 // Far above any real fleet. It keeps a count times a share in parts per million within an Int.
@@ -44,4 +45,37 @@ fn Census.position_of(self, version: Version) -> Size {
   claim every at, count in @counts { (at < result) == (count.version.parts < version.parts) }
 
   @counts.partition_point(count => count.version.is_older_than(version))
+}
+
+// Returns how many devices would be locked out if `minimum` were the oldest supported version.
+pub fn Census.stranded_by(self, minimum: Version) -> Devices {
+  claim result == older_than(@counts, minimum)
+  claim result <= @total
+
+  @counts[..@position_of(minimum)].sum(count => count.devices)
+}
+
+pub spec fn older_than(counts: [Count], version: Version) -> Int {
+  counts.sum(count => if count.version.parts < version.parts { count.devices } else { 0 })
+}
+
+// Returns the position in `counts` of the version to suggest as the minimum.
+pub fn Census.minimum(self, allowed: Share) -> Size {
+  require @total > 0
+
+  claim result < @counts.size
+
+  // It strands no more than the allowed share, and every newer version would strand more.
+  claim older_than(@counts, @counts[result].version) * whole <= allowed * @total
+  claim every newer in @counts[result + 1..] {
+    older_than(@counts, newer.version) * whole > allowed * @total
+  }
+
+  var at = 0, stranded = 0
+  while at + 1 < @counts.size and (stranded + @counts[at].devices) * whole <= allowed * @total {
+    stranded += @counts[at].devices
+    at += 1
+  }
+
+  at
 }

@@ -1,5 +1,6 @@
 // Short ways for tests to write their inputs.
 import time
+import ./census { Census, Count }
 import ./version { Version }
 
 pub fn version(name: Str) -> Version { Version.parse(name) else panic("not a version") }
@@ -7,4 +8,13 @@ pub fn version(name: Str) -> Version { Version.parse(name) else panic("not a ver
 // Day 0 is 2026-01-01.
 pub fn day(number: Int) -> time.Date {
   time.Date.of(2026, 1, 1)?.plus_days(number) else panic("not a date")
+}
+
+pub fn census(number: Int, counts: [(Str, Int)]) -> Census {
+  var made = Census.new(day(number))
+  for (name, devices) in counts {
+    made.add(Count { version: version(name), devices }) catch _ { panic("not a census") }
+  }
+
+  made
 }

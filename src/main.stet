@@ -2,15 +2,34 @@
 import cli
 import io
 import system
+import time
 import ./counts
 import ./input { BadLine }
+import ./report
+import ./retirement
+import ./share { Share, one_percent }
 
 // Compares how fast each release of an app spread, and shows when old versions can be retired.
 data Options {
   counts: cli.File,  // CSV with the columns date, version and devices
+  allow: Percent = Percent { share: one_percent },  // the share of devices that may be stranded
+  as_of: time.Date?,  // ignore everything after this day
 }
 
-Options is cli.Cli { counts as "COUNTS" }
+Options is cli.Cli {
+  counts as "COUNTS", allow as "--allow PERCENT", as_of as "--as-of DATE"
+}
+
+data Percent { share: Share }
+
+Percent is Shown {
+  fn text(self) -> Text { share.exact(@share) }
+}
+
+Percent is FromText {
+  misfit = "must be a percentage from 0 to 100, with at most four decimals"
+  fn read(text: Str) -> Percent? { Percent { share: try share.parse(text) } }
+}
 
 type Failure = bad_input(Text) | write_failed(Text)
 
@@ -22,9 +41,14 @@ fn load<T: Owned>(file: cli.File, parse: fn(Str) -> T fails BadLine) -> T {
 }
 
 fn run(options: Options) {
-  days = load(options.counts, counts.parse)
-  today = days.last() else fail Failure.bad_input("{options.counts.text()}: no devices are counted")
-  for count in today.counts { print("{count.version} {count.devices}\n") }
+  var days = load(options.counts, counts.parse)
+  if options.as_of is some(last) { days.retain(day => day.date <= last) }
+  if days.is_empty() {
+    until = if options.as_of is some(last) { " up to {last}" } else { "" }
+    fail Failure.bad_input("{options.counts.text()}: no devices are counted{until}")
+  }
+
+  print(report.retirement_section(retirement.plan(days, options.allow.share)))
 }
 
 fn print(text: Str) {
