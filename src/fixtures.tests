@@ -1,6 +1,7 @@
 // Short ways for tests to write their inputs.
 import time
 import ./census { Census, Count }
+import ./rollout { Rollout }
 import ./version { Version }
 
 pub fn version(name: Str) -> Version { Version.parse(name) else panic("not a version") }
@@ -17,4 +18,10 @@ pub fn census(number: Int, counts: [(Str, Int)]) -> Census {
   }
 
   made
+}
+
+// Each entry is a day's number, a version and what the log says.
+pub fn log(entries: [(Int, Str, Str)]) -> List<Rollout> {
+  lines = entries.map(((number, name, value)) => "{day(number)},{name},{value}\n")
+  rollout.parse("date,version,rollout\n{lines.join("")}") catch _ { panic("not a log") }
 }

@@ -1,0 +1,78 @@
+// The rollout log: what share of devices each release was offered to, day by day.
+import time
+import ./input { Row }
+import ./share { Share }
+import ./version { Version }
+
+// The state of a rollout from the start of `date`.
+pub data Step { date: time.Date, percentage: Share, is_paused: Bool }
+
+// The steps are in order, with one for a day at most. The first is the day that it was released.
+pub data Rollout { version: Version, steps: List<Step> } where steps.size > 0
+
+pub fn Rollout.start(self) -> time.Date { @steps[0].date }
+
+pub fn Rollout.step_on(self, date: time.Date) -> Step? {
+  @steps.last_where(step => step.date <= date)
+}
+
+// Returns the share of devices that could update to the release that day.
+pub fn Rollout.offer_on(self, date: time.Date) -> Share {
+  claim if @step_on(date) is some(step) and step.is_paused { result == 0 }
+
+  step = @step_on(date) else return 0
+  if step.is_paused { 0 } else { step.percentage }
+}
+
+// Returns the first day on which a newer release was offered to more devices. From then on, the
+// share on this release or newer tells of that rollout, and not of this one.
+pub fn Rollout.overtaken_on(self, newer: Rollout) -> time.Date? {
+  start = @start()
+  has_head_start = newer.start() < start and newer.offer_on(start) >= @steps[0].percentage
+  if has_head_start { return start }
+
+  changes = (@steps + newer.steps).map(step => step.date)
+  changes.filter(date => date >= start and newer.offer_on(date) > @offer_on(date)).min()
+}
+
+// Returns the rollouts, oldest version first. One that never left 0% isn't a release yet.
+pub fn parse(text: Str) -> List<Rollout> {
+  var rows = List<Row>()
+  input.each_row(text, "rollout", row => rows.push(row))
+  rows.sort_by(row => (row.version.parts[..], row.date))  // A day's rows stay in the file's order.
+
+  var rollouts = List<Rollout>()
+  for history in rows.chunks_by(row => row.version.parts[..]) {
+    steps = steps_of(history)
+    first = steps.find_where(step => step.percentage > 0) else continue
+    rollouts.push(Rollout { version: history[0].version, steps: steps[first..] })
+  }
+
+  rollouts
+}
+
+fn steps_of(history: [Row]) -> List<Step> {
+  var steps = List<Step>()
+  for row in history {
+    step = next_step(steps.last(), row)
+    steps.retain(earlier => earlier.date != row.date)
+    steps.push(step)
+  }
+
+  steps
+}
+
+fn next_step(previous: Step?, row: Row) -> Step {
+  is_paused = match row.value.lower_ascii() {
+    "pause" | "paused" => true
+    "resume" | "resumed" => false
+    else => {
+      percentage = share.parse(row.value)
+        else fail row.problem("\"{row.value}\" isn't pause, resume or a percentage from 0 to 100")
+      return Step { date: row.date, percentage, is_paused: false }
+    }
+  }
+
+  before = previous else fail row.problem("{row.version} has no percentage before this line")
+  Step { date: row.date, percentage: before.percentage, is_paused }
+}

@@ -1,0 +1,57 @@
+import ./fixtures { day, log }
+import ./input { BadLine }
+
+fn offers(rollout: Rollout, days: Int) -> Text {
+  day(0).through(day(days - 1)).map(date => share.exact(rollout.offer_on(date))).join(" ")
+}
+
+test "a percentage holds until the next line, and a paused release is offered to nobody" {
+  rollouts = log([
+    (6, "2.10", "pause"),
+    (1, "2.10", "0.5"),
+    (3, "2.10.0", "Paused"),
+    (5, "2.10", "resume"),
+    (7, "2.10", "50%"),
+    (0, "2.9", "100"),
+  ])
+  expect rollouts.map(rollout => "{rollout.version}") == ["2.9", "2.10"]
+  expect offers(rollouts[1], 9) == "0% 0.5% 0.5% 0% 0% 0.5% 0% 50% 50%"
+}
+
+test "the last line for a day holds for that day" {
+  rollouts = log([(0, "1", "5"), (1, "1", "20"), (1, "1", "pause"), (2, "1", "resume")])
+  expect offers(rollouts[0], 3) == "5% 0% 20%"
+}
+
+test "a release starts when it leaves 0%" {
+  rollouts = log([(0, "1", "0"), (2, "1", "5"), (0, "2", "0")])
+  expect rollouts.map(rollout => rollout.start()) == [day(2)]
+}
+
+test "a release is overtaken when a newer one is offered more widely, or got there first" {
+  overtaken = each(0..5)
+  rollouts = log(match overtaken {
+    0 => [(0, "1", "100"), (-7, "2", "100"), (1, "2", "100")]
+    1 => [(0, "1", "20"), (1, "1", "pause"), (1, "2", "1")]
+    2 => [(0, "1", "20"), (1, "2", "20"), (2, "2", "50")]
+    3 => [(0, "1", "100"), (1, "2", "5"), (3, "1", "0")]
+    else => [(0, "1", "5"), (-7, "2", "1"), (4, "2", "10")]
+  })
+
+  expect rollouts[0].overtaken_on(rollouts[1]) == day(overtaken)
+}
+
+test "a full rollout isn't overtaken by a later one" {
+  rollouts = log([(0, "1", "100"), (7, "2", "100")])
+  expect rollouts[0].overtaken_on(rollouts[1]) is none
+}
+
+test "a bad row is refused with its line" {
+  (row, message) = each(
+    ("2026-01-03,2.9,101", `"101" isn't pause, resume or a percentage from 0 to 100`),
+    ("2026-01-03,2.9,stop", `"stop" isn't pause, resume or a percentage from 0 to 100`),
+    ("2026-01-01,2.9,pause", "2.9 has no percentage before this line"),
+    ("2026-01-03,2.8,resume", "2.8 has no percentage before this line"),
+  )
+  expect parse("date,version,rollout\n2026-01-02,2.9,5\n{row}\n") fails BadLine { line: 3, message }
+}
