@@ -79,3 +79,40 @@ pub fn Census.minimum(self, allowed: Share) -> Size {
 
   at
 }
+
+// Returns the share of devices that are on this version or a newer one.
+pub fn Census.adoption_of(self, version: Version) -> Share {
+  require @total > 0
+
+  claim result == (@total - older_than(@counts, version)) * whole / @total
+
+  share.of(@total - @stranded_by(version), @total)
+}
+
+// Some devices move from one version to a newer one. That lowers no release's adoption, and leaves
+// it just as it was if they already had that release or a newer one.
+pub proof fn moving_on_is_no_loss(
+  before: Census,
+  after: Census,
+  from: Size,
+  to: Size,
+  moved: Devices,
+  release: Version,
+) {
+  require before.total > 0, from < to < before.counts.size, after.counts.size == before.counts.size
+
+  spec source = before.counts[from]
+  spec target = before.counts[to]
+  spec drained = after.counts[from]
+  spec filled = after.counts[to]
+
+  require after.counts == before.counts.with_item_at(from, drained).with_item_at(to, filled)
+  require drained.version == source.version, drained.devices == source.devices - moved
+  require filled.version == target.version, filled.devices == target.devices + moved
+
+  claim after.total == before.total
+  claim after.adoption_of(release) >= before.adoption_of(release)
+  claim if source.version.parts >= release.parts {
+    after.adoption_of(release) == before.adoption_of(release)
+  }
+}

@@ -1,0 +1,91 @@
+// A release's adoption, measured against its exposure in place of the calendar.
+import time
+import ./census { Census, Devices }
+import ./rollout { Rollout }
+import ./share { Share, whole }
+
+// The sum of each day's offer, so a day at 100% and two days at 50% are both `full_day`.
+pub type Exposure = Size
+pub const full_day = whole
+
+// `share` is the share of the day's `total` devices that are on the release or a newer one.
+pub data Reading { date: time.Date, share: Share, total: Devices }
+
+// A reading at the end of the rollout's first `open_days` unpaused days.
+pub data Point { open_days: Size, exposure: Exposure, reading: Reading }
+
+pub type Curve {
+  pub readonly offers: List<Share> = [],  // One for each unpaused day, counted or not.
+  pub readonly exposure: Exposure = 0,
+  pub readonly points: List<Point> = [],
+}
+  claim @exposure == @offers.sum() and every offer in @offers { offer > 0 }
+  claim every point in @points {
+    1 <= point.open_days <= @offers.size and point.exposure == @offers[..point.open_days].sum()
+  }
+
+pub fn Curve.new() -> Curve { Curve {} }
+
+pub fn Curve.add_day(edit self, offer: Share, reading: Reading?) {
+  // A paused day leaves no mark, whatever was counted on it.
+  claim if offer == 0 { identical(self, old self) } else { @offers == old @offers + [offer] }
+  claim @points
+    == if offer > 0 and reading is some(counted) {
+      old @points + [Point { open_days: @offers.size, exposure: @exposure, reading: counted }]
+    } else {
+      old @points
+    }
+
+  if offer == 0 { return }
+  @offers.push(offer)
+  @exposure += offer
+  if reading is some(counted) {
+    @points.push(Point { open_days: @offers.size, exposure: @exposure, reading: counted })
+  }
+}
+
+// Follows a rollout until the day before `end`, or until it has had `enough` exposure.
+pub fn trace(rollout: Rollout, days: [Census], end: time.Date, enough: Exposure) -> Curve {
+  // No point is from a paused day, and each has the share on the release or a newer one.
+  claim every point in result.points { rollout.offer_on(point.reading.date) > 0 }
+  claim every point in result.points {
+    any census in days {
+      census.date == point.reading.date
+        and census.total > 0
+        and point.reading.share == census.adoption_of(rollout.version)
+    }
+  }
+
+  var curve = Curve.new(), date = rollout.start()
+  while date < end and curve.exposure < enough {
+    curve.add_day(rollout.offer_on(date), reading_on(date, rollout, days))
+    date = date.plus_days(1) else panic("it's before the end")
+  }
+
+  curve
+}
+
+fn reading_on(date: time.Date, rollout: Rollout, days: [Census]) -> Reading? {
+  census = try days.get(days.partition_point(day => day.date < date))
+  if census.date != date { return none }
+  Reading { date, share: census.adoption_of(rollout.version), total: census.total }
+}
+
+// Returns the share at this exposure, on the straight line between the points on either side. It's
+// none beyond the last point, and before the first unless that's the rollout's first day.
+pub fn Curve.share_at(self, exposure: Exposure) -> Share? {
+  at = @points.partition_point(point => point.exposure < exposure)
+  next = try @points.get(at)
+  if next.exposure == exposure { return next.reading.share }
+  if at == 0 and next.open_days > 1 { return none }
+
+  (from, from_share) = if at == 0 {
+    (0, 0)
+  } else {
+    (Int(@points[at - 1].exposure), Int(@points[at - 1].reading.share))
+  }
+
+  rise = (next.reading.share - from_share).mul_div(exposure - from, next.exposure - from, :down)
+    else panic("the exposure is between the two points")
+  from_share + rise
+}
