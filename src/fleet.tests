@@ -1,0 +1,77 @@
+// A simulated fleet, whose true pace the tests know. It shares no code with the program's rules.
+import ./census { Census }
+import ./fixtures
+import ./rollout { Rollout }
+
+pub data Launch {
+  start: Int,
+  percentages: List<Int>,  // One for each day, where 0 is a pause. The last one holds from then on.
+  daily_uptake: F64 = 0.3,  // The chance that a device updates on a day that it's offered this.
+}
+
+pub data Fleet {
+  launches: List<Launch>,  // These are versions 1.1, 1.2 and so on, and devices begin on 1.0.
+  days: Int,
+  devices: Int = 1_000_000,
+  first_day_weight: F64 = 1.0,  // Below 1, fewer devices update on the day that they're offered it.
+}
+
+fn Launch.percentage_on(self, day: Int) -> Int {
+  if day < @start { 0 } else { @percentages[min(day - @start, @percentages.size - 1)] }
+}
+
+pub fn Fleet.log_entries(self) -> List<(Int, Text, Text)> {
+  var entries = List<(Int, Text, Text)>()
+  for at, launch in @launches {
+    for offset, percentage in launch.percentages {
+      value = if percentage == 0 { "pause" } else { "{percentage}" }
+      entries.push((launch.start + offset, "1.{at + 1}", value))
+    }
+  }
+
+  entries
+}
+
+pub fn Fleet.rollouts(self) -> List<Rollout> {
+  entries = @log_entries()
+  fixtures.log(entries.map(entry => (entry.0, entry.1[..], entry.2[..])))
+}
+
+// The fleet is 100 equal groups, and a rollout at n% is offered to the first n. A group moves
+// toward "this release or newer" on each day that it's offered any of those, at the newest's pace.
+fn Fleet.devices_on_or_after(self, at: Int) -> List<Int> {
+  var shares = List.filled(@days, 0.0)
+  for group in 0..100 {
+    var waiting = 1.0, weight = @first_day_weight
+    for day in 0..@days {
+      if @launches[at..].last_where(launch => launch.percentage_on(day) > group) is some(offered) {
+        waiting *= 1.0 - offered.daily_uptake * weight
+        weight = 1.0
+      }
+
+      shares[day] += (1.0 - waiting) / 100.0
+    }
+  }
+
+  shares.map(share => (share * F64(@devices)).round().to_int() else panic("it's finite"))
+}
+
+pub fn Fleet.censuses(self) -> List<Census> {
+  names = List.filled_by(@launches.size + 1, at => "1.{at}")
+  reached = [List.filled(@days, @devices)]
+    + List.filled_by(@launches.size, at => @devices_on_or_after(at))
+    + [List.filled(@days, 0)]
+  List.filled_by(@days, day => {
+    counts =
+      List.filled_by(names.size, at => (names[at][..], reached[at][day] - reached[at + 1][day]))
+    fixtures.census(day, counts)
+  })
+}
+
+pub const usual_ramp: List<Int> = [5, 20, 50, 100]
+
+// Four weekly releases at the usual pace, and then `latest` for `days` days.
+pub fn after_four_usual(percentages: [Int], days: Int, daily_uptake: F64 = 0.3) -> Fleet {
+  usual = List.filled_by(4, week => Launch { start: week * 7, percentages: usual_ramp })
+  Fleet { launches: usual + [Launch { start: 28, percentages, daily_uptake }], days: 28 + days }
+}
