@@ -58,3 +58,59 @@ test "log lines after the last count change nothing" {
   expect releases.size == 5 and not releases[4].is_overtaken
   expect releases[4].step.percentage == 200_000
 }
+
+test "a release that's left at a low percentage is held back, unless it's slow as well" {
+  held: List<Int> = [5, 20]
+  expect fifth_verdict(after_four_usual(held, each(8, 14, 60))) == :held_back
+  expect fifth_verdict(after_four_usual(held, each(3, 8, 14), 0.1)) == :slow
+}
+
+test "a release that's opened up after a long hold isn't slow while it catches up" {
+  opened = List.filled(20, 10) + [100]
+  expect fifth_verdict(after_four_usual(opened, each(21, 22))) == :held_back
+  expect fifth_verdict(after_four_usual(opened, 25)) == :on_pace
+}
+
+test "a slow release is found even if it skips the usual ramp" {
+  expect fifth_verdict(after_four_usual([100], each(2..8), 0.12)) == :slow
+}
+
+table Offer | percentage: Int {
+  paused    | 0
+  tiny      | 1
+  small     | 10
+  half      | 50
+  full      | 100
+}
+
+type Hold = Int where 1 <= it <= 9
+type Gap = Int where 1 <= it <= 14
+type Tenths = Int where 1 <= it <= 9
+data Stage { offer: Offer, days: Hold }
+data Schedule { gap: Gap, stages: [Stage; 4] }
+
+fn percentages(schedule: Schedule) -> List<Int> {
+  all = schedule.stages.flat_map(stage => List.filled(stage.days, stage.offer.percentage))
+  [max(all[0], 1)] + all[1..]  // A log can't begin with a pause.
+}
+
+test "if devices update at one pace, no schedule of holds, pauses and newer releases looks slow" (
+  schedules: [Schedule; 6],
+  uptake: Tenths,
+  is_first_day_partial: Bool,
+) {
+  var launches = List<Launch>(), start = 0
+  for schedule in schedules {
+    launches.push(Launch {
+      start,
+      percentages: percentages(schedule),
+      daily_uptake: F64(uptake) / 10.0,
+    })
+
+    start += schedule.gap
+  }
+
+  first_day_weight = if is_first_day_partial { 0.2 } else { 1.0 }
+  releases = studied(Fleet { launches, days: start + 5, first_day_weight })
+  expect releases.all(release => release.comparison?.verdict != :slow)
+}

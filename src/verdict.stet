@@ -1,40 +1,54 @@
 // Judges one release against earlier ones. It sees only curves, so it can't see a paused day.
 import ./band { Band }
 import ./census { Devices }
-import ./curve { Curve, Exposure, Point }
+import ./curve { Curve, Exposure, Point, Reading }
+import ./holdback
 import ./share { Share, whole }
 
 pub table Verdict | label: Str {
   slow            | "slow"
+  held_back       | "held back"
   unclear         | "unclear"
   on_pace         | "on pace"
   ahead           | "ahead"
 }
 
-pub data Comparison { point: Point, band: Band, verdict: Verdict }
+// `floor` is the low edge of a second band, of the shares that this rollout was sure to reach at
+// each earlier release's pace.
+pub data Comparison { point: Point, band: Band, floor: Share, verdict: Verdict }
 
 // Judges the release at its latest point within `window` that has a band.
 pub fn compare(curve: Curve, earlier: [Curve], window: Exposure, margin: Share) -> Comparison? {
   claim if result is some(found) { curve.points.has(found.point) }
   claim if result is some(found) and found.verdict is :slow {
-    found.point.reading.share * whole < found.band.low * (whole - margin)
+    found.point.reading.share * whole < min(found.band.low, found.floor) * (whole - margin)
   }
 
   for point in reverse curve.points {
     if point.exposure > window { continue }
     usual = band.at_exposure(earlier, point.exposure) else continue
-    return Comparison { point, band: usual, verdict: judge(point, usual, margin) }
+    peers = earlier.filter(peer => peer.share_at(point.exposure) is not none)
+    sure = band.middle_half(peers.map(peer => holdback.sure_share(curve, point, peer)))
+      else panic("the same releases made a band")
+    was_held = peers.any(peer => holdback.was_opened_sooner(peer, point))
+    verdict = judge(point.reading, usual, sure.low, was_held, margin)
+    return Comparison { point, band: usual, floor: sure.low, verdict }
   }
 
   none
 }
 
-fn judge(point: Point, usual: Band, margin: Share) -> Verdict {
-  (seen, total) = (point.reading.share, point.reading.total)
+fn judge(reading: Reading, usual: Band, floor: Share, was_held: Bool, margin: Share) -> Verdict {
+  seen = reading.share
   if falls_short(seen, usual.low, margin) {
-    if is_more_than_chance(seen, usual.low, total) { :slow } else { :unclear }
+    bar = min(usual.low, floor)
+    if not falls_short(seen, bar, margin) {
+      return if was_held { :held_back } else { :unclear }
+    }
+
+    if is_more_than_chance(seen, bar, reading.total) { :slow } else { :unclear }
   } else if falls_short(usual.high, seen, margin) {
-    if is_more_than_chance(usual.high, seen, total) { :ahead } else { :unclear }
+    if is_more_than_chance(usual.high, seen, reading.total) { :ahead } else { :unclear }
   } else {
     :on_pace
   }
