@@ -3,21 +3,37 @@ import cli
 import io
 import system
 import time
+import ./census { Census }
 import ./counts
 import ./input { BadLine }
+import ./pace { History, Release, Settings, Window }
 import ./report
 import ./retirement
+import ./rollout
 import ./share { Share, one_percent }
+import ./version { Version }
 
 // Compares how fast each release of an app spread, and shows when old versions can be retired.
 data Options {
   counts: cli.File,  // CSV with the columns date, version and devices
+  log: cli.File,  // CSV with the columns date, version and rollout (a percentage, pause or resume)
+  release: Version?,  // the release to look at, in place of the newest
   allow: Percent = Percent { share: one_percent },  // the share of devices that may be stranded
   as_of: time.Date?,  // ignore everything after this day
+  history: History = 8,  // how many earlier releases make the band
+  window: Window = 7,  // how many days of exposure to compare
+  margin: Percent = Percent { share: 10 * one_percent },  // how far off the band is still on pace
 }
 
 Options is cli.Cli {
-  counts as "COUNTS", allow as "--allow PERCENT", as_of as "--as-of DATE"
+  counts as "COUNTS",
+  log as "LOG",
+  release as "--release VERSION",
+  allow as "--allow PERCENT",
+  as_of as "--as-of DATE",
+  history as "--history N",
+  window as "--window DAYS",
+  margin as "--margin PERCENT"
 }
 
 data Percent { share: Share }
@@ -40,7 +56,7 @@ fn load<T: Owned>(file: cli.File, parse: fn(Str) -> T fails BadLine) -> T {
   }
 }
 
-fn run(options: Options) {
+fn load_days(options: Options) -> List<Census> {
   var days = load(options.counts, counts.parse)
   if options.as_of is some(last) { days.retain(day => day.date <= last) }
   if days.is_empty() {
@@ -48,7 +64,28 @@ fn run(options: Options) {
     fail Failure.bad_input("{options.counts.text()}: no devices are counted{until}")
   }
 
-  print(report.retirement_section(retirement.plan(days, options.allow.share)))
+  days
+}
+
+fn choose_focus(releases: [Release], wanted: Version?) -> Release? {
+  version = wanted else return releases.last()
+  releases.first_where(release => release.rollout.version.is_same_as(version))
+    else fail Failure.bad_input("--release: no rollout of {version} had started by the last count")
+}
+
+fn run(options: Options) {
+  days = load_days(options)
+  rollouts = load(options.log, rollout.parse)
+  settings = Settings {
+    history: options.history,
+    window: options.window,
+    margin: options.margin.share,
+  }
+
+  releases = pace.study(days, rollouts, settings)
+  focus = choose_focus(releases, options.release)
+  plan = retirement.plan(days, options.allow.share)
+  print(report.write(releases, focus, settings, plan))
 }
 
 fn print(text: Str) {

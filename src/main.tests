@@ -1,47 +1,122 @@
 // These tests run the real main on a simulated machine.
 import server/scenarios { CommandResult, run_command, write_file }
 
+// 2.8 and 2.9 each reach 40% in a day. 2.10 reaches half of that at 50%, and is then paused.
 const counts_file = """
   date,version,devices
-  2026-01-01,2.9,1000
-  2026-01-02,2.10,400
-  2026-01-02,2.9,600
+  2026-01-01,2.7,6000
+  2026-01-01,2.8,4000
+  2026-01-08,2.7,500
+  2026-01-08,2.8,5500
+  2026-01-08,2.9,4000
+  2026-01-15,2.7,100
+  2026-01-15,2.8,400
+  2026-01-15,2.9,7500
+  2026-01-15,2.10,2000
+  2026-01-19,2.7,50
+  2026-01-19,2.8,150
+  2026-01-19,2.9,7800
+  2026-01-19,2.10,2000
+  """
+
+const log_file = """
+  date,version,rollout
+  2026-01-01,2.8,100
+  2026-01-08,2.9,100
+  2026-01-15,2.10,50
+  2026-01-16,2.10,pause
   """
 
 fn with_tool(scene: fn()) {
-  scenarios.run(main, autostart: false, files: [("counts.csv", counts_file)], scene)
+  scenarios.run(main, autostart: false, files: [("counts", counts_file), ("log", log_file)], scene)
 }
 
 fn refusal(message: Str) -> CommandResult {
   CommandResult { exit_code: 2, stderr: "adoption: {message}\n" }
 }
 
-test "the minimum follows the allowed share and the day" with scenarios {
-  (options, advice) = each(
-    ("", "Suggested minimum: 2.9. It strands 0 devices (0.00%), and 1% is allowed."),
-    ("--allow 60%", "Suggested minimum: 2.10. It strands 600 devices (60.00%), and 60% is"),
-    ("--allow 59.9999", "Suggested minimum: 2.9."),
-    ("--allow 60 --as-of 2026-01-01", "Suggested minimum: 2.9."),
+test "the whole report" with scenarios {
+  expected = """
+    2.10 is on pace for its rollout.
+      On 2026-01-15, 20.0% of devices were on it or newer, after 0.50 days of exposure.
+      Earlier releases had 20.0% to 20.0% at that exposure.
+      Its rollout has been paused at 50% since 2026-01-16.
+
+    Release  Verdict  Rollout        As of       Exposure  On it or newer  Band
+    2.10     on pace  paused at 50%  2026-01-15      0.50           20.0%  20.0% to 20.0%
+    2.9      no band  at 100%        2026-01-08      1.00           40.0%
+    2.8      no band  at 100%        2026-01-01      1.00           40.0%
+
+    Suggested minimum: 2.8. It strands 50 devices (0.50%), and 1% is allowed.
+
+    Minimum  Strands   Share
+    2.10       8,000  80.00%
+    2.9          200   2.00%
+    2.8           50   0.50%  suggested
+    2.7            0   0.00%
+
+    """
+  with_tool(() => {
+    expect run_command("counts log") == CommandResult { stdout: expected }
+  })
+}
+
+test "each option has its effect" with scenarios {
+  (options, line) = each(
+    ("--allow 2%", "Suggested minimum: 2.9. It strands 200 devices (2.00%), and 2% is allowed."),
+    ("--allow 1.9999", "Suggested minimum: 2.8. It strands 50 devices (0.5000%)"),
+    ("--as-of 2026-01-14", "Suggested minimum: 2.7."),
+    ("--as-of 2026-01-15", "Its rollout has been at 50% since 2026-01-15."),
+    ("--release 2.9.0", "2.9 has too few earlier releases to compare with."),
+    ("--window 8", "2.9      no band  at 100%        2026-01-15      8.00           95.0%"),
   )
   with_tool(() => {
-    expect run_command("counts.csv {options}").stdout.contains(advice)
+    expect run_command("counts log {options}").stdout.contains(line)
+  })
+}
+
+test "the margin decides how far below the band is slow" with scenarios {
+  with_tool(() => {
+    write_file("counts", counts_file.replace("2.10,2000", "2.10,1400"))
+    expect run_command("counts log").stdout.starts_with("2.10 is spreading slowly.")
+    expect run_command("counts log --margin 30").stdout.starts_with("2.10 is on pace")
+  })
+}
+
+test "a log with no release to judge still gives a minimum" with scenarios {
+  (rows, opening) = each(
+    ("", "No rollout in the log had started by 2026-01-19.\n\nSuggested minimum: 2.8."),
+    ("2026-01-19,3,5\n2026-01-19,3,pause\n", "3 has no counts to judge it by."),
+  )
+  with_tool(() => {
+    write_file("log", "date,version,rollout\n{rows}")
+    expect run_command("counts log").stdout.starts_with(opening)
   })
 }
 
 test "options that can't be used are refused" with scenarios {
+  (options, message) = each(
+    ("--allow 101", "percentage from 0 to 100"),
+    ("--history 1", "must be at least 2"),
+    ("--window 0", "must be from 1 to 3650"),
+    ("--release x", "must be a version"),
+    ("--release 2.11", "no rollout of 2.11 had started by the last count"),
+    ("--as-of 2025-12-31", "counts: no devices are counted up to 2025-12-31"),
+  )
   with_tool(() => {
-    expect run_command("counts.csv --allow 101").stderr.contains("percentage from 0 to 100")
-    expect run_command("counts.csv --as-of 2025-12-31")
-      == refusal("counts.csv: no devices are counted up to 2025-12-31")
+    ran = run_command("counts log {options}")
+    expect ran.exit_code == 2 and ran.stdout == "" and ran.stderr.contains(message)
   })
 }
 
-test "counts that can't be used are refused" with scenarios {
+test "files that can't be used are refused" with scenarios {
   with_tool(() => {
-    expect run_command("missing.csv") == refusal("missing.csv: no such file or folder")
-    write_file("counts.csv", "date,version,devices\n2026-01-01,x,1\n")
-    expect run_command("counts.csv") == refusal(`counts.csv:2: "x" isn't a version such as 2.10.1`)
-    write_file("counts.csv", "date,version,devices\n2026-01-01,2.9,0\n")
-    expect run_command("counts.csv") == refusal("counts.csv: no devices are counted")
+    expect run_command("missing log") == refusal("missing: no such file or folder")
+    expect run_command("counts counts")
+      == refusal("counts:1: expected the columns date, version and rollout")
+    write_file("counts", "date,version,devices\n2026-01-01,x,1\n")
+    expect run_command("counts log") == refusal(`counts:2: "x" isn't a version such as 2.10.1`)
+    write_file("counts", "date,version,devices\n2026-01-01,2.9,0\n")
+    expect run_command("counts log") == refusal("counts: no devices are counted")
   })
 }

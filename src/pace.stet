@@ -61,6 +61,11 @@ pub fn Release.last_point(self, settings: Settings) -> Point? {
   @curve.points.last_where(point => point.exposure <= settings.max_exposure())
 }
 
+// The point that it was judged at, or else its latest.
+pub fn Release.shown_point(self, settings: Settings) -> Point? {
+  @comparison?.point else @last_point(settings)
+}
+
 fn earlier_curves(older: [Release], start: time.Date, settings: Settings) -> List<Curve> {
   var curves = List<Curve>()
   for release in reverse older {

@@ -55,10 +55,12 @@ fn steps_of(history: [Row]) -> List<Step> {
   var steps = List<Step>()
   for row in history {
     step = next_step(steps.last(), row)
-    steps.retain(earlier => earlier.date != row.date)
+    if steps.last()?.date == row.date { _ = steps.pop() }
     steps.push(step)
   }
 
+  // A log may repeat the state every day, and a step's date should say when it began.
+  steps.dedup_by(step => (step.percentage, step.is_paused))
   steps
 }
 

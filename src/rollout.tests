@@ -23,6 +23,11 @@ test "the last line for a day holds for that day" {
   expect offers(rollouts[0], 3) == "5% 0% 20%"
 }
 
+test "a line that repeats the state isn't a new step" {
+  rollouts = log([(0, "1", "5"), (1, "1", "resume"), (2, "1", "pause"), (3, "1", "pause")])
+  expect rollouts[0].steps.map(step => step.date) == [day(0), day(2)]
+}
+
 test "a release starts when it leaves 0%" {
   rollouts = log([(0, "1", "0"), (2, "1", "5"), (0, "2", "0")])
   expect rollouts.map(rollout => rollout.start()) == [day(2)]

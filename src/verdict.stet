@@ -17,6 +17,8 @@ pub table Verdict | label: Str {
 // each earlier release's pace.
 pub data Comparison { point: Point, band: Band, floor: Share, verdict: Verdict }
 
+pub fn Comparison.is_below_band(self) -> Bool { @point.reading.share < @band.low }
+
 // Judges the release at its latest point within `window` that has a band.
 pub fn compare(curve: Curve, earlier: [Curve], window: Exposure, margin: Share) -> Comparison? {
   claim if result is some(found) { curve.points.has(found.point) }

@@ -8,6 +8,11 @@ pub Version is Shown {
   fn text(self) -> Text { @name }
 }
 
+pub Version is FromText {
+  misfit = "must be a version such as 2.10.1"
+  fn read(text: Str) -> Version? { Version.parse(text) }
+}
+
 // Reads numbers with dots between them, as in 2.10.1 or v2.10.1.
 pub fn Version.parse(name: Str) -> Version? {
   var parts = List<u64>()

@@ -1,6 +1,71 @@
 // The words for each finding, which the report and the chart share.
+import ./curve { Exposure, full_day }
+import ./pace { Release, Settings }
 import ./retirement { Candidate, Plan }
-import ./share { one_percent }
+import ./share { Share, one_percent }
+import ./verdict { Comparison }
+
+pub fn headline(release: Release, settings: Settings) -> Text {
+  version = release.rollout.version
+  comparison = release.comparison else {
+    if release.last_point(settings) is none { return "{version} has no counts to judge it by" }
+    return "{version} has too few earlier releases to compare with"
+  }
+
+  match comparison.verdict {
+    :slow => "{version} is spreading slowly"
+    :held_back => "{version} was held back, and isn't slow"
+    :unclear => "{version} is outside the band, but it's too soon to say why"
+    :on_pace => "{version} is on pace for its rollout"
+    :ahead => "{version} is ahead of earlier releases"
+  }
+}
+
+// Returns the sentences that back up the headline.
+pub fn evidence(release: Release, settings: Settings) -> List<Text> {
+  var sentences = List<Text>()
+  if release.shown_point(settings) is some(point) {
+    sentences.push(
+      "On {point.reading.date}, {percent(point.reading.share)} of devices were on it or newer, "
+        + "after {exposure(point.exposure)} days of exposure."
+    )
+  }
+
+  if release.comparison is some(comparison) {
+    sentences.push("Earlier releases had {band_range(comparison)} at that exposure.")
+    if comparison.is_below_band() {
+      sentences.push(
+        "At their pace, its own rollout was sure to reach {percent(comparison.floor)}."
+      )
+    }
+  }
+
+  sentences.push("Its rollout has been {rollout_state(release)} since {release.step.date}.")
+  if release.is_overtaken { sentences.push("A newer release has overtaken it.") }
+  sentences
+}
+
+pub fn verdict_label(release: Release, settings: Settings) -> Str {
+  if release.comparison is some(comparison) { return comparison.verdict.label }
+  if release.last_point(settings) is none { "no counts" } else { "no band" }
+}
+
+pub fn rollout_state(release: Release) -> Text {
+  percentage = share.exact(release.step.percentage)
+  if release.step.is_paused { "paused at {percentage}" } else { "at {percentage}" }
+}
+
+pub fn band_range(comparison: Comparison) -> Text {
+  "{percent(comparison.band.low)} to {percent(comparison.band.high)}"
+}
+
+pub fn percent(part: Share) -> Text {
+  share.rounded(part, if part < one_percent { 2 } else { 1 })
+}
+
+pub fn exposure(amount: Exposure) -> Text { (F64(amount) / F64(full_day)).to_fixed(2) }
+
+pub fn no_releases(plan: Plan) -> Text { "No rollout in the log had started by {plan.date}" }
 
 pub fn advice(plan: Plan) -> Text {
   minimum = plan.candidates[plan.suggested]
