@@ -49,11 +49,11 @@ test "the whole report" with scenarios {
 
     Suggested minimum: 2.8. It strands 50 devices (0.50%), and 1% is allowed.
 
-    Minimum  Strands   Share
-    2.10       8,000  80.00%
-    2.9          200   2.00%
-    2.8           50   0.50%  suggested
-    2.7            0   0.00%
+    Minimum  Strands   Share  Safe
+    2.10       8,000  80.00%  not yet
+    2.9          200   2.00%  not yet
+    2.8           50   0.50%  since 2026-01-15      suggested
+    2.7            0   0.00%  on every counted day
 
     """
   with_tool(() => {
@@ -91,6 +91,13 @@ test "a log with no release to judge still gives a minimum" with scenarios {
   with_tool(() => {
     write_file("log", "date,version,rollout\n{rows}")
     expect run_command("counts log").stdout.starts_with(opening)
+  })
+}
+
+test "a last day that looks incomplete is pointed out" with scenarios {
+  with_tool(() => {
+    write_file("counts", "{counts_file}\n2026-01-20,2.10,300\n")
+    expect run_command("counts log").stdout.contains("Far fewer devices were counted on 2026-01-20")
   })
 }
 

@@ -44,15 +44,17 @@ fn release_table(releases: [Release], settings: Settings) -> Text {
 }
 
 fn retirement_section(plan: Plan) -> Text {
-  var rows: List<List<Text>> = [["Minimum", "Strands", "Share", ""]]
+  var rows: List<List<Text>> = [["Minimum", "Strands", "Share", "Safe", ""]]
   for at, candidate in reverse plan.candidates {
     rows.push([
       "{candidate.version}",
       candidate.stranded.with_commas(),
       wording.stranded_share(plan, candidate),
+      wording.outlook(candidate),
       if at == plan.suggested { "suggested" } else { "" },
     ])
   }
 
-  "{wording.advice(plan)}\n\n{unicode.format_table(rows, [:left, :right, :right])}"
+  caution = if wording.caution(plan) is some(sentence) { "  {sentence}\n" } else { "" }
+  "{wording.advice(plan)}\n{caution}\n{unicode.format_table(rows, [:left, :right, :right])}"
 }

@@ -1,14 +1,16 @@
 // What each minimum supported version would strand, and which one to suggest.
 import time
 import ./census { Census, Devices, older_than }
+import ./outlook { Outlook }
 import ./share { Share, whole }
 import ./version { Version }
 
-pub data Candidate { version: Version, stranded: Devices }
+pub data Candidate { version: Version, stranded: Devices, outlook: Outlook }
 
 pub data Plan {
   date: time.Date,
   total: Devices,
+  previous_total: Devices?,
   allowed: Share,
   candidates: List<Candidate>,  // Oldest first.
   suggested: Size,              // A position in `candidates`.
@@ -34,16 +36,23 @@ pub fn plan(days: [Census], allowed: Share) -> Plan {
   }
 
   today = days[days.size - 1]
-  candidates = today.counts.map(count => Candidate {
-    version: count.version,
-    stranded: today.stranded_by(count.version),
+  outlooks = outlook.for_each_version(days, allowed)
+  candidates = List.filled_by(today.counts.size, at => {
+    version = today.counts[at].version
+    Candidate { version, stranded: today.stranded_by(version), outlook: outlooks[at] }
   })
 
   Plan {
     date: today.date,
     total: today.total,
+    previous_total: days.get(days.size - 2)?.total,
     allowed,
     candidates,
     suggested: today.minimum(allowed),
   }
+}
+
+// An export that's taken early in a day has only the keenest users, who are on newer versions.
+pub fn Plan.looks_incomplete(self) -> Bool {
+  @previous_total is some(previous) and @total * 4 < previous * 3
 }

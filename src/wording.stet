@@ -74,6 +74,20 @@ pub fn advice(plan: Plan) -> Text {
     + "and {share.exact(plan.allowed)} is allowed."
 }
 
+pub fn caution(plan: Plan) -> Text? {
+  if not plan.looks_incomplete() { return none }
+  "Far fewer devices were counted on {plan.date} than before. If it's incomplete, use --as-of."
+}
+
+pub fn outlook(candidate: Candidate) -> Text {
+  match candidate.outlook {
+    :safe_throughout => "on every counted day"
+    :safe_since(date) => "since {date}"
+    :expected(date) => "expected about {date}"
+    :unknown => "not yet"
+  }
+}
+
 // This rounds up, to at least the places of the allowed share, so that what's printed is over that
 // share exactly when the devices are.
 pub fn stranded_share(plan: Plan, candidate: Candidate) -> Text {

@@ -1,0 +1,26 @@
+import ./fixtures { census, day }
+import ./fleet { Fleet, Launch, usual_ramp }
+import ./share { one_percent }
+
+test "a version is safe since the start of its last safe run" {
+  stranded = [5, 50, 10, 11, 10, 3]
+  censuses =
+    List.filled_by(6, at => census(at, [("1", stranded[at]), ("2", 990 - stranded[at]), ("3", 10)]))
+  expect for_each_version(censuses, one_percent)
+    == [:safe_throughout, :safe_since(day(4)), :unknown]
+}
+
+test "in a steady fleet, each forecast is the day that it then happens, or the next" {
+  launches = List.filled_by(16, week => {
+    Launch { start: week * 7, percentages: usual_ramp, daily_uptake: 0.15 }
+  })
+
+  days = Fleet { launches, days: 16 * 7 }.censuses()
+  happened = for_each_version(days, one_percent)
+  forecasts = for_each_version(days[..each(60..67)], one_percent)
+  for at in 7..=9 {  // These have been released, and aren't safe yet.
+    :expected(guess) = forecasts[at] else panic("1.{at} has no forecast")
+    :safe_since(actual) = happened[at] else panic("1.{at} never became safe")
+    expect 0 <= time.days_between(actual, guess) <= 1
+  }
+}
