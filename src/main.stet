@@ -11,12 +11,15 @@ import ./report
 import ./retirement
 import ./rollout
 import ./share { Share, one_percent }
+import ./stranding_panel
+import ./svg
 import ./version { Version }
 
 // Compares how fast each release of an app spread, and shows when old versions can be retired.
 data Options {
   counts: cli.File,  // CSV with the columns date, version and devices
   log: cli.File,  // CSV with the columns date, version and rollout (a percentage, pause or resume)
+  out: cli.FileOrDash?,  // save the chart as SVG, or with - print it in place of the report
   release: Version?,  // the release to look at, in place of the newest
   allow: Percent = Percent { share: one_percent },  // the share of devices that may be stranded
   as_of: time.Date?,  // ignore everything after this day
@@ -28,6 +31,7 @@ data Options {
 Options is cli.Cli {
   counts as "COUNTS",
   log as "LOG",
+  out as "-o --out FILE",
   release as "--release VERSION",
   allow as "--allow PERCENT",
   as_of as "--as-of DATE",
@@ -85,7 +89,25 @@ fn run(options: Options) {
   releases = pace.study(days, rollouts, settings)
   focus = choose_focus(releases, options.release)
   plan = retirement.plan(days, options.allow.share)
+  if options.out is some(out) {
+    chart = svg.document("App version adoption on {plan.date}", [stranding_panel.draw(plan)])
+    file = out.file() else return print(chart)
+    save(file, chart, [options.counts, options.log])
+  }
+
   print(report.write(releases, focus, settings, plan))
+}
+
+fn save(file: cli.File, chart: Str, inputs: [cli.File]) {
+  {
+    if inputs.any(input => io.is_same_file(file.path(), input.path())) {
+      fail Failure.bad_input("--out is one of the inputs")
+    }
+
+    io.save_or_print(file.path(), add => add(chart))
+  } catch io.Error(e) {
+    fail Failure.write_failed("the chart wasn't saved: {e.unquoted()}")
+  }
 }
 
 fn print(text: Str) {

@@ -1,5 +1,5 @@
 // These tests run the real main on a simulated machine.
-import server/scenarios { CommandResult, run_command, write_file }
+import server/scenarios { CommandResult, read_file, run_command, write_file }
 
 // 2.8 and 2.9 each reach 40% in a day. 2.10 reaches half of that at 50%, and is then paused.
 const counts_file = """
@@ -125,5 +125,23 @@ test "files that can't be used are refused" with scenarios {
     expect run_command("counts log") == refusal(`counts:2: "x" isn't a version such as 2.10.1`)
     write_file("counts", "date,version,devices\n2026-01-01,2.9,0\n")
     expect run_command("counts log") == refusal("counts: no devices are counted")
+  })
+}
+
+test "the chart is saved beside the report, or printed in its place" with scenarios {
+  with_tool(() => {
+    expect run_command("counts log -o chart.svg") == run_command("counts log")
+    chart = read_file("chart.svg") else panic("no chart")
+    expect chart.starts_with("<svg ") and chart.contains("Versions before 2.8 can be retired")
+    expect run_command("counts log -o -") == CommandResult { stdout: chart }
+  })
+}
+
+test "the chart never replaces an input, and a failure to save it is reported" with scenarios {
+  with_tool(() => {
+    expect run_command("counts log -o {each("counts", "./log")}")
+      == refusal("--out is one of the inputs")
+    expect read_file("counts") == counts_file and read_file("log") == log_file
+    expect run_command("counts log -o missing/chart.svg").exit_code == 3
   })
 }
