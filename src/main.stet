@@ -4,6 +4,7 @@ import io
 import system
 import time
 import ./census { Census }
+import ./chart
 import ./counts
 import ./input { BadLine }
 import ./pace { History, Release, Settings, Window }
@@ -11,8 +12,6 @@ import ./report
 import ./retirement
 import ./rollout
 import ./share { Share, one_percent }
-import ./stranding_panel
-import ./svg
 import ./version { Version }
 
 // Compares how fast each release of an app spread, and shows when old versions can be retired.
@@ -90,21 +89,21 @@ fn run(options: Options) {
   focus = choose_focus(releases, options.release)
   plan = retirement.plan(days, options.allow.share)
   if options.out is some(out) {
-    chart = svg.document("App version adoption on {plan.date}", [stranding_panel.draw(plan)])
-    file = out.file() else return print(chart)
-    save(file, chart, [options.counts, options.log])
+    picture = chart.draw(releases, focus, settings, plan)
+    file = out.file() else return print(picture)
+    save(file, picture, [options.counts, options.log])
   }
 
   print(report.write(releases, focus, settings, plan))
 }
 
-fn save(file: cli.File, chart: Str, inputs: [cli.File]) {
+fn save(file: cli.File, picture: Str, inputs: [cli.File]) {
   {
     if inputs.any(input => io.is_same_file(file.path(), input.path())) {
       fail Failure.bad_input("--out is one of the inputs")
     }
 
-    io.save_or_print(file.path(), add => add(chart))
+    io.save_or_print(file.path(), add => add(picture))
   } catch io.Error(e) {
     fail Failure.write_failed("the chart wasn't saved: {e.unquoted()}")
   }

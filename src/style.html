@@ -8,6 +8,19 @@ polyline { fill: none; stroke-linejoin: round }
 .middle { text-anchor: middle }
 .end { text-anchor: end }
 .grid { stroke: #e5e7eb }
+.tile { fill: #f6f7f9 }
+.band { fill: #94a3b8; opacity: .4 }
+.median { stroke: #64748b; stroke-dasharray: 4 3 }
+.earlier { stroke: #94a3b8; opacity: .55 }
+.curve { stroke: currentColor; stroke-width: 2.5 }
+.small { stroke-width: 1.6 }
+.floor { stroke: #111827; stroke-width: 1.8; stroke-dasharray: 1 4; stroke-linecap: round }
+.pause { fill: #111827 }
+.slow { color: #c81e1e }
+.held_back { color: #7e22ce }
+.unclear { color: #57606f }
+.on_pace { color: #1d4ed8 }
+.ahead { color: #15803d }
 .safe { color: #0f766e }
 .unsafe { color: #c2410c }
 .ink { fill: currentColor }

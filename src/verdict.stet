@@ -13,8 +13,6 @@ pub table Verdict | label: Str {
   ahead           | "ahead"
 }
 
-// `floor` is the low edge of a second band, of the shares that this rollout was sure to reach at
-// each earlier release's pace.
 pub data Comparison { point: Point, band: Band, floor: Share, verdict: Verdict }
 
 pub fn Comparison.is_below_band(self) -> Bool { @point.reading.share < @band.low }
@@ -29,15 +27,20 @@ pub fn compare(curve: Curve, earlier: [Curve], window: Exposure, margin: Share) 
   for point in reverse curve.points {
     if point.exposure > window { continue }
     usual = band.at_exposure(earlier, point.exposure) else continue
-    peers = earlier.filter(peer => peer.share_at(point.exposure) is not none)
-    sure = band.middle_half(peers.map(peer => holdback.sure_share(curve, point, peer)))
-      else panic("the same releases made a band")
-    was_held = peers.any(peer => holdback.was_opened_sooner(peer, point))
-    verdict = judge(point.reading, usual, sure.low, was_held, margin)
-    return Comparison { point, band: usual, floor: sure.low, verdict }
+    floor = floor_at(curve, point, earlier) else panic("the same releases made a band")
+    was_held = earlier.any(peer => holdback.was_opened_sooner(peer, point))
+    verdict = judge(point.reading, usual, floor, was_held, margin)
+    return Comparison { point, band: usual, floor, verdict }
   }
 
   none
+}
+
+// Returns the low edge of a second band, of the shares that this rollout was sure to reach at each
+// earlier release's pace.
+pub fn floor_at(curve: Curve, point: Point, earlier: [Curve]) -> Share? {
+  peers = earlier.filter(peer => peer.share_at(point.exposure) is not none)
+  band.middle_half(peers.map(peer => holdback.sure_share(curve, point, peer)))?.low
 }
 
 fn judge(reading: Reading, usual: Band, floor: Share, was_held: Bool, margin: Share) -> Verdict {

@@ -1,0 +1,64 @@
+import ./counts
+import ./fixtures { day }
+import ./fleet { Fleet, after_four_usual }
+import ./report
+import ./rollout
+import ./share
+
+const defaults = Settings { history: 8, window: 7, margin: 100_000 }
+
+fn picture_of(fleet: Fleet) -> Text {
+  days = fleet.censuses()
+  releases = pace.study(days, fleet.rollouts(), defaults)
+  draw(releases, releases.last(), defaults, retirement.plan(days, 10_000))
+}
+
+test "the chart has the release's points, its pause, its band and a tile for each release" {
+  picture = picture_of(after_four_usual([50, 0, 0, 50], 4))
+  expect picture.contains(">1.5 is on pace for its rollout<")
+  expect picture.contains(">Share of devices on 1.5 or newer<")
+
+  // The plot is 704 by 280, and shows two days and 50%. The points are at 15% and 25.5%.
+  expect picture.contains("points='44,432 220,348 396,289.2' class='curve on_pace'")
+  expect picture.contains("<title>{day(28)}: 15.0%<") and not picture.contains("<title>{day(29)}:")
+  expect picture.count("class='pause'") == 4  // Two bars on the curve, and two in the legend.
+  expect picture.count("class='earlier'") == 4 + 1
+  expect picture.count("class='tile'") == 5
+  expect picture.count("<polygon") == 1 + 3  // The first two releases have no band.
+}
+
+test "a held release has a line for the share that it was sure to reach" {
+  expect picture_of(after_four_usual([20], 12)).count("class='floor'") == 1 + 1
+}
+
+type Day = Int where 0 <= it <= 11
+type Minor = Int where 0 <= it <= 4
+type Days = Int where 1 <= it <= 3
+
+table Entry | text: Str {
+  nobody    | "0"
+  few       | "0.0001"
+  half      | "50"
+  all       | "100"
+  pause     | "pause"
+  resume    | "resume"
+}
+
+test "any counts and log that are accepted give a report, and a chart that's inside its edges" (
+  rows: List<(Day, Minor, u32)>,
+  lines: List<(Day, Minor, Entry)>,
+  window: Days,
+  allowed: share.Share,
+) {
+  cells = Map.of(rows, row => ((row.0, row.1), row.2))
+  counted = cells.map((key, devices) => "{day(key.0)},1.{key.1},{devices}\n")
+  days = counts.parse("date,version,devices\n{day(11)},0,1\n{counted.join("")}")
+  starts = List.filled_by(5, minor => "{day(0)},1.{minor},0\n")
+  logged = starts + lines.map(line => "{day(line.0)},1.{line.1},{line.2.text}\n")
+  settings = Settings { ..defaults, window }
+  releases = pace.study(days, rollout.parse("date,version,rollout\n{logged.join("")}"), settings)
+  plan = retirement.plan(days, allowed)
+  expect report.write(releases, releases.last(), settings, plan).contains("Suggested minimum")
+  picture = draw(releases, releases.last(), settings, plan)
+  expect not ["NaN", "inf", "'-", ",-"].any(word => picture.contains(word))
+}

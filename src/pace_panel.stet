@@ -1,0 +1,210 @@
+// The chart's first panel: one release against its band, and then every release in small.
+import markup
+import time
+import ./curve { Exposure, Point, full_day }
+import ./pace { Release, Settings }
+import ./plot { Frame }
+import ./share { Share, one_percent, whole }
+import ./svg { Panel }
+import ./verdict
+import ./wording
+
+const width = 760.0
+const plot_left = 44.0
+const plot_top = 152.0
+const plot_height = 280.0
+const legend_y = 490.0
+const tiles_top = 540.0
+const tiles_per_row = 5
+const tile_width = 140.0
+const tile_height = 104.0
+
+pub fn draw(releases: [Release], focus: Release, settings: Settings, today: time.Date) -> Panel {
+  var shapes: List<Html> = [svg.label(0.0, 16.0, "heading", wording.headline(focus, settings))]
+  for at, sentence in wording.evidence(focus, settings) {
+    shapes.push(svg.label(0.0, 40.0 + 18.0 * F64(at), "lead", sentence))
+  }
+
+  frame = zoomed_frame(focus, settings)
+  shapes.append(axes(frame, focus))
+  shapes.append(frame.band(focus.earlier))
+  for traced in focus.earlier { shapes.push(frame.curve(traced, "earlier")) }
+  shapes.append(focus_marks(frame, focus, today))
+  shapes.append(legend(focus))
+
+  shapes.push(
+    svg.label(
+      0.0,
+      tiles_top - 12.0,
+      "strong",
+      "Each release against its own band, over {settings.window.with_noun("day")} of exposure",
+    )
+  )
+  for at, release in releases.reversed() { shapes.append(tile(release, at, settings)) }
+  Panel {
+    shapes,
+    width,
+    height: tiles_top + tile_height * F64(releases.size.ceil_div(tiles_per_row)),
+  }
+}
+
+fn color_of(release: Release) -> Str { (release.comparison else return "unclear").verdict.name }
+
+// A young release would be a speck in the whole window, so this shows about twice its exposure.
+fn zoomed_frame(focus: Release, settings: Settings) -> Frame {
+  reached = focus.last_point(settings)?.exposure else settings.max_exposure()
+  max_exposure = min((2 * reached).round_up(full_day), settings.max_exposure())
+  var highest: Share = 0
+  for traced in focus.earlier + [focus.curve] {
+    highest = max(highest, traced.share_at(max_exposure) else 0)
+    for point in traced.points {
+      if point.exposure <= max_exposure { highest = max(highest, point.reading.share) }
+    }
+  }
+
+  max_share = if highest == 0 {
+    whole
+  } else {
+    highest.round_up(if highest > whole / 2 { whole } else { whole / 10 })
+  }
+
+  Frame {
+    left: plot_left,
+    top: plot_top,
+    width: width - plot_left - 12.0,
+    height: plot_height,
+    max_exposure,
+    max_share,
+  }
+}
+
+fn axes(frame: Frame, focus: Release) -> List<Html> {
+  bottom = frame.top + frame.height
+  var shapes: List<Html> = [
+    svg.label(
+      0.0,
+      frame.top - 14.0,
+      "strong",
+      "Share of devices on {focus.rollout.version} or newer",
+    ),
+    svg.label(
+      frame.left + frame.width / 2.0,
+      bottom + 36.0,
+      "middle",
+      "Exposure, in days at full rollout (two days at 50% count as one, and a paused day as none)",
+    ),
+  ]
+  for step in 0..=5 {
+    tick = frame.max_share * step / 5
+    y = frame.spot(0, tick).y
+    shapes.push(svg.segment(frame.left, y, frame.left + frame.width, y, "grid"))
+    shapes.push(svg.label(frame.left - 8.0, y + 4.0, "end", share.exact(tick)))
+  }
+
+  days = frame.max_exposure / full_day
+  spacing = if days <= 2 { full_day / 4 } else { days.ceil_div(14) * full_day }
+  for step in 0..=frame.max_exposure / spacing {
+    x = frame.spot(step * spacing, 0).x
+    shapes.push(svg.segment(x, frame.top, x, bottom, "grid"))
+    shapes.push(svg.label(x, bottom + 17.0, "middle", "{F64(step * spacing) / F64(full_day)}"))
+  }
+
+  shapes
+}
+
+fn focus_marks(frame: Frame, focus: Release, today: time.Date) -> List<Html> {
+  color = color_of(focus)
+  var shapes: List<Html> = [frame.curve(focus.curve, "curve {color}")]
+  for point in focus.curve.points {
+    if point.exposure > frame.max_exposure { break }
+    tooltip = "{point.reading.date}: {wording.percent(point.reading.share)}"
+    shapes.push(svg.dot(frame.spot_of(point), 3.5, "ink {color}", tooltip))
+  }
+
+  for point in points_before_pauses(focus, today) {
+    if point.exposure > frame.max_exposure { break }
+    spot = frame.spot_of(point)
+    shapes.append(pause_mark(spot.x, spot.y - 16.0))
+  }
+
+  if focus.comparison is some(comparison) and comparison.is_below_band() {
+    shapes.insert(0, floor_line(frame, focus, comparison.point))
+  }
+
+  shapes
+}
+
+// A pause takes no room on the chart, so it's marked on the last point before it.
+fn points_before_pauses(release: Release, today: time.Date) -> List<Point> {
+  pauses = release.rollout.steps.filter(step => step.is_paused and step.date <= today)
+  var points = pauses.filter_map(pause => {
+    release.curve.points.last_where(point => point.reading.date < pause.date)
+  })
+
+  points.dedup()
+  points
+}
+
+fn pause_mark(x: F64, y: F64) -> List<Html> {
+  [svg.box(x - 4.0, y - 5.0, 3.0, 10.0, "pause"), svg.box(x + 1.0, y - 5.0, 3.0, 10.0, "pause")]
+}
+
+// A floor is costly to work out, so a very long hold gets one for only some of its days.
+fn floor_line(frame: Frame, focus: Release, judged: Point) -> Html {
+  before = focus.curve.points.filter(point => point.exposure < judged.exposure)
+  sampled = before.chunks(before.size / 30 + 1).map(chunk => chunk[0]) + [judged]
+  spots = sampled.filter_map(point => {
+    frame.spot(point.exposure, try verdict.floor_at(focus.curve, point, focus.earlier))
+  })
+
+  svg.line(spots, "floor")
+}
+
+fn legend(focus: Release) -> List<Html> {
+  y = legend_y
+  [
+    svg.segment(44.0, y, 64.0, y, "curve {color_of(focus)}"),
+    svg.label(70.0, y + 4.0, "plain", "This release"),
+    svg.segment(156.0, y, 176.0, y, "earlier"),
+    svg.label(182.0, y + 4.0, "plain", focus.earlier.size.with_noun("earlier release")),
+    svg.box(298.0, y - 6.0, 20.0, 12.0, "band"),
+    svg.segment(298.0, y, 318.0, y, "median"),
+    svg.label(324.0, y + 4.0, "plain", "Their middle half and median"),
+    svg.segment(498.0, y, 518.0, y, "floor"),
+    svg.label(524.0, y + 4.0, "plain", "Sure to reach at their pace"),
+    svg.label(692.0, y + 4.0, "plain", "Pause"),
+  ] + pause_mark(682.0, y)
+}
+
+fn tile(release: Release, at: Size, settings: Settings) -> List<Html> {
+  left = F64(at % tiles_per_row) * (width - tile_width) / F64(tiles_per_row - 1)
+  top = tiles_top + tile_height * F64(at / tiles_per_row)
+  frame = Frame {
+    left,
+    top: top + 20.0,
+    width: tile_width,
+    height: tile_height - 32.0,
+    max_exposure: settings.max_exposure(),
+    max_share: whole,
+  }
+
+  color = color_of(release)
+  var shapes: List<Html> = [
+    svg.label(left, top + 14.0, "strong", "{release.rollout.version}"),
+    svg.label(
+      left + tile_width,
+      top + 14.0,
+      "end ink {color}",
+      wording.verdict_label(release, settings),
+    ),
+    svg.box(frame.left, frame.top, frame.width, frame.height, "tile"),
+  ]
+  shapes.append(frame.band(release.earlier))
+  shapes.push(frame.curve(release.curve, "curve small {color}"))
+  if release.shown_point(settings) is some(point) {
+    tooltip = wording.evidence(release, settings).join(" ")
+    shapes.push(svg.dot(frame.spot_of(point), 3.0, "ink {color}", tooltip))
+  }
+
+  shapes
+}
