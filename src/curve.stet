@@ -44,8 +44,10 @@ pub fn Curve.add_day(edit self, offer: Share, reading: Reading?) {
   }
 }
 
-// Follows a rollout until the day before `end`, or until it has had `enough` exposure.
-pub fn trace(rollout: Rollout, days: [Census], end: time.Date, enough: Exposure) -> Curve {
+// Follows a rollout until the counts end, it's overtaken or it has had `enough` exposure.
+pub fn trace(rollout: Rollout, days: [Census], overtaken: time.Date?, enough: Exposure) -> Curve {
+  require days.size > 0
+
   // No point is from a paused day, and each has the share on the release or a newer one.
   claim every point in result.points { rollout.offer_on(point.reading.date) > 0 }
   claim every point in result.points {
@@ -57,9 +59,9 @@ pub fn trace(rollout: Rollout, days: [Census], end: time.Date, enough: Exposure)
   }
 
   var curve = Curve.new(), date = rollout.start()
-  while date < end and curve.exposure < enough {
+  while date <= days[days.size - 1].date and overtaken != date and curve.exposure < enough {
     curve.add_day(rollout.offer_on(date), reading_on(date, rollout, days))
-    date = date.plus_days(1) else panic("it's before the end")
+    date = date.plus_days(1) else break  // The calendar ends in the year 9999.
   }
 
   curve

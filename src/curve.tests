@@ -1,7 +1,7 @@
 import ./fixtures { census, day, log }
 
 // Release 2 is offered to 50% from day 0, and paused on days 2 and 3. Day 5 wasn't counted.
-fn sample(first_day: Int = 0, end: Int = 7, enough: Exposure = 7 * full_day) -> Curve {
+fn sample(first_day: Int = 0, overtaken: Int = 9, enough: Exposure = 7 * full_day) -> Curve {
   days = [
     census(0, [("1", 90), ("2", 10)]),
     census(1, [("1", 80), ("2", 20)]),
@@ -11,7 +11,7 @@ fn sample(first_day: Int = 0, end: Int = 7, enough: Exposure = 7 * full_day) -> 
     census(6, [("1", 120), ("2", 10), ("10", 70)]),
   ]
   rollouts = log([(0, "2", "50"), (2, "2", "pause"), (4, "2", "resume")])
-  trace(rollouts[0], days[first_day..], day(end), enough)
+  trace(rollouts[0], days[first_day..], day(overtaken), enough)
 }
 
 fn outline(curve: Curve) -> List<(Int, Int)> {
@@ -23,8 +23,8 @@ test "a curve counts newer releases, skips paused days, and is exposed on uncoun
     == [(500_000, 100_000), (1_000_000, 200_000), (1_500_000, 300_000), (2_500_000, 400_000)]
 }
 
-test "a curve stops before its end, or when it has had enough exposure" {
-  expect sample(end: 4).points.size == 2
+test "a curve stops when it's overtaken, or when it has had enough exposure" {
+  expect sample(overtaken: 4).points.size == 2
   expect sample(enough: full_day).points.size == 2
 }
 

@@ -101,6 +101,14 @@ test "a last day that looks incomplete is pointed out" with scenarios {
   })
 }
 
+test "a count on the calendar's last day is accepted" with scenarios {
+  with_tool(() => {
+    write_file("counts", "date,version,devices\n9999-12-31,1,5\n")
+    write_file("log", "date,version,rollout\n9999-12-31,1,100\n")
+    expect run_command("counts log").stdout.contains("On 9999-12-31, 100.0% of devices")
+  })
+}
+
 test "options that can't be used are refused" with scenarios {
   (options, message) = each(
     ("--allow 101", "percentage from 0 to 100"),

@@ -32,21 +32,19 @@ pub fn study(days: [Census], rollouts: [Rollout], settings: Settings) -> List<Re
   require days.size > 0
 
   today = days[days.size - 1].date
-  tomorrow = today.plus_days(1) else panic("a date in a file has a year of four digits")
   var releases = List<Release>()
   for at, rollout in rollouts {
     step = rollout.step_on(today) else continue
     overtaken = rollouts[at + 1..].filter_map(newer => rollout.overtaken_on(newer)).min()
-    end = min(overtaken else tomorrow, tomorrow)
 
     // The curve goes on past the window, so that later releases can be compared right up to it.
-    traced = curve.trace(rollout, days, end, 2 * settings.max_exposure())
+    traced = curve.trace(rollout, days, overtaken, 2 * settings.max_exposure())
     earlier = earlier_curves(releases, rollout.start(), settings)
     comparison = verdict.compare(traced, earlier, settings.max_exposure(), settings.margin)
     releases.push(Release {
       rollout,
       step,
-      is_overtaken: end <= today,
+      is_overtaken: overtaken is some(date) and date <= today,
       curve: traced,
       earlier,
       comparison,
