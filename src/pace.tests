@@ -43,6 +43,26 @@ test "a release isn't slow when a newer one takes its users the next day" {
   expect fifth_verdict(fleet) == :on_pace
 }
 
+type Percentage = Int where 0 <= it <= 100
+
+test "however many of a release's users move to a newer one each day, it's judged the same" (
+  moved: [Percentage; 7],
+  is_slow: Bool,
+) {
+  fleet = after_four_usual(usual_ramp, 7, if is_slow { 0.15 } else { 0.3 })
+  var days = fleet.censuses()
+  for at, percentage in moved {
+    counts = days[28 + at].counts
+    names = counts.map(count => "{count.version}")
+    leaving = counts[5].devices * percentage / 100
+    older = List.filled_by(5, index => (names[index][..], Int(counts[index].devices)))
+    days[28 + at] =
+      fixtures.census(28 + at, older + [("1.5", counts[5].devices - leaving), ("1.10", leaving)])
+  }
+
+  expect study(days, fleet.rollouts(), defaults)[4].comparison == studied(fleet)[4].comparison
+}
+
 test "a paused release isn't blamed for the slow one that replaces it" {
   var fleet = after_four_usual([5, 20, 0, 0, 0, 0, 0, 100], 12)
   fleet.launches.push(Launch { start: 31, percentages: [100], daily_uptake: 0.02 })
