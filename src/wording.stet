@@ -14,7 +14,7 @@ pub fn headline(release: Release, settings: Settings) -> Text {
 
   match comparison.verdict {
     :slow => "{version} is spreading slowly"
-    :held_back => "{version} was held back, and isn't slow"
+    :held_back => "{version} was held back, with no sign that it's slow"
     :unclear => "{version} is outside the band, but it's too soon to say why"
     :on_pace => "{version} is on pace for its rollout"
     :ahead => "{version} is ahead of earlier releases"
