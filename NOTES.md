@@ -12,3 +12,17 @@
 3. A release is never called slow because its rollout was paused, or was held at a low percentage.
 4. The suggested minimum version strands no more than the allowed share, and no newer one would do.
 5. Input that can't be understood is refused with its line, and never skipped or guessed at.
+
+## Other rules
+- A version is numbers with dots, and may begin with a v. 2.9 and 2.9.0 are one version. A suffix such as -beta is refused.
+- Two counts for one version and day are refused, and not added up. So is a day with over a trillion devices.
+- A day with no devices at all is treated as not counted, and a version that's missing on a counted day has none.
+- If the last day has under three quarters of the devices of the one before, the report and the chart warn that it may be incomplete.
+- If a version has several log lines on one day, the last in the file holds for the whole day. A percentage ends a pause. A pause or resume before any percentage is refused.
+- A release starts on its first day above 0%. Log lines after the last counted day have no effect, and a version that isn't in the log has no curve.
+- A release's curve ends for good when a newer one is offered to more devices, which includes any that's open while it's paused. It has no curve if a newer one was already offered as widely when it started. It's then shown as overtaken.
+- A band only uses releases that have a lower version and started earlier. With two or three of them, it's their whole range.
+- A gap from the band only counts if it's over three times the square root of the larger number of devices.
+- An expected date is the median time that the last two to eight safe minimums took to become safe, from the same stranded share. With fewer than two, no date is given.
+- A stranded share is rounded up, so it never looks allowed when it isn't.
+- The chart never replaces an input file.
