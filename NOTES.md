@@ -22,6 +22,7 @@
 - A release starts on its first day above 0%. Log lines after the last counted day have no effect, and a version that isn't in the log has no curve.
 - A release's curve ends for good when a newer one is offered to more devices, which includes any that's open while it's paused. It has no curve if a newer one was already offered as widely when it started. It's then shown as overtaken.
 - A band only uses releases that have a lower version and started earlier. With two or three of them, it's their whole range.
+- The share that a release was sure to reach comes only from the devices on each earlier release itself. It uses the days before a newer release was on offer while that one was short of 100%, and none on which it had more devices than it was offered to.
 - A gap from the band only counts if it's over three times the square root of the larger number of devices.
 - An expected date is the median time that the last two to eight safe minimums took to become safe, from the same stranded share. With fewer than two, no date is given.
 - A stranded share is rounded up, so it never looks allowed when it isn't.

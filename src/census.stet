@@ -89,6 +89,14 @@ pub fn Census.adoption_of(self, version: Version) -> Share {
   share.of(@total - @stranded_by(version), @total)
 }
 
+// Returns the share of devices that are on just this version.
+pub fn Census.share_on(self, version: Version) -> Share {
+  require @total > 0
+
+  count = @counts.get(@position_of(version)) else return 0
+  if count.version.is_same_as(version) { share.of(count.devices, @total) } else { 0 }
+}
+
 // Some devices move from one version to a newer one. That lowers no release's adoption, and leaves
 // it just as it was if they already had that release or a newer one.
 pub proof fn moving_on_is_no_loss(

@@ -14,19 +14,25 @@ pub data Reading { date: time.Date, share: Share, total: Devices }
 // A reading at the end of the rollout's first `open_days` unpaused days.
 pub data Point { open_days: Size, exposure: Exposure, reading: Reading }
 
+// What a rollout had done by itself in its first `open_days`: the share on just that release,
+// before any newer one could reach other devices. Unlike a point, no newer release can lift it.
+pub data Sighting { open_days: Size, share: Share }
+
 pub type Curve {
   pub readonly offers: List<Share> = [],  // One for each unpaused day, counted or not.
   pub readonly exposure: Exposure = 0,
   pub readonly points: List<Point> = [],
+  pub readonly sightings: List<Sighting> = [],
 }
   claim @exposure == @offers.sum() and every offer in @offers { offer > 0 }
   claim every point in @points {
     1 <= point.open_days <= @offers.size and point.exposure == @offers[..point.open_days].sum()
   }
+  claim every seen in @sightings { 1 <= seen.open_days <= @offers.size }
 
 pub fn Curve.new() -> Curve { Curve {} }
 
-pub fn Curve.add_day(edit self, offer: Share, reading: Reading?) {
+pub fn Curve.add_day(edit self, offer: Share, reading: Reading?, sighted: Share?) {
   // A paused day leaves no mark, whatever was counted on it.
   claim if offer == 0 { identical(self, old self) } else { @offers == old @offers + [offer] }
   claim @points
@@ -42,10 +48,21 @@ pub fn Curve.add_day(edit self, offer: Share, reading: Reading?) {
   if reading is some(counted) {
     @points.push(Point { open_days: @offers.size, exposure: @exposure, reading: counted })
   }
+
+  if sighted is some(part) {
+    @sightings.push(Sighting { open_days: @offers.size, share: part })
+  }
 }
 
-// Follows a rollout until the counts end, it's overtaken or it has had `enough` exposure.
-pub fn trace(rollout: Rollout, days: [Census], overtaken: time.Date?, enough: Exposure) -> Curve {
+// Follows a rollout until the counts end, it's overtaken or it has had `enough` exposure. Its
+// sightings end when it's `joined` by a newer one.
+pub fn trace(
+  rollout: Rollout,
+  days: [Census],
+  overtaken: time.Date?,
+  joined: time.Date?,
+  enough: Exposure,
+) -> Curve {
   require days.size > 0
 
   // No point is from a paused day, and each has the share on the release or a newer one.
@@ -60,17 +77,23 @@ pub fn trace(rollout: Rollout, days: [Census], overtaken: time.Date?, enough: Ex
 
   var curve = Curve.new(), date = rollout.start()
   while date <= days[days.size - 1].date and overtaken != date and curve.exposure < enough {
-    curve.add_day(rollout.offer_on(date), reading_on(date, rollout, days))
+    counted = census_on(date, days)
+    reading = counted.map(day => {
+      Reading { date, share: day.adoption_of(rollout.version), total: day.total }
+    })
+
+    is_joined = joined is some(first) and first <= date
+    sighted = if is_joined { none } else { counted?.share_on(rollout.version) }
+    curve.add_day(rollout.offer_on(date), reading, sighted)
     date = date.plus_days(1) else break  // The calendar ends in the year 9999.
   }
 
   curve
 }
 
-fn reading_on(date: time.Date, rollout: Rollout, days: [Census]) -> Reading? {
+fn census_on(date: time.Date, days: [Census]) -> read Census? {
   census = try days.get(days.partition_point(day => day.date < date))
-  if census.date != date { return none }
-  Reading { date, share: census.adoption_of(rollout.version), total: census.total }
+  if census.date == date { census } else { none }
 }
 
 // Returns the share at this exposure, on the straight line between the points on either side. It's

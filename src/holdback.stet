@@ -16,19 +16,22 @@ import ./share { Share }
 // Returns the share that `curve` was sure to have at `point`, at the pace of `earlier`.
 pub fn sure_share(curve: Curve, point: Point, earlier: Curve) -> Share {
   // It never asks for more than the earlier release was seen to reach.
-  claim result == 0 or earlier.points.any(seen => result <= seen.reading.share)
+  claim result == 0 or earlier.sightings.any(seen => result <= seen.share)
 
-  own = widest_first(curve, point)
+  own = widest_first(curve, point.open_days)
   var best: Share = 0
-  for seen in earlier.points {
-    best = max(best, scaled(seen.reading.share, widest_first(earlier, seen), own))
+  for seen in earlier.sightings {
+    theirs = widest_first(earlier, seen.open_days)
+
+    // More devices than it was offered to can't have come from its rollout.
+    if seen.share <= theirs[0] { best = max(best, scaled(seen.share, theirs, own)) }
   }
 
   best
 }
 
-fn widest_first(curve: Curve, point: Point) -> List<Share> {
-  curve.offers[..point.open_days].sorted().reversed()
+fn widest_first(curve: Curve, open_days: Size) -> List<Share> {
+  curve.offers[..open_days].sorted().reversed()
 }
 
 // Scales down the share that one rollout reached, by the other's worst ratio of exposure to it. It

@@ -36,9 +36,10 @@ pub fn study(days: [Census], rollouts: [Rollout], settings: Settings) -> List<Re
   for at, rollout in rollouts {
     step = rollout.step_on(today) else continue
     overtaken = rollouts[at + 1..].filter_map(newer => rollout.overtaken_on(newer)).min()
+    joined = rollouts[at + 1..].filter_map(newer => rollout.joined_on(newer)).min()
 
     // The curve goes on past the window, so that later releases can be compared right up to it.
-    traced = curve.trace(rollout, days, overtaken, 2 * settings.max_exposure())
+    traced = curve.trace(rollout, days, overtaken, joined, 2 * settings.max_exposure())
     earlier = earlier_curves(releases, rollout.start(), settings)
     comparison = verdict.compare(traced, earlier, settings.max_exposure(), settings.margin)
     releases.push(Release {

@@ -95,6 +95,36 @@ test "a slow release is found even if it skips the usual ramp" {
   expect fifth_verdict(after_four_usual([100], each(2..8), 0.12)) == :slow
 }
 
+test "a release isn't slow beside ones that were lifted by the devices their successors reached" {
+  launches = List.filled_by(4, week => Launch { start: week * 7, percentages: [50] })
+  fleet = Fleet { launches, days: 21 + each(1..=14), draw: 1, is_prompted_anew: each(false, true) }
+  comparison = studied(fleet)[3].comparison else panic("no band")
+  expect comparison.verdict != :slow
+  expect comparison.floor <= comparison.point.reading.share
+}
+
+test "a slow release is still found when the store draws a new group for each" {
+  launches = List.filled_by(4, week => {
+    Launch { start: week * 7, percentages: [50], daily_uptake: if week < 3 { 0.3 } else { 0.08 } }
+  })
+
+  fleet = Fleet { launches, days: 21 + each(1..=14), draw: 1 }
+  expect studied(fleet)[3].comparison?.verdict == :slow
+}
+
+test "a release isn't slow beside ones that were lifted by hotfixes that the log leaves out" {
+  var launches = List<Launch>()
+  for week in 0..3 {
+    launches.push(Launch { start: week * 7, percentages: [50] })
+    launches.push(Launch { start: week * 7 + 1, percentages: [30], is_logged: false })
+  }
+
+  launches.push(Launch { start: 21, percentages: [50] })
+  fleet = Fleet { launches, days: 21 + each(1..=7), draw: 1, is_prompted_anew: true }
+  comparison = studied(fleet)[3].comparison else panic("no band")
+  expect comparison.verdict != :slow
+}
+
 table Offer | percentage: Int {
   paused    | 0
   tiny      | 1
@@ -118,6 +148,8 @@ test "if devices update at one pace, no schedule of holds, pauses and newer rele
   schedules: [Schedule; 6],
   uptake: Tenths,
   is_first_day_partial: Bool,
+  draw: u64?,
+  is_prompted_anew: Bool,
 ) {
   var launches = List<Launch>(), start = 0
   for schedule in schedules {
@@ -131,6 +163,12 @@ test "if devices update at one pace, no schedule of holds, pauses and newer rele
   }
 
   first_day_weight = if is_first_day_partial { 0.2 } else { 1.0 }
-  releases = studied(Fleet { launches, days: start + 5, first_day_weight })
-  expect releases.all(release => release.comparison?.verdict != :slow)
+  releases = studied(Fleet { launches, days: start + 5, first_day_weight, draw, is_prompted_anew })
+  for release in releases {
+    comparison = release.comparison else continue
+    expect comparison.verdict != :slow
+
+    // The margin could hide a floor that's a little too high. Rounding can cost a device or two.
+    expect comparison.floor <= comparison.point.reading.share + 2
+  }
 }

@@ -1,7 +1,7 @@
 // The rollout log: what share of devices each release was offered to, day by day.
 import time
 import ./input { Row }
-import ./share { Share }
+import ./share { Share, whole }
 import ./version { Version }
 
 // The state of a rollout from the start of `date`.
@@ -31,8 +31,17 @@ pub fn Rollout.overtaken_on(self, newer: Rollout) -> time.Date? {
   has_head_start = newer.start() < start and newer.offer_on(start) >= @steps[0].percentage
   if has_head_start { return start }
 
-  changes = (@steps + newer.steps).map(step => step.date)
-  changes.filter(date => date >= start and newer.offer_on(date) > @offer_on(date)).min()
+  @changes(newer).filter(date => date >= start and newer.offer_on(date) > @offer_on(date)).min()
+}
+
+// Returns the first day on which a newer release may have been offered to a device that this one
+// wasn't. A store can draw a new group for each release, so that's any day short of 100%.
+pub fn Rollout.joined_on(self, newer: Rollout) -> time.Date? {
+  @changes(newer).filter(date => newer.offer_on(date) > 0 and @offer_on(date) < whole).min()
+}
+
+fn Rollout.changes(self, other: Rollout) -> List<time.Date> {
+  (@steps + other.steps).map(step => step.date)
 }
 
 // Returns the rollouts, oldest version first. One that never left 0% isn't a release yet.

@@ -51,6 +51,17 @@ test "a full rollout isn't overtaken by a later one" {
   expect rollouts[0].overtaken_on(rollouts[1]) is none
 }
 
+test "a release is joined when a newer one is on offer while it's short of 100%" {
+  (entries, joined) = each(
+    ([(0, "1", "50"), (3, "2", "1"), (4, "1", "100")], some(day(3))),
+    ([(0, "1", "100"), (3, "2", "1"), (5, "1", "pause")], some(day(5))),
+    ([(0, "1", "100"), (-2, "2", "1"), (-1, "2", "pause")], some(day(-2))),
+    ([(0, "1", "50"), (3, "2", "1"), (3, "1", "100")], none),
+  )
+  rollouts = log(entries)
+  expect rollouts[0].joined_on(rollouts[1]) == joined
+}
+
 test "a bad row is refused with its line" {
   (row, message) = each(
     ("2026-01-03,2.9,101", `"101" isn't pause, resume or a percentage from 0 to 100`),

@@ -1,0 +1,28 @@
+import ./curve { Reading }
+import ./fixtures { day }
+
+// Each day has an offer, and the share that was then on the release. Both are percentages.
+fn traced(days: [(Int, Int)]) -> Curve {
+  var made = Curve.new()
+  for at, (offer, reached) in days {
+    reading = Reading { date: day(at), share: reached * 10_000, total: 1_000_000 }
+    made.add_day(offer * 10_000, reading, reading.share)
+  }
+
+  made
+}
+
+fn sure_after(offers: [Int], earlier: [(Int, Int)]) -> Share {
+  own = traced(offers.map(offer => (offer, 0)))
+  sure_share(own, own.points[offers.size - 1], traced(earlier))
+}
+
+test "half the offer is sure of half the share, and twice the offer only of the same" {
+  expect sure_after([25, 25], [(50, 10), (50, 30)]) == 150_000
+  expect sure_after([100, 100], [(50, 10), (50, 30)]) == 300_000
+}
+
+test "a share that's more than its rollout was offered to is no evidence" {
+  expect sure_after([50], [(50, 50)]) == 500_000
+  expect sure_after([50], [(50, 51)]) == 0
+}
