@@ -15,7 +15,7 @@ pub data Fleet {
   launches: List<Launch>,  // These are versions 1.1, 1.2 and so on, and devices begin on 1.0.
   days: Int,
   devices: Int = 1_000_000,
-  first_day_weight: F64 = 1.0,  // Below 1, fewer devices update on the day that they're offered it.
+  weights: List<F64> = [1.0],  // Scale the uptake on a device's nth offered day. The last holds.
   draw: u64? = none,  // With a seed, the store draws a new group of devices for each release.
   is_prompted_anew: Bool = false,  // Each release that's on offer is a further chance to update.
 }
@@ -56,12 +56,12 @@ fn Fleet.turns(self, at: Int) -> List<Int> {
 // Returns how much of a group has none of these releases, day by day. It moves toward them on each
 // day that it's offered any, at the newest's pace.
 fn Fleet.waiting(self, launches: [Launch], turns: [Int]) -> List<F64> {
-  var shares = List<F64>(), waiting = 1.0, weight = @first_day_weight
+  var shares = List<F64>(), waiting = 1.0, offered_days = 0
   for day in 0..@days {
     for at, launch in reverse launches {
       if launch.percentage_on(day) <= turns[at] { continue }
-      waiting *= 1.0 - launch.daily_uptake * weight
-      weight = 1.0
+      waiting *= 1.0 - launch.daily_uptake * @weights[min(offered_days, @weights.size - 1)]
+      offered_days += 1
       break
     }
 

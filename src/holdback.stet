@@ -6,10 +6,8 @@
 // release.
 //
 // If a fraction f[n] of devices update on the nth day that they're offered a release, its share is
-// the sum of f[n] times its nth widest offer. We don't know f, but take it that it peaks on the
-// first or second day and then falls. Any such f is a sum of flat runs of days that start on one of
-// those two. So if one rollout has at least half of another's exposure over each of those runs, it
-// reaches at least half of the other's share, and the same goes for any other ratio.
+// the sum of f[n] times its nth widest offer. We don't know f, and assume nothing about its shape,
+// so the sure share has to hold for every f that explains what the earlier release reached.
 import ./curve { Curve, Point }
 import ./share { Share }
 
@@ -34,21 +32,21 @@ fn widest_first(curve: Curve, open_days: Size) -> List<Share> {
   curve.offers[..open_days].sorted().reversed()
 }
 
-// Scales down the share that one rollout reached, by the other's worst ratio of exposure to it. It
-// isn't scaled up, which would multiply the noise in a small share.
+// Scales down the share that one rollout reached, by the other's worst ratio to it in any of their
+// widest offers. It isn't scaled up, which would multiply the noise in a small share.
 fn scaled(reached: Share, theirs: [Share], own: [Share]) -> Share {
   claim result <= reached
 
+  // Devices that wait for more days than `own` has had could account for this much, so only what's
+  // above it counts.
+  late = theirs.get(own.size) else 0
+  if reached <= late { return 0 }
+
   var least = reached
-  for first in 0..2 {
-    var their_run = 0, own_run = 0
-    for day in first..theirs.size {
-      their_run += theirs[day]
-      if day < own.size { own_run += own[day] }
-      if own_run < their_run {
-        least = min(least, reached.mul_div(own_run, their_run, :floor) else panic("it's smaller"))
-      }
-    }
+  for day, offer in theirs {
+    if offer <= late { break }
+    part = (reached - late).mul_div(own[day], offer - late, :floor) else panic("they're shares")
+    least = min(least, part)
   }
 
   least

@@ -91,6 +91,25 @@ test "a release that's opened up after a long hold isn't slow while it catches u
   expect fifth_verdict(after_four_usual(opened, 25)) == :on_pace
 }
 
+// Few devices update before the third day that they're offered a release, and most on that or the
+// next.
+const late_peak: List<F64> = [0.02, 0.05, 0.6, 1.0, 0.3]
+
+fn peaking_late(percentages: [Int], days: Int, daily_uptake: F64) -> Fleet {
+  var fleet = Fleet { ..after_four_usual(percentages, days, daily_uptake), weights: late_peak }
+  for edit launch in fleet.launches[..4] { launch.daily_uptake = 0.7 }
+  fleet
+}
+
+test "a release that's opened up after a hold isn't slow, even if updates peak late" {
+  opened = List.filled(10, 5) + [100]
+  expect fifth_verdict(peaking_late(opened, each(11..=16), 0.7)) != :slow
+}
+
+test "a slow release is still found if updates peak late" {
+  expect fifth_verdict(peaking_late(usual_ramp, each(3..=14), 0.2)) == :slow
+}
+
 test "a slow release is found even if it skips the usual ramp" {
   expect fifth_verdict(after_four_usual([100], each(2..8), 0.12)) == :slow
 }
@@ -136,6 +155,7 @@ table Offer | percentage: Int {
 type Hold = Int where 1 <= it <= 9
 type Gap = Int where 1 <= it <= 14
 type Tenths = Int where 1 <= it <= 9
+type Weight = Int where 0 <= it <= 10
 data Stage { offer: Offer, days: Hold }
 data Schedule { gap: Gap, stages: [Stage; 4] }
 
@@ -147,7 +167,7 @@ fn percentages(schedule: Schedule) -> List<Int> {
 test "if devices update at one pace, no schedule of holds, pauses and newer releases looks slow" (
   schedules: [Schedule; 6],
   uptake: Tenths,
-  is_first_day_partial: Bool,
+  weights: [Weight; 6],
   draw: u64?,
   is_prompted_anew: Bool,
 ) {
@@ -162,8 +182,8 @@ test "if devices update at one pace, no schedule of holds, pauses and newer rele
     start += schedule.gap
   }
 
-  first_day_weight = if is_first_day_partial { 0.2 } else { 1.0 }
-  releases = studied(Fleet { launches, days: start + 5, first_day_weight, draw, is_prompted_anew })
+  by_day = weights.map(weight => F64(weight) / 10.0)
+  releases = studied(Fleet { launches, days: start + 5, weights: by_day, draw, is_prompted_anew })
   for release in releases {
     comparison = release.comparison else continue
     expect comparison.verdict != :slow
