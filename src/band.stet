@@ -8,6 +8,15 @@ pub data Band { low: Share, median: Share, high: Share } where low <= median <= 
 
 // Returns the band at one exposure, from those of the earlier releases that were counted there.
 pub fn at_exposure(earlier: [Curve], exposure: Exposure) -> Band? {
+  claim (result is none)
+    == (earlier.count(curve => curve.share_at(exposure) is not none) < min_releases)
+
+  // Each edge is what one of the earlier releases had at this exposure.
+  claim if result is some(band) {
+    earlier.any(curve => curve.share_at(exposure) == band.low)
+      and earlier.any(curve => curve.share_at(exposure) == band.high)
+  }
+
   middle_half(earlier.filter_map(curve => curve.share_at(exposure)))
 }
 
@@ -15,6 +24,10 @@ pub fn at_exposure(earlier: [Curve], exposure: Exposure) -> Band? {
 pub fn middle_half(shares: [Share]) -> Band? {
   claim (result is none) == (shares.size < min_releases)
   claim if result is some(band) { shares.has(band.low) and shares.has(band.high) }
+  claim if result is some(band) {
+    shares.count(share => share < band.low) <= shares.size / 4
+      and shares.count(share => share > band.high) <= shares.size / 4
+  }
 
   if shares.size < min_releases { return none }
   sorted = shares.sorted()

@@ -99,6 +99,9 @@ fn census_on(date: time.Date, days: [Census]) -> read Census? {
 // Returns the share at this exposure, on the straight line between the points on either side. It's
 // none beyond the last point, and before the first unless that's the rollout's first day.
 pub fn Curve.share_at(self, exposure: Exposure) -> Share? {
+  // It's never above all that was counted.
+  claim if result is some(part) { @points.any(point => part <= point.reading.share) }
+
   at = @points.partition_point(point => point.exposure < exposure)
   next = try @points.get(at)
   if next.exposure == exposure { return next.reading.share }

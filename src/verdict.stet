@@ -4,6 +4,7 @@ import ./census { Devices }
 import ./curve { Curve, Exposure, Point, Reading }
 import ./holdback
 import ./share { Share, whole }
+import ./uptake { Uptake, reach }
 
 pub table Verdict | label: Str {
   slow            | "slow"
@@ -17,11 +18,42 @@ pub data Comparison { point: Point, band: Band, floor: Share, verdict: Verdict }
 
 pub fn Comparison.is_below_band(self) -> Bool { @point.reading.share < @band.low }
 
+// The floor is within what the rollout was offered to, and the rollout reaches it with any uptake
+// that explains the earlier releases.
+pub spec fn is_sure(floor: Share, offers: [Share], earlier: [Curve]) -> Bool {
+  (floor == 0 or offers.any(offer => floor <= offer)) and every uptake: Uptake {
+    if every peer in earlier { holdback.explains(uptake, peer) } { floor <= reach(uptake, offers) }
+  }
+}
+
 // Judges the release at its latest point within `window` that has a band.
 pub fn compare(curve: Curve, earlier: [Curve], window: Exposure, margin: Share) -> Comparison? {
   claim if result is some(found) { curve.points.has(found.point) }
   claim if result is some(found) and found.verdict is :slow {
     found.point.reading.share * whole < min(found.band.low, found.floor) * (whole - margin)
+  }
+
+  // A release that's clearly that far below both is never let off.
+  claim if result is some(found) {
+    bar = min(found.band.low, found.floor)
+    if found.point.reading.share * whole < bar * (whole - margin)
+        and is_more_than_chance(found.point.reading.share, bar, found.point.reading.total) {
+      found.verdict is :slow
+    }
+  }
+
+  // No later point in the window has a band, and if there's no verdict, none has.
+  claim every at, point in curve.points {
+    if point.exposure <= window and band.at_exposure(earlier, point.exposure) is not none {
+      result is some(found) and curve.points[at..].has(found.point)
+    }
+  }
+
+  // The band and the floor are those of the earlier releases, at that point.
+  claim if result is some(found) {
+    found.point.exposure <= window
+      and band.at_exposure(earlier, found.point.exposure) == found.band
+      and is_sure(found.floor, curve.offers[..found.point.open_days], earlier)
   }
 
   for point in reverse curve.points {
@@ -39,6 +71,10 @@ pub fn compare(curve: Curve, earlier: [Curve], window: Exposure, margin: Share) 
 // Returns the low edge of a second band, of the shares that this rollout was sure to reach at each
 // earlier release's pace.
 pub fn floor_at(curve: Curve, point: Point, earlier: [Curve]) -> Share? {
+  require point.open_days <= curve.offers.size
+
+  claim if result is some(floor) { is_sure(floor, curve.offers[..point.open_days], earlier) }
+
   peers = earlier.filter(peer => peer.share_at(point.exposure) is not none)
   band.middle_half(peers.map(peer => holdback.sure_share(curve, point, peer)))?.low
 }
