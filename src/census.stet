@@ -93,8 +93,14 @@ pub fn Census.adoption_of(self, version: Version) -> Share {
 pub fn Census.share_on(self, version: Version) -> Share {
   require @total > 0
 
+  claim result == on_just(@counts, version) * whole / @total
+
   count = @counts.get(@position_of(version)) else return 0
   if count.version.is_same_as(version) { share.of(count.devices, @total) } else { 0 }
+}
+
+pub spec fn on_just(counts: [Count], version: Version) -> Int {
+  counts.sum(count => if count.version.parts == version.parts { count.devices } else { 0 })
 }
 
 // Some devices move from one version to a newer one. That lowers no release's adoption, and leaves

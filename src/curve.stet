@@ -42,6 +42,13 @@ pub fn Curve.add_day(edit self, offer: Share, reading: Reading?, sighted: Share?
       old @points
     }
 
+  claim @sightings
+    == if offer > 0 and sighted is some(part) {
+      old @sightings + [Sighting { open_days: @offers.size, share: part }]
+    } else {
+      old @sightings
+    }
+
   if offer == 0 { return }
   @offers.push(offer)
   @exposure += offer
@@ -52,6 +59,27 @@ pub fn Curve.add_day(edit self, offer: Share, reading: Reading?, sighted: Share?
   if sighted is some(part) {
     @sightings.push(Sighting { open_days: @offers.size, share: part })
   }
+}
+
+// Each point and sighting is a counted day's share, after just the offers that were made up to it.
+pub spec fn Curve.follows(self, rollout: Rollout, days: [Census]) -> Bool {
+  (every point in @points {
+    rollout.offer_on(point.reading.date) > 0
+      and @offers[..point.open_days] == rollout.offers_through(point.reading.date)
+      and any census in days {
+        census.date == point.reading.date
+          and census.total > 0
+          and point.reading.total == census.total
+          and point.reading.share == census.adoption_of(rollout.version)
+      }
+  })
+    and every seen in @sightings {
+      any census in days {
+        census.total > 0
+          and seen.share == census.share_on(rollout.version)
+          and @offers[..seen.open_days] == rollout.offers_through(census.date)
+      }
+    }
 }
 
 // Follows a rollout until the counts end, it's overtaken or it has had `enough` exposure. Its
@@ -66,17 +94,16 @@ pub fn trace(
   require days.size > 0
 
   // No point is from a paused day, and each has the share on the release or a newer one.
-  claim every point in result.points { rollout.offer_on(point.reading.date) > 0 }
-  claim every point in result.points {
-    any census in days {
-      census.date == point.reading.date
-        and census.total > 0
-        and point.reading.share == census.adoption_of(rollout.version)
-    }
-  }
+  claim result.follows(rollout, days)
 
   var curve = Curve.new(), date = rollout.start()
   while date <= days[days.size - 1].date and overtaken != date and curve.exposure < enough {
+    invariant curve.follows(rollout, days)
+    invariant time.epoch_day(date) >= time.epoch_day(rollout.start())
+    invariant curve.offers == rollout.offers_before(time.epoch_day(date))
+
+    proof time.epoch_day_round_trip(date)
+    proof time.date_round_trip_from_day(time.epoch_day(date) + 1)
     counted = census_on(date, days)
     reading = counted.map(day => {
       Reading { date, share: day.adoption_of(rollout.version), total: day.total }

@@ -3,8 +3,10 @@ import time
 import ./band
 import ./census { Census }
 import ./curve { Curve, Exposure, Point, full_day }
+import ./holdback
 import ./rollout { Rollout, Step }
-import ./share { Share }
+import ./share { Share, whole }
+import ./uptake { Uptake, reach }
 import ./verdict { Comparison }
 
 pub type History = Int where it >= band.min_releases, "must be at least 2"
@@ -27,9 +29,63 @@ pub data Release {
   comparison: Comparison?,
 }
 
+pub spec fn Release.is_slow(self) -> Bool { @comparison is some(found) and found.verdict is :slow }
+
+// No more devices were ever on this release than its rollout reaches with this uptake.
+pub spec fn is_no_faster(rollout: Rollout, uptake: [Share], days: [Census]) -> Bool {
+  every day in days {
+    if day.total > 0 {
+      day.share_on(rollout.version) <= reach(uptake, rollout.offers_through(day.date))
+    }
+  }
+}
+
+// On some unpaused day, the share on this release or newer was more than the margin below what its
+// rollout reaches with this uptake.
+pub spec fn is_slower(rollout: Rollout, uptake: [Share], days: [Census], margin: Share) -> Bool {
+  any day in days {
+    day.total > 0
+      and rollout.offer_on(day.date) > 0
+      and day.adoption_of(rollout.version) * whole
+        < reach(uptake, rollout.offers_through(day.date)) * (whole - margin)
+  }
+}
+
+// No uptake explains both the releases that started before this one and how little this one spread.
+// So neither its holds, its pauses nor a newer release can be the reason.
+pub spec fn is_truly_slow(
+  rollout: Rollout,
+  rollouts: [Rollout],
+  days: [Census],
+  margin: Share,
+) -> Bool {
+  every uptake: Uptake {
+    if every other in rollouts {
+      if other.start() < rollout.start() { is_no_faster(other, uptake, days) }
+    } {
+      is_slower(rollout, uptake, days, margin)
+    }
+  }
+}
+
 // Returns the releases that had started by the last of `days`, oldest version first.
 pub fn study(days: [Census], rollouts: [Rollout], settings: Settings) -> List<Release> {
   require days.size > 0
+
+  // Each release is judged by its own curve, against those of releases before it.
+  claim every at, release in result {
+    rollouts.has(release.rollout)
+      and release.curve.follows(release.rollout, days)
+      and are_before(release.earlier, result[..at], release.rollout.start())
+      and release.comparison
+        == verdict.compare(release.curve, release.earlier, settings.max_exposure(), settings.margin)
+  }
+
+  claim every release in result {
+    if release.is_slow() {
+      is_truly_slow(release.rollout, rollouts, days, settings.margin)
+    }
+  }
 
   today = days[days.size - 1].date
   var releases = List<Release>()
@@ -55,6 +111,25 @@ pub fn study(days: [Census], rollouts: [Rollout], settings: Settings) -> List<Re
   releases
 }
 
+// If all releases have one uptake, of any shape, none is called slow, whatever their holds and
+// pauses, and however many devices a newer release takes from them or adds to them.
+pub proof fn one_pace_is_never_slow(
+  days: [Census],
+  rollouts: [Rollout],
+  settings: Settings,
+  uptake: Uptake,
+) {
+  require days.size > 0, days.all(day => day.total > 0)
+  require every rollout in rollouts {
+    every day in days {
+      reached = reach(uptake, rollout.offers_through(day.date))
+      day.share_on(rollout.version) <= reached <= day.adoption_of(rollout.version)
+    }
+  }
+
+  claim every release in study(days, rollouts, settings) { not release.is_slow() }
+}
+
 // The latest point within the window.
 pub fn Release.last_point(self, settings: Settings) -> Point? {
   @curve.points.last_where(point => point.exposure <= settings.max_exposure())
@@ -65,7 +140,15 @@ pub fn Release.shown_point(self, settings: Settings) -> Point? {
   @comparison?.point else @last_point(settings)
 }
 
+pub spec fn are_before(curves: [Curve], older: [Release], start: time.Date) -> Bool {
+  every peer in curves {
+    any release in older { release.curve == peer and release.rollout.start() < start }
+  }
+}
+
 fn earlier_curves(older: [Release], start: time.Date, settings: Settings) -> List<Curve> {
+  claim result.size <= settings.history and are_before(result, older, start)
+
   var curves = List<Curve>()
   for release in reverse older {
     if curves.size == settings.history { break }

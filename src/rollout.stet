@@ -24,6 +24,22 @@ pub fn Rollout.offer_on(self, date: time.Date) -> Share {
   if step.is_paused { 0 } else { step.percentage }
 }
 
+// The offer on each unpaused day, from the start up to this date.
+pub spec fn Rollout.offers_through(self, date: time.Date) -> [Share] {
+  claim result.size <= 1 << 22  // The calendar has fewer days than this.
+
+  @offers_before(time.epoch_day(date) + 1)
+}
+
+pub spec fn Rollout.offers_before(self, day: Int) -> [Share] {
+  decreases day - time.epoch_day(@start())
+  claim result.size <= max(day - time.epoch_day(@start()), 0)
+
+  if day <= time.epoch_day(@start()) { return [] }
+  offer = @offer_on(time.date_of_epoch_day(day - 1))
+  if offer > 0 { @offers_before(day - 1) + [offer] } else { @offers_before(day - 1) }
+}
+
 // Returns the first day on which a newer release was offered to more devices. From then on, the
 // share on this release or newer tells of that rollout, and not of this one.
 pub fn Rollout.overtaken_on(self, newer: Rollout) -> time.Date? {

@@ -21,3 +21,7 @@ pub spec fn weighted(uptake: [Share], widest_first: [Share]) -> Int {
 }
 
 pub spec fn nth(offers: [Share], day: Int) -> Int { offers.get(day) else 0 }
+
+// Checks the definition on one case. 30% update on their first day and 20% on their second. Half of
+// the fleet has had two days, and the other half one.
+pub proof fn reach_of_a_ramp() { claim reach([300_000, 200_000], [500_000, whole]) == 400_000 }

@@ -73,6 +73,7 @@ pub fn compare(curve: Curve, earlier: [Curve], window: Exposure, margin: Share) 
 pub fn floor_at(curve: Curve, point: Point, earlier: [Curve]) -> Share? {
   require point.open_days <= curve.offers.size
 
+  claim (result is none) == (band.at_exposure(earlier, point.exposure) is none)
   claim if result is some(floor) { is_sure(floor, curve.offers[..point.open_days], earlier) }
 
   peers = earlier.filter(peer => peer.share_at(point.exposure) is not none)
