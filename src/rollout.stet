@@ -1,6 +1,7 @@
 // The rollout log: what share of devices each release was offered to, day by day.
 import time
-import ./input { Row }
+import ./input
+import ./log_file { Entry }
 import ./share { Share, whole }
 import ./version { Version }
 
@@ -60,14 +61,13 @@ fn Rollout.changes(self, other: Rollout) -> List<time.Date> {
   (@steps + other.steps).map(step => step.date)
 }
 
-// Returns the rollouts, oldest version first. One that never left 0% isn't a release yet.
-pub fn parse(text: Str) -> List<Rollout> {
-  var rows = List<Row>()
-  input.each_row(text, "rollout", row => rows.push(row))
-  rows.sort_by(row => (row.version.parts[..], row.date))  // A day's rows stay in the file's order.
+pub fn parse(text: Str) -> List<Rollout> { from_entries(log_file.parse(text)) }
 
+// Returns the rollouts, oldest version first. One that never left 0% isn't a release yet.
+pub fn from_entries(entries: [Entry]) -> List<Rollout> {
+  sorted = entries.sorted_by(entry => (entry.version.parts[..], entry.date, entry.line))
   var rollouts = List<Rollout>()
-  for history in rows.chunks_by(row => row.version.parts[..]) {
+  for history in sorted.chunks_by(entry => entry.version.parts[..]) {
     steps = steps_of(history)
     first = steps.find_where(step => step.percentage > 0) else continue
     rollouts.push(Rollout { version: history[0].version, steps: steps[first..] })
@@ -76,30 +76,31 @@ pub fn parse(text: Str) -> List<Rollout> {
   rollouts
 }
 
-fn steps_of(history: [Row]) -> List<Step> {
+fn steps_of(history: [Entry]) -> List<Step> {
   var steps = List<Step>()
-  for row in history {
-    step = next_step(steps.last(), row)
-    if steps.last()?.date == row.date { _ = steps.pop() }
-    steps.push(step)
+  for entry in history {
+    step = next_step(steps.last(), entry)
+    if steps.last()?.date == entry.date { _ = steps.pop() }
+
+    // A log may repeat the state every day, and a step's date should say when it began.
+    is_repeat = steps.last() is some(last)
+      and last.percentage == step.percentage
+      and last.is_paused == step.is_paused
+    if not is_repeat { steps.push(step) }
   }
 
-  // A log may repeat the state every day, and a step's date should say when it began.
-  steps.dedup_by(step => (step.percentage, step.is_paused))
   steps
 }
 
-fn next_step(previous: Step?, row: Row) -> Step {
-  is_paused = match row.value.lower_ascii() {
-    "pause" | "paused" => true
-    "resume" | "resumed" => false
-    else => {
-      percentage = share.parse(row.value)
-        else fail row.problem("\"{row.value}\" isn't pause, resume or a percentage from 0 to 100")
-      return Step { date: row.date, percentage, is_paused: false }
-    }
+fn next_step(previous: Step?, entry: Entry) -> Step {
+  if entry.change is :percentage(percentage) {
+    return Step { date: entry.date, percentage, is_paused: false }
   }
 
-  before = previous else fail row.problem("{row.version} has no percentage before this line")
-  Step { date: row.date, percentage: before.percentage, is_paused }
+  before = previous else fail input.BadLine {
+    line: entry.line,
+    message: "{entry.version} has no percentage before this line",
+  }
+
+  Step { date: entry.date, percentage: before.percentage, is_paused: entry.change is :pause }
 }

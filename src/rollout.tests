@@ -28,6 +28,36 @@ test "a line that repeats the state isn't a new step" {
   expect rollouts[0].steps.map(step => step.date) == [day(0), day(2)]
 }
 
+table Word | text: Str {
+  nobody   | "0"
+  few      | "5"
+  all      | "100"
+  pause    | "pause"
+  resume   | "resume"
+}
+
+type Day = Int where 1 <= it <= 5
+
+test "each day's offer is what replaying the log day by day gives, in any order of lines" (
+  lines: List<(Day, Bool, Word)>,
+) {
+  rows = lines.map(line => (Int(line.0), if line.1 { "2.10" } else { "2.9" }, line.2.text))
+  rollouts = log(rows + [(0, "2.10", "0"), (0, "2.9", "0")])
+  for name in ["2.9", "2.10"] {
+    found = rollouts.first_where(rollout => "{rollout.version}" == name)
+    var percentage = 0, is_paused = false
+    for today in 0..=6 {
+      for (number, version, word) in rows {
+        if number != today or version != name { continue }
+        percentage = word.to_int() else percentage
+        is_paused = word == "pause"
+      }
+
+      expect (found?.offer_on(day(today)) else 0) == if is_paused { 0 } else { percentage * 10_000 }
+    }
+  }
+}
+
 test "a release starts when it leaves 0%" {
   rollouts = log([(0, "1", "0"), (2, "1", "5"), (0, "2", "0")])
   expect rollouts.map(rollout => rollout.start()) == [day(2)]
