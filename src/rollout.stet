@@ -1,7 +1,9 @@
 // The rollout log: what share of devices each release was offered to, day by day.
+part proofs/rollout
+
 import time
 import ./input
-import ./log_file { Entry }
+import ./log_file { Entry, says_offer }
 import ./share { Share, whole }
 import ./version { Version }
 
@@ -63,22 +65,117 @@ fn Rollout.changes(self, other: Rollout) -> List<time.Date> {
 
 pub fn parse(text: Str) -> List<Rollout> { from_entries(log_file.parse(text)) }
 
+pub spec fn is_oldest_first(rollouts: [Rollout]) -> Bool {
+  every i in 0..rollouts.size {
+    every j in i + 1..rollouts.size { rollouts[i].version.parts < rollouts[j].version.parts }
+  }
+}
+
+// Each rollout has the log's offer on every date, and any other version was never offered.
+pub spec fn follow_log(rollouts: [Rollout], entries: [Entry]) -> Bool {
+  (every rollout in rollouts {
+    every date: time.Date {
+      says_offer(entries, rollout.version, date, rollout.offer_on(date))
+    }
+  })
+    and every entry in entries {
+      (any rollout in rollouts { rollout.version.parts == entry.version.parts })
+        or every date: time.Date { says_offer(entries, entry.version, date, 0) }
+    }
+}
+
 // Returns the rollouts, oldest version first. One that never left 0% isn't a release yet.
 pub fn from_entries(entries: [Entry]) -> List<Rollout> {
-  sorted = entries.sorted_by(entry => (entry.version.parts[..], entry.date, entry.line))
+  claim if succeeds { follow_log(result, entries) }
+  claim if succeeds { is_oldest_first(result) }
+
+  var sorted = copy entries
+  sorted.sort_with((a, b) => comes_before(a, b))
+  histories = sorted.chunks_by(entry => entry.version.parts[..])
+  proof runs_are_histories(sorted)
   var rollouts = List<Rollout>()
-  for history in sorted.chunks_by(entry => entry.version.parts[..]) {
-    steps = steps_of(history)
-    first = steps.find_where(step => step.percentage > 0) else continue
-    rollouts.push(Rollout { version: history[0].version, steps: steps[first..] })
+  for at, history in histories {
+    invariant is_oldest_first(rollouts)
+    invariant every rollout in rollouts {
+      every later in histories[at..] { rollout.version.parts < later[0].version.parts }
+    }
+
+    invariant every rollout in rollouts {
+      every date: time.Date {
+        says_offer(entries, rollout.version, date, rollout.offer_on(date))
+      }
+    }
+
+    invariant every done in histories[..at] {
+      (any rollout in rollouts { rollout.version.parts == done[0].version.parts })
+        or every date: time.Date { says_offer(entries, done[0].version, date, 0) }
+    }
+
+    prove is_history(history, entries)
+    if from_history(history, proof_only(entries)) is some(rollout) { rollouts.push(rollout) }
+  }
+
+  prove every entry in entries {
+    any history in histories { history[0].version.parts == entry.version.parts }
+  }
+
+  prove every entry in entries {
+    every other in entries {
+      every date: time.Date {
+        if entry.version.parts == other.version.parts
+            and says_offer(entries, other.version, date, 0) {
+          says_offer(entries, entry.version, date, 0)
+        }
+      }
+    }
   }
 
   rollouts
 }
 
+fn comes_before(a: Entry, b: Entry) -> Bool {
+  if a.version.parts != b.version.parts { return a.version.parts < b.version.parts }
+  if a.date != b.date { a.date < b.date } else { a.line < b.line }
+}
+
+fn from_history(history: [Entry], entries: ProofOnly<List<Entry>>) -> Rollout? {
+  proved require is_history(history, entries)
+
+  claim if succeeds and result is some(rollout) { rollout.version == history[0].version }
+  claim if succeeds {
+    every date: time.Date {
+      says_offer(entries, history[0].version, date, result?.offer_on(date) else 0)
+    }
+  }
+
+  steps = steps_of(history)
+  prove every date: time.Date {
+    says_offer(entries, history[0].version, date, offer_in(steps, date))
+  } by {
+    replay_is_what_the_log_says(history, entries, date)
+  }
+
+  first = try steps.find_where(step => step.percentage > 0)
+  prove every date: time.Date { offer_in(steps[first..], date) == offer_in(steps, date) }
+  Rollout { version: history[0].version, steps: steps[first..] }
+}
+
 fn steps_of(history: [Entry]) -> List<Step> {
+  proved require is_in_order(history)
+
+  claim if succeeds {
+    every date: time.Date { state_in(result, date) == replayed(history, date) }
+  }
+
   var steps = List<Step>()
-  for entry in history {
+  for at, entry in history {
+    invariant every i in 0..steps.size {
+      every j in i + 1..steps.size { steps[i].date < steps[j].date }
+    }
+
+    invariant every step in steps { at > 0 and step.date <= history[at - 1].date }
+    invariant every date: time.Date { state_in(steps, date) == replayed(history[..at], date) }
+
     step = next_step(steps.last(), entry)
     if steps.last()?.date == entry.date { _ = steps.pop() }
 
