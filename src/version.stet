@@ -2,7 +2,18 @@
 
 // `parts` has no trailing zeros, so 2.9 and 2.9.0 are one version. Compare versions by their parts,
 // since `name` is only how the input spelled it.
-pub type Version { pub readonly parts: List<u64>, name: Text }
+pub type Version { pub readonly parts: List<u64>, pub readonly name: Text }
+  claim @parts.last() != 0
+  claim spells(@name, @parts)
+
+// The text between the dots of a version's name.
+pub spec fn numerals(name: Str) -> List<[u8]> { name.trim_prefix("v").parts('.') }
+
+// Each part is the value of its numeral, and any further numerals are zeros.
+pub spec fn spells(name: Str, parts: [u64]) -> Bool {
+  parts.size <= numerals(name).size
+    and every at, digits in numerals(name) { value_of_digits(digits, 10) == (parts.get(at) else 0) }
+}
 
 pub Version is Shown {
   fn text(self) -> Text { @name }
@@ -15,6 +26,14 @@ pub Version is FromText {
 
 // Reads numbers with dots between them, as in 2.10.1 or v2.10.1.
 pub fn Version.parse(name: Str) -> Version? {
+  claim (result is not none) == every digits in numerals(name) {
+    digits.size > 0
+      and (every byte in digits { '0' <= byte <= '9' })
+      and value_of_digits(digits, 10) < 1 << 64
+  }
+
+  claim if result is some(version) { version.name == name }
+
   var parts = List<u64>()
   for digits in name.trim_prefix("v").split('.') { parts.push(try digits.to_u64()) }
   while parts.last() is some(0) { _ = parts.pop() }
@@ -38,4 +57,22 @@ pub proof fn order_is_total(a: Version, b: Version, c: Version) {
   claim not (a.is_older_than(b) and b.is_older_than(a))
   claim a.is_older_than(b) or b.is_older_than(a) or a.is_same_as(b)
   claim if a.is_older_than(c) { a.is_older_than(b) or b.is_older_than(c) }
+}
+
+// The number at one place in the version's name, which is 0 beyond its end.
+pub spec fn Version.number_at(self, at: Int) -> Int {
+  digits = numerals(@name).get(at) else return 0
+  value_of_digits(digits, 10)
+}
+
+// As the names are written, the first number that differs decides, and a missing one counts as 0.
+pub proof fn names_are_ordered_by_number(a: Version, b: Version) {
+  spec places = max(numerals(a.name).size, numerals(b.name).size)
+
+  claim a.is_older_than(b) == any at in 0..places {
+    a.number_at(at) < b.number_at(at)
+      and every left in 0..at { a.number_at(left) == b.number_at(left) }
+  }
+
+  claim a.is_same_as(b) == every at in 0..places { a.number_at(at) == b.number_at(at) }
 }
