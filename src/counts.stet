@@ -6,7 +6,8 @@ import ./input
 // Returns the days in order. A day that counted no devices has no shares, so it's left out.
 pub fn parse(text: Str) -> List<Census> {
   var days = Map<time.Date, Census>()
-  input.each_row(text, "devices", row => {
+  var rows = input.Rows(text, "devices")
+  while rows.next() is some(row) {
     devices = parse_devices(row.value)
       else fail row.problem("\"{row.value}\" isn't a whole number of devices from 0 to a trillion")
     edit day = days.get_or_insert(row.date, Census.new(row.date))
@@ -16,7 +17,7 @@ pub fn parse(text: Str) -> List<Census> {
         :too_many_devices => "{row.date} has more than a trillion devices"
       })
     }
-  })
+  }
 
   var counted = List<Census>()
   for _, day in take days {

@@ -5,7 +5,9 @@ import ./share { Share }
 import ./version { Version }
 
 pub type Change = percentage(Share) | pause | resume
-pub data Entry { line: Int, date: time.Date, version: Version, change: Change }
+
+// `position` counts the entries, and `line` is for messages.
+pub data Entry { position: Size, line: Int, date: time.Date, version: Version, change: Change }
 
 pub spec fn Entry.is_for(self, version: Version, date: time.Date) -> Bool {
   @version.parts == version.parts and @date <= date
@@ -13,7 +15,7 @@ pub spec fn Entry.is_for(self, version: Version, date: time.Date) -> Bool {
 
 // A later day replaces an earlier one, and on one day, so does a later line.
 pub spec fn Entry.is_or_replaces(self, other: Entry) -> Bool {
-  self == other or other.date < @date or other.date == @date and other.line < @line
+  self == other or other.date < @date or other.date == @date and other.position < @position
 }
 
 // What the log says that a version was offered to on one date. That's nobody before its first line,
@@ -55,14 +57,41 @@ pub spec fn is_latest_percentage(
   }
 }
 
-// Returns the entries in the file's order.
+// There's an entry for each of the file's lines, in the file's order.
+pub spec fn are_read_from(entries: [Entry], lines: [input.Cells]) -> Bool {
+  entries.size == lines.size and every at, entry in entries {
+    entry.position == at
+      and time.parsed_date(lines[at].date) == entry.date
+      and entry.version.name == lines[at].version
+      and (entry.change is :pause) == is_pause(lines[at].value)
+  }
+}
+
+spec fn is_pause(word: [u8]) -> Bool {
+  word.lower_ascii() == "pause" or word.lower_ascii() == "paused"
+}
+
 pub fn parse(text: Str) -> List<Entry> {
+  spec lines = input.lines_of(text, "rollout")
+
+  claim if succeeds { are_read_from(result, lines) }
+
   var entries = List<Entry>()
-  input.each_row(text, "rollout", row => {
+  var rows = input.Rows(text, "rollout")
+  while rows.next() is some(row) {
+    invariant entries.size <= lines.size and rows.remaining() == lines[entries.size..]
+    invariant are_read_from(entries, lines[..entries.size])
+
     change = parse_change(row.value)
       else fail row.problem("\"{row.value}\" isn't pause, resume or a percentage from 0 to 100")
-    entries.push(Entry { line: row.line, date: row.date, version: row.version, change })
-  })
+    entries.push(Entry {
+      position: entries.size,
+      line: row.line,
+      date: row.date,
+      version: row.version,
+      change,
+    })
+  }
 
   entries
 }

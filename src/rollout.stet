@@ -63,7 +63,20 @@ fn Rollout.changes(self, other: Rollout) -> List<time.Date> {
   (@steps + other.steps).map(step => step.date)
 }
 
-pub fn parse(text: Str) -> List<Rollout> { from_entries(log_file.parse(text)) }
+// The rollouts follow the log that's in this text.
+pub spec fn are_read_from(rollouts: [Rollout], text: [u8]) -> Bool {
+  any entries: List<Entry> {
+    log_file.are_read_from(entries, input.lines_of(text, "rollout"))
+      and follow_log(rollouts, entries)
+  }
+}
+
+pub fn parse(text: Str) -> List<Rollout> {
+  claim if succeeds { are_read_from(result, text) and is_oldest_first(result) }
+
+  entries = log_file.parse(text)
+  from_entries(entries)
+}
 
 pub spec fn is_oldest_first(rollouts: [Rollout]) -> Bool {
   every i in 0..rollouts.size {
@@ -90,6 +103,7 @@ pub fn from_entries(entries: [Entry]) -> List<Rollout> {
   claim if succeeds { is_oldest_first(result) }
 
   var sorted = copy entries
+  prove is_strict_weak_order(sorted, (a, b) => comes_before(a, b))
   sorted.sort_with((a, b) => comes_before(a, b))
   histories = sorted.chunks_by(entry => entry.version.parts[..])
   proof runs_are_histories(sorted)
@@ -135,7 +149,7 @@ pub fn from_entries(entries: [Entry]) -> List<Rollout> {
 
 fn comes_before(a: Entry, b: Entry) -> Bool {
   if a.version.parts != b.version.parts { return a.version.parts < b.version.parts }
-  if a.date != b.date { a.date < b.date } else { a.line < b.line }
+  if a.date != b.date { a.date < b.date } else { a.position < b.position }
 }
 
 fn from_history(history: [Entry], entries: ProofOnly<List<Entry>>) -> Rollout? {

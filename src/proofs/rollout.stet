@@ -42,7 +42,7 @@ spec fn is_in_order(history: [Entry]) -> Bool {
   every i in 0..history.size {
     every j in i..history.size {
       history[i].date < history[j].date
-        or history[i].date == history[j].date and history[i].line <= history[j].line
+        or history[i].date == history[j].date and history[i].position <= history[j].position
     }
   }
 }
