@@ -23,6 +23,12 @@ pub spec fn is_oldest_first(counts: [Count]) -> Bool {
   }
 }
 
+pub spec fn is_earliest_first(days: [Census]) -> Bool {
+  every i in 0..days.size {
+    every j in i + 1..days.size { days[i].date < days[j].date }
+  }
+}
+
 pub type Refusal = counted_twice | too_many_devices
 
 pub fn Census.new(date: time.Date) -> Census { Census { date, counts: [], total: 0 } }

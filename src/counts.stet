@@ -1,31 +1,129 @@
 // Reads the file of daily device counts.
+part proofs/counts
+
 import time
-import ./census { Census, Count, Devices }
-import ./input
+import ./census { Census, Count, Devices, older_than, on_just }
+import ./input { Cells }
+import ./version { Version, parts_of }
+
+pub spec fn lines_of(text: [u8]) -> List<Cells> { input.lines_of(text, "devices") }
+
+spec fn devices_in(line: Cells, date: time.Date) -> Int {
+  if time.parsed_date(line.date) == date { parsed_int(line.value) else 0 } else { 0 }
+}
+
+// These add up the devices in one date's lines: all of them, those on older versions, and those on
+// one.
+pub spec fn total_on(lines: [Cells], date: time.Date) -> Int {
+  lines.sum(line => devices_in(line, date))
+}
+
+pub spec fn older_on(lines: [Cells], date: time.Date, version: Version) -> Int {
+  lines.sum(line => if parts_of(line.version) < version.parts { devices_in(line, date) } else { 0 })
+}
+
+pub spec fn just_on(lines: [Cells], date: time.Date, version: Version) -> Int {
+  lines.sum(line => if parts_of(line.version) == version.parts {
+    devices_in(line, date)
+  } else {
+    0
+  })
+}
+
+// The census has all of its date's lines, and nothing else.
+pub spec fn tallies(day: Census, lines: [Cells]) -> Bool {
+  day.total == total_on(lines, day.date)
+    and (every version: Version {
+      older_than(day.counts, version) == older_on(lines, day.date, version)
+        and on_just(day.counts, version) == just_on(lines, day.date, version)
+    })
+    and every line in lines {
+      if time.parsed_date(line.date) == day.date {
+        any count in day.counts { count.version.parts == parts_of(line.version) }
+      }
+    }
+}
+
+// There's one census for each date that has devices, up to `last` if there is one, in order.
+pub spec fn are_read_from(days: [Census], lines: [Cells], last: time.Date?) -> Bool {
+  census.is_earliest_first(days)
+    and (every day in days {
+      day.total > 0 and tallies(day, lines) and day.date <= (last else day.date)
+    })
+    and every date: time.Date {
+      if total_on(lines, date) > 0 and date <= (last else date) {
+        any day in days { day.date == date }
+      }
+    }
+}
 
 // Returns the days in order. A day that counted no devices has no shares, so it's left out.
 pub fn parse(text: Str) -> List<Census> {
-  var days = Map<time.Date, Census>()
-  var rows = input.Rows(text, "devices")
-  while rows.next() is some(row) {
-    devices = parse_devices(row.value)
-      else fail row.problem("\"{row.value}\" isn't a whole number of devices from 0 to a trillion")
-    edit day = days.get_or_insert(row.date, Census.new(row.date))
-    day.add(Count { version: row.version, devices }) catch refusal {
-      fail row.problem(match refusal {
-        :counted_twice => "{row.version} is counted twice on {row.date}"
-        :too_many_devices => "{row.date} has more than a trillion devices"
-      })
+  claim if succeeds { are_read_from(result, lines_of(text), none) }
+
+  var days = in_order(tally(text))
+  spec lines = lines_of(text)
+  prove every date: time.Date {
+    if total_on(lines, date) > 0 {
+      any line in lines { time.parsed_date(line.date) == date }
     }
   }
 
-  var counted = List<Census>()
-  for _, day in take days {
-    if day.total > 0 { counted.push(day) }
+  days.retain(day => day.total > 0)
+  days
+}
+
+fn in_order(take by_date: Map<time.Date, Census>) -> List<Census> {
+  proved require every date, day in by_date { day.date == date }
+
+  claim census.is_earliest_first(result)
+  claim is_permutation(result, (old by_date).values())
+
+  var days = List<Census>()
+  for _, day in take by_date { days.push(day) }
+  prove days == (old by_date).values()
+  days.sort_by_int(day => day.date.day_number())
+  days
+}
+
+spec fn all_tally(days: Map<time.Date, Census>, lines: [Cells]) -> Bool {
+  (every date, day in days { day.date == date and tallies(day, lines) })
+    and every line in lines { time.parsed_date(line.date) is some(date) and days.has(date) }
+}
+
+fn tally(text: Str) -> Map<time.Date, Census> {
+  spec lines = lines_of(text)
+
+  claim if succeeds { all_tally(result, lines) }
+
+  var days = Map<time.Date, Census>(), rows = input.Rows(text, "devices")
+  spec var done = 0
+  while rows.next() is some(row) {
+    invariant 0 <= done <= lines.size and rows.remaining() == lines[done..]
+    invariant all_tally(days, lines[..done])
+
+    spec before = days
+    add_row(edit days, row)
+    proof one_more_line(before, days, lines[..done], lines[done], row)
+    prove lines[..done + 1] == lines[..done] + [lines[done]]
+    spec done += 1
   }
 
-  counted.sort_by(day => day.date)
-  counted
+  days
+}
+
+fn add_row(edit days: Map<time.Date, Census>, row: input.Row) {
+  claim if succeeds { has_added(old days, days, row) }
+
+  devices = parse_devices(row.value)
+    else fail row.problem("\"{row.value}\" isn't a whole number of devices from 0 to a trillion")
+  edit day = days.get_or_insert(row.date, Census.new(row.date))
+  day.add(Count { version: row.version, devices }) catch refusal {
+    fail row.problem(match refusal {
+      :counted_twice => "{row.version} is counted twice on {row.date}"
+      :too_many_devices => "{row.date} has more than a trillion devices"
+    })
+  }
 }
 
 fn parse_devices(text: Str) -> Devices? { Devices.of(try text.to_int()) }

@@ -13,6 +13,28 @@ test "days and versions are put in order, whatever the order of the rows and col
   expect days[1].counts.map(count => "{count.version}={count.devices}") == ["2.9=7", "2.10=5"]
 }
 
+type Day = Int where 0 <= it <= 3
+type Minor = Int where 8 <= it <= 11
+
+test "each day has just its own rows, whatever their order" (rows: List<(Day, Minor, u8)>) {
+  cells = Map.of(rows, row => ((row.0, row.1), Int(row.2)))
+  lines = cells.map((key, devices) => "{day(key.0)},2.{key.1},{devices}\n")
+  var expected = List<Text>()
+  for number in 0..=3 {
+    if not cells.any((key, devices) => key.0 == number and devices > 0) { continue }
+    for minor in 8..=11 {
+      if cells.get((number, minor)) is some(devices) {
+        expected.push("{day(number)} 2.{minor} {devices}")
+      }
+    }
+  }
+
+  days = parse("date,version,devices\n{lines.join("")}")
+  expect days.flat_map(
+    read_day => read_day.counts.map(count => "{read_day.date} {count.version} {count.devices}")
+  ) == expected
+}
+
 test "a bad row is refused with its line" {
   (row, message) = each(
     ("2026-02-30,2.9,1", `"2026-02-30" isn't a date such as 2027-01-31`),

@@ -4,10 +4,31 @@
 // since `name` is only how the input spelled it.
 pub type Version { pub readonly parts: List<u64>, pub readonly name: Text }
   claim @parts.last() != 0
-  claim spells(@name, @parts)
+  claim spells(@name, @parts) and @parts == parts_of(@name)
 
 // The text between the dots of a version's name.
-pub spec fn numerals(name: Str) -> List<[u8]> { name.trim_prefix("v").parts('.') }
+pub spec fn numerals(name: [u8]) -> List<[u8]> { (name.strip_prefix("v") else name).parts('.') }
+
+pub spec fn parts_of(name: [u8]) -> [u64] {
+  opaque
+  without_trailing_zeros(values_of(numerals(name)))
+}
+
+spec fn values_of(numbers: [[u8]]) -> [u64] {
+  claim result.size == numbers.size
+  claim every at, digits in numbers {
+    value = value_of_digits(digits, 10)
+    if 0 <= value < 1 << 64 { result[at] == value }
+  }
+
+  last = numbers.last() else return []
+  value = value_of_digits(last, 10)
+  values_of(numbers[..numbers.size - 1]) + [if 0 <= value < 1 << 64 { u64(value) } else { 0 }]
+}
+
+spec fn without_trailing_zeros(parts: [u64]) -> [u64] {
+  if parts.last() == 0 { without_trailing_zeros(parts[..parts.size - 1]) } else { parts }
+}
 
 // Each part is the value of its numeral, and any further numerals are zeros.
 pub spec fn spells(name: Str, parts: [u64]) -> Bool {
@@ -36,7 +57,13 @@ pub fn Version.parse(name: Str) -> Version? {
 
   var parts = List<u64>()
   for digits in name.trim_prefix("v").split('.') { parts.push(try digits.to_u64()) }
-  while parts.last() is some(0) { _ = parts.pop() }
+  prove parts == values_of(numerals(name))
+  while parts.last() is some(0) {
+    invariant without_trailing_zeros(parts) == parts_of(name)
+
+    _ = parts.pop()
+  }
+
   Version { parts, name }
 }
 
