@@ -1,6 +1,6 @@
 // A release's adoption, measured against its exposure in place of the calendar.
 import time
-import ./census { Census, Devices }
+import ./census { Census, Devices, is_earliest_first }
 import ./rollout { Rollout }
 import ./share { Share, whole }
 
@@ -92,13 +92,29 @@ pub fn trace(
   enough: Exposure,
 ) -> Curve {
   require days.size > 0
+  proved require is_earliest_first(days)
 
   // No point is from a paused day, and each has the share on the release or a newer one.
   claim result.follows(rollout, days)
 
+  // It leaves out no counted day on which the release was on offer, until one of those ends.
+  claim every census in days {
+    if rollout.start() <= census.date and rollout.offer_on(census.date) > 0 {
+      result.points.any(point => point.reading.date == census.date)
+        or (overtaken is some(end) and end <= census.date)
+        or result.exposure >= enough
+    }
+  }
+
   var curve = Curve.new(), date = rollout.start()
   while date <= days[days.size - 1].date and overtaken != date and curve.exposure < enough {
     invariant curve.follows(rollout, days)
+    invariant every census in days {
+      if rollout.start() <= census.date < date and rollout.offer_on(census.date) > 0 {
+        curve.points.any(point => point.reading.date == census.date)
+      }
+    }
+
     invariant time.epoch_day(date) >= time.epoch_day(rollout.start())
     invariant curve.offers == rollout.offers_before(time.epoch_day(date))
 
@@ -119,6 +135,14 @@ pub fn trace(
 }
 
 fn census_on(date: time.Date, days: [Census]) -> read Census? {
+  proved require is_earliest_first(days)
+
+  claim if result is some(found) {
+    days.has(found) and found.date == date
+  } else {
+    every day in days { day.date != date }
+  }
+
   census = try days.get(days.partition_point(day => day.date < date))
   if census.date == date { census } else { none }
 }

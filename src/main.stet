@@ -59,7 +59,16 @@ fn load<T: Owned>(file: cli.File, parse: fn(Str) -> T fails BadLine) -> T {
   }
 }
 
+spec fn has_read_days(options: Options, days: [Census]) -> Bool {
+  any io.read_text(path, _) returned text {
+    path == options.counts.path()
+      and counts.are_read_from(days, counts.lines_of(text), options.as_of)
+  }
+}
+
 fn load_days(options: Options) -> List<Census> {
+  claim if succeeds { result.size > 0 and has_read_days(options, result) }
+
   var days = load(options.counts, counts.parse)
   if options.as_of is some(last) { days.retain(day => day.date <= last) }
   if days.is_empty() {

@@ -1,10 +1,10 @@
 // Lines up all the releases, and compares each with those before it.
 import time
 import ./band
-import ./census { Census }
+import ./census { Census, is_earliest_first }
 import ./curve { Curve, Exposure, Point, full_day }
 import ./holdback
-import ./rollout { Rollout, Step }
+import ./rollout { Rollout, Step, is_oldest_first }
 import ./share { Share, whole }
 import ./uptake { Uptake, reach }
 import ./verdict { Comparison }
@@ -71,6 +71,11 @@ pub spec fn is_truly_slow(
 // Returns the releases that had started by the last of `days`, oldest version first.
 pub fn study(days: [Census], rollouts: [Rollout], settings: Settings) -> List<Release> {
   require days.size > 0
+  proved require is_earliest_first(days), is_oldest_first(rollouts)
+
+  claim every at, release in result {
+    every older in result[..at] { older.rollout.version.parts < release.rollout.version.parts }
+  }
 
   // Each release is judged by its own curve, against those of releases before it.
   claim every at, release in result {
@@ -90,6 +95,18 @@ pub fn study(days: [Census], rollouts: [Rollout], settings: Settings) -> List<Re
   today = days[days.size - 1].date
   var releases = List<Release>()
   for at, rollout in rollouts {
+    invariant every release in releases { rollouts[..at].has(release.rollout) }
+    invariant every release in releases { release.curve.follows(release.rollout, days) }
+    invariant every release in releases {
+      if release.is_slow() {
+        is_truly_slow(release.rollout, rollouts, days, settings.margin)
+      }
+    }
+
+    invariant every i, release in releases {
+      every older in releases[..i] { older.rollout.version.parts < release.rollout.version.parts }
+    }
+
     step = rollout.step_on(today) else continue
     overtaken = rollouts[at + 1..].filter_map(newer => rollout.overtaken_on(newer)).min()
     joined = rollouts[at + 1..].filter_map(newer => rollout.joined_on(newer)).min()
@@ -98,17 +115,46 @@ pub fn study(days: [Census], rollouts: [Rollout], settings: Settings) -> List<Re
     traced = curve.trace(rollout, days, overtaken, joined, 2 * settings.max_exposure())
     earlier = earlier_curves(releases, rollout.start(), settings)
     comparison = verdict.compare(traced, earlier, settings.max_exposure(), settings.margin)
-    releases.push(Release {
+    release = Release {
       rollout,
       step,
       is_overtaken: overtaken is some(date) and date <= today,
       curve: traced,
       earlier,
       comparison,
-    })
+    }
+
+    proof slow_is_truly_slow(release, releases, rollouts, days, settings.margin)
+    releases.push(release)
   }
 
   releases
+}
+
+proof fn slow_is_truly_slow(
+  release: Release,
+  older: [Release],
+  rollouts: [Rollout],
+  days: [Census],
+  margin: Share,
+) {
+  require release.curve.follows(release.rollout, days),
+    are_before(release.earlier, older, release.rollout.start())
+  require every each in older {
+    rollouts.has(each.rollout) and each.curve.follows(each.rollout, days)
+  }
+
+  require if release.comparison is some(found) and found.verdict is :slow {
+    release.curve.points.has(found.point)
+      and found.point.reading.share * whole < found.floor * (whole - margin)
+      and verdict.is_sure(
+        found.floor,
+        release.curve.offers[..found.point.open_days],
+        release.earlier,
+      )
+  }
+
+  claim if release.is_slow() { is_truly_slow(release.rollout, rollouts, days, margin) }
 }
 
 // If all releases have one uptake, of any shape, none is called slow, whatever their holds and
@@ -120,6 +166,7 @@ pub proof fn one_pace_is_never_slow(
   uptake: Uptake,
 ) {
   require days.size > 0, days.all(day => day.total > 0)
+  require is_earliest_first(days), is_oldest_first(rollouts)
   require every rollout in rollouts {
     every day in days {
       reached = reach(uptake, rollout.offers_through(day.date))

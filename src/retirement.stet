@@ -1,9 +1,11 @@
 // What each minimum supported version would strand, and which one to suggest.
 import time
 import ./census { Census, Devices, older_than }
+import ./counts { older_on, total_on }
+import ./input { Cells }
 import ./outlook { Outlook }
 import ./share { Share, whole }
-import ./version { Version }
+import ./version { Version, parts_of }
 
 pub data Candidate { version: Version, stranded: Devices, outlook: Outlook }
 
@@ -20,14 +22,16 @@ pub data Plan {
 pub fn plan(days: [Census], allowed: Share) -> Plan {
   require days.size > 0, days.all(day => day.total > 0)
 
-  spec counts = days[days.size - 1].counts
+  spec counted = days[days.size - 1].counts
+
+  claim result.date == days[days.size - 1].date and result.allowed == allowed
 
   // Each counted version is a candidate, and strands just the devices on older ones.
-  claim result.total == counts.sum(count => count.devices)
-  claim result.candidates.size == counts.size
+  claim result.total == counted.sum(count => count.devices)
+  claim result.candidates.size == counted.size
   claim every at, candidate in result.candidates {
-    candidate.version == counts[at].version
-      and candidate.stranded == older_than(counts, candidate.version)
+    candidate.version == counted[at].version
+      and candidate.stranded == older_than(counted, candidate.version)
   }
 
   // The suggested one is the newest that strands no more than the allowed share.
@@ -50,6 +54,46 @@ pub fn plan(days: [Census], allowed: Share) -> Plan {
     candidates,
     suggested: today.minimum(allowed),
   }
+}
+
+// The plan is right for the lines of the counts file, leaving out any after `as_of`.
+pub spec fn Plan.is_right_for(self, lines: [Cells], as_of: time.Date?) -> Bool {
+  // It's for the latest date that has devices, and counts all of that date's lines.
+  @date <= (as_of else @date)
+    and (every later: time.Date {
+      if @date < later <= (as_of else later) { total_on(lines, later) <= 0 }
+    })
+    and @total == total_on(lines, @date)
+    and (every candidate in @candidates {
+      candidate.stranded == older_on(lines, @date, candidate.version)
+    })
+    and @suggests_newest_safe(lines)
+}
+
+// The suggested version strands no more than is allowed, and each newer one in that date's lines
+// would.
+pub spec fn Plan.suggests_newest_safe(self, lines: [Cells]) -> Bool {
+  minimum = @candidates[@suggested].version
+  limit = @allowed * total_on(lines, @date)
+  older_on(lines, @date, minimum) * whole <= limit and every line in lines {
+    if time.parsed_date(line.date) == @date and minimum.parts < parts_of(line.version) {
+      any newer in @candidates {
+        newer.version.parts == parts_of(line.version)
+          and older_on(lines, @date, newer.version) * whole > limit
+      }
+    }
+  }
+}
+
+pub proof fn plan_is_right_for_the_file(
+  days: [Census],
+  allowed: Share,
+  lines: [Cells],
+  as_of: time.Date?,
+) {
+  require days.size > 0, counts.are_read_from(days, lines, as_of)
+
+  claim plan(days, allowed).is_right_for(lines, as_of)
 }
 
 // An export that's taken early in a day has only the keenest users, who are on newer versions.
