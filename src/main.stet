@@ -9,8 +9,8 @@ import ./counts
 import ./input { BadLine }
 import ./pace { History, Release, Settings, Window }
 import ./report
-import ./retirement
-import ./rollout
+import ./retirement { Plan }
+import ./rollout { Rollout }
 import ./share { Share, one_percent }
 import ./version { Version }
 
@@ -85,9 +85,65 @@ fn choose_focus(releases: [Release], wanted: Version?) -> Release? {
     else fail Failure.bad_input("--release: no rollout of {version} had started by the last count")
 }
 
+spec fn has_read_rollouts(options: Options, rollouts: [Rollout]) -> Bool {
+  any io.read_text(path, _) returned text {
+    path == options.log.path() and rollout.are_read_from(rollouts, text)
+  }
+}
+
+fn load_rollouts(options: Options) -> List<Rollout> {
+  claim if succeeds {
+    rollout.is_oldest_first(result) and has_read_rollouts(options, result)
+  }
+
+  load(options.log, rollout.parse)
+}
+
+spec fn were_found(releases: [Release], focus: Release?, plan: Plan) -> Bool {
+  (any pace.study returned found { found == releases })
+    and (any retirement.plan returned found { found == plan })
+    and (focus is not some(release) or releases.has(release))
+}
+
 fn run(options: Options) {
+  // The releases and the plan come from the two files and the user's options.
+  claim before pace.study(days, rollouts, settings) {
+    has_read_days(options, days)
+      and has_read_rollouts(options, rollouts)
+      and settings.margin == options.margin.share
+  }
+
+  claim before retirement.plan(days, allowed) {
+    has_read_days(options, days) and allowed == options.allow.share
+  }
+
+  // The report and the chart are made from those.
+  claim before report.write(releases, focus, _, plan) { were_found(releases, focus, plan) }
+  claim before chart.draw(releases, focus, _, plan) { were_found(releases, focus, plan) }
+
+  // It prints and saves only what those two made.
+  claim before print(text) {
+    (any report.write returned made { made == text })
+      or any chart.draw returned made { made == text }
+  }
+
+  claim before save(_, text, _) {
+    any chart.draw returned made { made == text }
+  }
+
+  claim never uses Stdout except [print, save]
+  claim never uses files except [load, save]
+  claim if succeeds { print returned _ }
+
+  // The chart never replaces an input.
+  claim before io.save_or_print(out, _) {
+    out is some(path)
+      and io.is_same_file(path, options.counts.path()) returned false
+      and io.is_same_file(path, options.log.path()) returned false
+  }
+
   days = load_days(options)
-  rollouts = load(options.log, rollout.parse)
+  rollouts = load_rollouts(options)
   settings = Settings {
     history: options.history,
     window: options.window,
@@ -119,6 +175,8 @@ fn save(file: cli.File, picture: Str, inputs: [cli.File]) {
 }
 
 fn print(text: Str) {
+  claim if succeeds { io.printed() == text }
+
   io.with_stdout(add => add(text)) catch e { fail Failure.write_failed("output was lost: {e}") }
 }
 
@@ -127,6 +185,12 @@ fn report_error(exit_code: u8, message: Str) -> u8 {
 }
 
 fn main() -> u8 {
+  claim before run(options) {
+    any cli.read<Options> returned given { identical(given, options) }
+  }
+
+  claim never uses Stdout except [run, cli.read, cli.report]
+
   options = cli.read<Options>("adoption") catch e { return cli.report(e) }
   run(options) catch failure {
     return match failure {

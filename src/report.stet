@@ -6,6 +6,9 @@ import ./wording
 
 // `focus` is the release that the report leads with.
 pub fn write(releases: [Release], focus: Release?, settings: Settings, plan: Plan) -> Text {
+  claim if focus is some(release) { result.starts_with(wording.headline(release, settings)) }
+  claim result.contains(wording.advice(plan))
+
   pace_part = if focus is some(release) {
     "{summary(release, settings)}\n{release_table(releases, settings)}"
   } else {

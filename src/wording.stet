@@ -6,6 +6,9 @@ import ./share { Share, one_percent }
 import ./verdict { Comparison }
 
 pub fn headline(release: Release, settings: Settings) -> Text {
+  claim result.ends_with("slowly") == release.is_slow()
+  claim result.starts_with("{release.rollout.version} ")
+
   version = release.rollout.version
   comparison = release.comparison else {
     if release.last_point(settings) is none { return "{version} has no counts to judge it by" }
@@ -46,6 +49,8 @@ pub fn evidence(release: Release, settings: Settings) -> List<Text> {
 }
 
 pub fn verdict_label(release: Release, settings: Settings) -> Str {
+  claim (result == "slow") == release.is_slow()
+
   if release.comparison is some(comparison) { return comparison.verdict.label }
   if release.last_point(settings) is none { "no counts" } else { "no band" }
 }
@@ -68,6 +73,8 @@ pub fn exposure(amount: Exposure) -> Text { (F64(amount) / F64(full_day)).to_fix
 pub fn no_releases(plan: Plan) -> Text { "No rollout in the log had started by {plan.date}" }
 
 pub fn advice(plan: Plan) -> Text {
+  claim result.starts_with("Suggested minimum: {plan.candidates[plan.suggested].version}. ")
+
   minimum = plan.candidates[plan.suggested]
   devices = minimum.stranded.with_noun("device")
   "Suggested minimum: {minimum.version}. It strands {devices} ({stranded_share(plan, minimum)}), "
