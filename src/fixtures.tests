@@ -1,6 +1,7 @@
 // Short ways for tests to write their inputs.
 import time
 import ./census { Census, Count }
+import ./curve { Curve, Reading }
 import ./rollout { Rollout }
 import ./version { Version }
 
@@ -24,4 +25,15 @@ pub fn census(number: Int, counts: [(Str, Int)]) -> Census {
 pub fn log(entries: [(Int, Str, Str)]) -> List<Rollout> {
   lines = entries.map(((number, name, value)) => "{day(number)},{name},{value}\n")
   rollout.parse("date,version,rollout\n{lines.join("")}") catch _ { panic("not a log") }
+}
+
+// Each day has an offer, and the share that was then on the release. Both are percentages.
+pub fn traced(days: [(Int, Int)]) -> Curve {
+  var made = Curve.new()
+  for at, (offer, reached) in days {
+    reading = Reading { date: day(at), share: reached * 10_000, total: 1_000_000 }
+    made.add_day(offer * 10_000, reading, reading.share)
+  }
+
+  made
 }

@@ -1,16 +1,4 @@
-import ./curve { Reading }
-import ./fixtures { day }
-
-// Each day has an offer, and the share that was then on the release. Both are percentages.
-fn traced(days: [(Int, Int)]) -> Curve {
-  var made = Curve.new()
-  for at, (offer, reached) in days {
-    reading = Reading { date: day(at), share: reached * 10_000, total: 1_000_000 }
-    made.add_day(offer * 10_000, reading, reading.share)
-  }
-
-  made
-}
+import ./fixtures { traced }
 
 fn sure_after(offers: [Int], earlier: [(Int, Int)]) -> Share {
   own = traced(offers.map(offer => (offer, 0)))

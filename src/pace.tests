@@ -144,6 +144,46 @@ test "a release isn't slow beside ones that were lifted by hotfixes that the log
   expect comparison.verdict != :slow
 }
 
+test "a release isn't slow beside ones whose devices did their waiting on a paused successor" {
+  ramp: List<Int> = [50, 50, 50, 100]
+  var launches = List<Launch>()
+  for week in 0..3 {
+    launches.push(Launch { start: week * 7, percentages: ramp, daily_uptake: 0.7 })
+    launches.push(Launch { start: week * 7 + 1, percentages: [50, 50, 0], daily_uptake: 0.7 })
+  }
+
+  launches.push(Launch { start: 21, percentages: ramp, daily_uptake: 0.7 })
+  fleet = Fleet { launches, days: 21 + each(1..=7), draw: 1, weights: late_peak }
+  comparison = studied(fleet)[6].comparison else panic("no band")
+  expect comparison.verdict != :slow
+  expect comparison.floor <= comparison.point.reading.share
+}
+
+test "the first newer release to join a rollout ends its sightings, and to overtake it, its curve" {
+  launches = [(0, 20), (2, 10), (4, 50), (6, 100)].map(((start, percentage)) => {
+    Launch { start, percentages: [percentage] }
+  })
+
+  first = studied(Fleet { launches, days: each(5, 9) })[0]
+  expect first.is_overtaken
+  expect (first.curve.sightings.size, first.curve.points.size) == (2, 4)
+}
+
+test "a release with no counts doesn't use up a place in the history" {
+  var fleet = after_four_usual(usual_ramp, 3)
+  fleet.launches[3].percentages = [5, 0]
+  days = fleet.censuses().filter(census => census.date != day(21))
+  releases = study(days, fleet.rollouts(), Settings { ..defaults, history: 2 })
+  expect releases[4].earlier == [releases[2].curve, releases[1].curve]
+}
+
+test "an earlier release that wasn't counted at the window's end still covers it" {
+  fleet = after_four_usual([100], 1)
+  days = fleet.censuses().filter(census => census.date.weekday() != day(3).weekday())
+  releases = study(days, fleet.rollouts(), Settings { ..defaults, window: 1 })
+  expect releases[4].comparison?.point.exposure == full_day
+}
+
 table Offer | percentage: Int {
   paused    | 0
   tiny      | 1

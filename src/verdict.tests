@@ -1,0 +1,36 @@
+import ./curve { full_day }
+import ./fixtures { day, traced }
+
+const tenth = 100_000
+
+fn beside_two(own: Curve, earlier: [(Int, Int)]) -> Verdict? {
+  compare(own, [traced(earlier), traced(earlier)], 7 * full_day, tenth)?.verdict
+}
+
+test "a gap counts once it's over three times the root of the larger number of devices" {
+  // Of 144 devices, 25% is 36, and a gap of 12.5% is 18, which is just three times its root.
+  for (total, is_clear) in [(144, false), (145, true)] {
+    low = Reading { date: day(0), share: 125_000, total }
+    high = Reading { ..low, share: 250_000 }
+    expect judge(low, level(high.share), high.share, false, tenth)
+      == if is_clear { :slow } else { :unclear }
+    expect judge(high, level(low.share), low.share, false, tenth)
+      == if is_clear { :ahead } else { :unclear }
+  }
+}
+
+fn level(share: Share) -> Band { Band { low: share, median: share, high: share } }
+
+test "a release is only held back if an earlier one had its exposure in fewer days" {
+  expect beside_two(traced([(50, 10), (50, 20)]), [(100, 40)]) == :held_back
+
+  // These took as long, but reached more devices on their second day.
+  expect beside_two(traced([(50, 10), (50, 20)]), [(10, 1), (90, 40)]) == :unclear
+}
+
+test "the floor is the low edge of the earlier releases' sure shares, leaving out a quarter" {
+  own = traced([(50, 1)])
+  earlier = [40, 10, 30, 20].map(reached => traced([(100, reached)]))
+  expect floor_at(own, own.points[0], earlier) == 100_000
+  expect floor_at(own, own.points[0], earlier[..2]) == 50_000
+}
