@@ -27,6 +27,12 @@ test "the chart has the release's points, its pause, its band and a tile for eac
   expect picture.count("<polygon") == 1 + 3  // The first two releases have no band.
 }
 
+test "each release's tile has its own verdict" {
+  picture = picture_of(after_four_usual([5, 20, 50, 100], 7, 0.1))
+  expect ["slow", "on pace", "no band"].map(label => picture.count(">{label}<")) == [1, 2, 2]
+  expect picture.contains("class='end ink slow'>slow<")
+}
+
 test "a held release has a line for the share that it was sure to reach" {
   expect picture_of(after_four_usual([20], 12)).count("class='floor'") == 1 + 1
 }

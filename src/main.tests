@@ -1,5 +1,7 @@
 // These tests run the real main on a simulated machine.
 import server/scenarios { CommandResult, read_file, run_command, write_file }
+import ./fixtures { day }
+import ./fleet { Fleet, Launch }
 
 // 2.8 and 2.9 each reach 40% in a day. 2.10 reaches half of that at 50%, and is then paused.
 const counts_file = """
@@ -58,6 +60,37 @@ test "the whole report" with scenarios {
     """
   with_tool(() => {
     expect run_command("counts log") == CommandResult { stdout: expected }
+  })
+}
+
+const readme: [u8] = embed "../README.md"
+const example_counts: [u8] = embed "../example/counts.csv"
+const example_log: [u8] = embed "../example/rollout.csv"
+
+test "the example's report begins as README.md says, and has its one slow release" with scenarios {
+  with_tool(() => {
+    write_file("counts", example_counts)
+    write_file("log", example_log)
+    lines = run_command("counts log").stdout
+    expect readme.contains(lines.lines()[..5].map(line => "    {line}\n").join(""))
+    expect lines.count("  slow  ") == 1 and lines.contains("\n2.21     slow  ")
+  })
+}
+
+test "the history decides how many releases make the band" with scenarios {
+  uptakes = [0.1, 0.3, 0.3, 0.2]
+  launches =
+    List.filled_by(4, at => Launch { start: at * 7, percentages: [100], daily_uptake: uptakes[at] })
+  fleet = Fleet { launches, days: 22 }
+  rows = fleet.censuses().flat_map(
+    counted => counted.counts.map(count => "{counted.date},{count.version},{count.devices}\n")
+  )
+  entries = fleet.log_entries().map(((number, name, value)) => "{day(number)},{name},{value}\n")
+  with_tool(() => {
+    write_file("counts", "date,version,devices\n{rows.join("")}")
+    write_file("log", "date,version,rollout\n{entries.join("")}")
+    expect run_command("counts log").stdout.starts_with("1.4 is on pace")
+    expect run_command("counts log --history 2").stdout.starts_with("1.4 is spreading slowly")
   })
 }
 

@@ -24,3 +24,16 @@ test "in a steady fleet, each forecast is the day that it then happens, or the n
     expect 0 <= time.days_between(actual, guess) <= 1
   }
 }
+
+test "a forecast is the median wait of the last eight minimums that became safe" {
+  // Everyone is on version 1 on day 0, and they all move to the next on each of these days.
+  moves: List<Int> = [1, 2, 4, 8, 16, 32, 64, 128, 256, 512]
+  names = List.filled_by(12, at => "{at + 1}")
+  counted = ([0] + moves).map(number => {
+    current = moves.count(move => move <= number)
+    census(number, List.filled_by(12, at => (names[at][..], Int(at == current))))
+  })
+
+  // The last eight waits are 2, 4, and so on up to 256 days.
+  expect for_each_version(counted, 0)[11] == :expected(day(512 + 32))
+}

@@ -178,10 +178,11 @@ test "a release with no counts doesn't use up a place in the history" {
 }
 
 test "an earlier release that wasn't counted at the window's end still covers it" {
-  fleet = after_four_usual([100], 1)
-  days = fleet.censuses().filter(census => census.date.weekday() != day(3).weekday())
-  releases = study(days, fleet.rollouts(), Settings { ..defaults, window: 1 })
-  expect releases[4].comparison?.point.exposure == full_day
+  launches = List.filled_by(3, week => Launch { start: week * 7, percentages: [100] })
+  fleet = Fleet { launches, days: 18 }
+  days = fleet.censuses().filter(census => census.date != day(3) and census.date != day(10))
+  releases = study(days, fleet.rollouts(), Settings { ..defaults, window: 4 })
+  expect releases[2].comparison?.point.exposure == 4 * full_day
 }
 
 table Offer | percentage: Int {

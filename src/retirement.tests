@@ -21,3 +21,9 @@ test "a printed share is over the allowed share exactly when the devices are" (
   printed = share.parse(wording.stranded_share(made, made.candidates[1])) else panic("a share")
   expect (printed <= allowed) == (made.suggested == 1)
 }
+
+test "a last day looks incomplete if it has under three quarters of the devices of the one before" {
+  (devices, is_short) = each((750, false), (749, true))
+  expect plan([census(0, [("1", 1_000)]), census(1, [("1", devices)])], 0).looks_incomplete()
+    == is_short
+}
