@@ -45,18 +45,28 @@ pub Version is FromText {
   fn read(text: Str) -> Version? { Version.parse(text) }
 }
 
+spec fn is_number(digits: [u8]) -> Bool {
+  digits.size > 0
+    and (every byte in digits { '0' <= byte <= '9' })
+    and value_of_digits(digits, 10) < 1 << 64
+}
+
 // Reads numbers with dots between them, as in 2.10.1 or v2.10.1.
 pub fn Version.parse(name: Str) -> Version? {
-  claim (result is not none) == every digits in numerals(name) {
-    digits.size > 0
-      and (every byte in digits { '0' <= byte <= '9' })
-      and value_of_digits(digits, 10) < 1 << 64
-  }
-
+  claim (result is not none) == every digits in numerals(name) { is_number(digits) }
   claim if result is some(version) { version.name == name }
 
   var parts = List<u64>()
-  for digits in name.trim_prefix("v").split('.') { parts.push(try digits.to_u64()) }
+  for digits in name.trim_prefix("v").split('.') {
+    invariant parts.size <= numerals(name).size
+      and _rest.remaining() == numerals(name)[parts.size..]
+    invariant every at, value in parts {
+      is_number(numerals(name)[at]) and value == value_of_digits(numerals(name)[at], 10)
+    }
+
+    parts.push(try digits.to_u64())
+  }
+
   prove parts == values_of(numerals(name))
   while parts.last() is some(0) {
     invariant without_trailing_zeros(parts) == parts_of(name)
