@@ -8,6 +8,15 @@ pub data Row { line: Int, date: time.Date, version: Version, value: Text }
 
 pub fn Row.problem(self, message: Str) -> BadLine { BadLine { line: @line, message } }
 
+pub fn text_of(contents: [u8]) -> Str {
+  claim if succeeds { result == contents }
+
+  if contents.utf8() is some(text) { return text }
+  at = contents.split('\n').list().find_where(line => line.utf8() is none)
+    else panic("a line break is never part of another character")
+  fail BadLine { line: at + 1, message: "this line isn't UTF-8 text" }
+}
+
 // The three cells that matter in one line of a file, without the spaces around them.
 pub spec data Cells { date: List<u8>, version: List<u8>, value: List<u8> }
 

@@ -53,14 +53,14 @@ Percent is FromText {
 type Failure = bad_input(Text) | write_failed(Text)
 
 fn load<T: Owned>(file: cli.File, parse: fn(Str) -> T fails BadLine) -> T {
-  text = io.read_text(file.path()) catch e { fail Failure.bad_input(e.unquoted()) }
-  parse(text) catch e {
+  contents = io.read(file.path()) catch e { fail Failure.bad_input(e.unquoted()) }
+  parse(input.text_of(contents)) catch e {
     fail Failure.bad_input("{file.text()}:{e.line}: {e.message}")
   }
 }
 
 spec fn has_read_days(options: Options, days: [Census]) -> Bool {
-  any io.read_text(path, _) returned text {
+  any io.read(path, _) returned text {
     path == options.counts.path()
       and counts.are_read_from(days, counts.lines_of(text), options.as_of)
   }
@@ -86,7 +86,7 @@ fn choose_focus(releases: [Release], wanted: Version?) -> Release? {
 }
 
 spec fn has_read_rollouts(options: Options, rollouts: [Rollout]) -> Bool {
-  any io.read_text(path, _) returned text {
+  any io.read(path, _) returned text {
     path == options.log.path() and rollout.are_read_from(rollouts, text)
   }
 }

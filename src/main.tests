@@ -164,6 +164,8 @@ test "files that can't be used are refused" with scenarios {
       == refusal("counts:1: expected the columns date, version and rollout")
     write_file("counts", "date,version,devices\n2026-01-01,x,1\n")
     expect run_command("counts log") == refusal(`counts:2: "x" isn't a version such as 2.10.1`)
+    write_file("counts", concat(["date,version,devices,note\n2026-01-01,2.9,1,caf", [0xe9], "\n"]))
+    expect run_command("counts log") == refusal("counts:2: this line isn't UTF-8 text")
     write_file("counts", "date,version,devices\n2026-01-01,2.9,0\n")
     expect run_command("counts log") == refusal("counts: no devices are counted")
   })
