@@ -100,12 +100,13 @@ fn tally(text: Str) -> Map<time.Date, Census> {
   spec var done = 0
   while rows.next() is some(row) {
     invariant 0 <= done <= lines.size and rows.remaining() == lines[done..]
+
+    // The days so far are a tally of just the lines that have been read.
     invariant all_tally(days, lines[..done])
 
     spec before = days
     add_row(edit days, row)
     proof one_more_line(before, days, lines[..done], lines[done], row)
-    prove lines[..done + 1] == lines[..done] + [lines[done]]
     spec done += 1
   }
 

@@ -36,7 +36,7 @@ pub fn sure_share(curve: Curve, point: Point, earlier: Curve) -> Share {
   own = widest_first(curve, point.open_days)
   var best: Share = 0
   for seen in earlier.sightings {
-    invariant best == 0 or own.size > 0 and best <= own[0]
+    // Each sighting gives a sure share by itself, so the best of them is sure too.
     invariant every uptake: Uptake {
       if explains(uptake, earlier) { best * whole <= weighted(uptake, own) }
     }

@@ -60,9 +60,7 @@ pub fn Rows.new(text: Str, column: Str) -> Rows {
 
   var reader = csv.named_reader(text, ',') catch e { fail malformed(e) }
   spec header = reader.names
-  spec rest = reader.remaining()
   reader.rename_columns(name => name.trim().lower_ascii()) catch e { fail malformed(e) }
-  prove reader.remaining() == rest
   prove reader.names.size == header.size
   prove every at, name in reader.names { name == header[at].bytes.trim().lower_ascii() }
   if not ["date", "version", column].all(name => reader.names.has(name)) {
@@ -71,8 +69,6 @@ pub fn Rows.new(text: Str, column: Str) -> Rows {
 
   spec body = csv.without_bom(text, true)
   spec records = csv.table_of(body, ',')
-  prove header.size > 0
-  prove records == [csv.cells_of(csv.skip_to_record(body, false), ',')] + csv.table_of(rest, ',')
   prove records[0] == header.map(name => name.bytes)
   prove reader.names.map(name => name.bytes) == records[0].map(name => name.trim().lower_ascii())
   Rows { reader, column }

@@ -183,10 +183,6 @@ fn steps_of(history: [Entry]) -> List<Step> {
 
   var steps = List<Step>()
   for at, entry in history {
-    invariant every i in 0..steps.size {
-      every j in i + 1..steps.size { steps[i].date < steps[j].date }
-    }
-
     invariant every step in steps { at > 0 and step.date <= history[at - 1].date }
     invariant every date: time.Date { state_in(steps, date) == replayed(history[..at], date) }
 

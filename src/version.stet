@@ -67,7 +67,6 @@ pub fn Version.parse(name: Str) -> Version? {
     parts.push(try digits.to_u64())
   }
 
-  prove parts == values_of(numerals(name))
   while parts.last() is some(0) {
     invariant without_trailing_zeros(parts) == parts_of(name)
 

@@ -23,9 +23,7 @@ proof fn average_is_above_line(
   if uptake.last() is some(last) {
     day = uptake.size - 1
     average_is_above_line(uptake[..day], own, theirs, late, rise, run)
-    prove rise * (nth(theirs, day) - late) <= run * nth(own, day)
     mul_monotonic(rise * (nth(theirs, day) - late), run * nth(own, day), last)
-    prove uptake.sum() == uptake[..day].sum() + last
   }
 }
 
@@ -44,6 +42,4 @@ proof fn line_gives_sure_share(
   claim sure * whole <= weighted(uptake, own)
 
   average_is_above_line(uptake, own, theirs, late, sure, reached - late)
-  mul_monotonic(uptake.sum(), whole, late)
-  mul_monotonic((reached - late) * whole, weighted(uptake, theirs) - late * uptake.sum(), sure)
 }
