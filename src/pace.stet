@@ -3,7 +3,6 @@ import time
 import ./band
 import ./census { Census, is_earliest_first }
 import ./curve { Curve, Exposure, Point, full_day }
-import ./holdback
 import ./rollout { Rollout, Step, is_oldest_first }
 import ./share { Share, whole }
 import ./uptake { Uptake, reach }

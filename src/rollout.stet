@@ -34,6 +34,13 @@ pub spec fn Rollout.offers_through(self, date: time.Date) -> [Share] {
   @offers_before(time.epoch_day(date) + 1)
 }
 
+// With this, `offers_through` misses no offer by counting from the start.
+pub spec fn Rollout.has_no_offer_before_start(self) -> Bool {
+  every date: time.Date {
+    if date < @start() { @offer_on(date) == 0 }
+  }
+}
+
 pub spec fn Rollout.offers_before(self, day: Int) -> [Share] {
   decreases day - time.epoch_day(@start())
   claim result.size <= max(day - time.epoch_day(@start()), 0)
@@ -101,6 +108,9 @@ pub spec fn follow_log(rollouts: [Rollout], entries: [Entry]) -> Bool {
 pub fn from_entries(entries: [Entry]) -> List<Rollout> {
   claim if succeeds { follow_log(result, entries) }
   claim if succeeds { is_oldest_first(result) }
+  claim if succeeds {
+    every rollout in result { rollout.has_no_offer_before_start() }
+  }
 
   var sorted = copy entries
   prove is_strict_weak_order(sorted, (a, b) => comes_before(a, b))
@@ -110,6 +120,7 @@ pub fn from_entries(entries: [Entry]) -> List<Rollout> {
   var rollouts = List<Rollout>()
   for at, history in histories {
     invariant is_oldest_first(rollouts)
+    invariant every rollout in rollouts { rollout.has_no_offer_before_start() }
     invariant every rollout in rollouts {
       every later in histories[at..] { rollout.version.parts < later[0].version.parts }
     }
@@ -155,7 +166,10 @@ fn comes_before(a: Entry, b: Entry) -> Bool {
 fn from_history(history: [Entry], entries: ProofOnly<List<Entry>>) -> Rollout? {
   proved require is_history(history, entries)
 
-  claim if succeeds and result is some(rollout) { rollout.version == history[0].version }
+  claim if succeeds and result is some(rollout) {
+    rollout.version == history[0].version and rollout.has_no_offer_before_start()
+  }
+
   claim if succeeds {
     every date: time.Date {
       says_offer(entries, history[0].version, date, result?.offer_on(date) else 0)
@@ -177,12 +191,14 @@ fn from_history(history: [Entry], entries: ProofOnly<List<Entry>>) -> Rollout? {
 fn steps_of(history: [Entry]) -> List<Step> {
   proved require is_in_order(history)
 
+  claim if succeeds { is_earliest_first(result) }
   claim if succeeds {
     every date: time.Date { state_in(result, date) == replayed(history, date) }
   }
 
   var steps = List<Step>()
   for at, entry in history {
+    invariant is_earliest_first(steps)
     invariant every step in steps { at > 0 and step.date <= history[at - 1].date }
     invariant every date: time.Date { state_in(steps, date) == replayed(history[..at], date) }
 

@@ -7,6 +7,12 @@ spec fn State.offer(self) -> Int {
   if @is_paused { 0 } else { @percentage }
 }
 
+spec fn is_earliest_first(steps: [Step]) -> Bool {
+  every i in 0..steps.size {
+    every j in i + 1..steps.size { steps[i].date < steps[j].date }
+  }
+}
+
 spec fn state_in(steps: [Step], date: time.Date) -> State {
   last = steps.last() else return State { percentage: 0, is_paused: false }
   if last.date <= date {
