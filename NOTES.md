@@ -3,13 +3,15 @@
 ## Open questions
 - **What is "similar exposure"?** The spec doesn't say. Here it's days of rollout, weighted by the percentage, so two days at 50% equal one at 100%. A paused day adds nothing.
 - **Is a release that was slow before its pause still slow?** Here it is. It keeps the verdict of its last unpaused day, and the pause is shown beside it.
+- **Is it better to miss a slow release than to blame one unfairly?** Here it is, since the spec says never. Only devices that are still on an earlier release count toward the sure share, so it stops growing soon after that release's successor is out. A mildly slow release can therefore read "slow" in its first week and "unclear" after it.
+- **Is a release slow if a slow one replaces it at the same percentage?** Here it can be. Its curve goes on, and the share on it or newer then grows at the newer one's pace.
 - **Which day's devices does the minimum version protect?** Here, those of the latest day in the counts. A device that wasn't counted that day isn't seen.
 - **What share may be stranded?** The spec gives no number, so it's an option, and 1% by default.
 
 ## Rules that must always hold
 1. Versions are ordered by their numeric parts, so 2.10 follows 2.9.
-2. A release is never called slow because users moved to a newer one.
-3. A release is never called slow because its rollout was paused, or was held at a low percentage.
+2. A release is never called slow because users moved to a newer one, whether from it or from the releases that it's compared with.
+3. A release is never called slow because its rollout was paused, or was held at a low percentage, whichever day updates peak on and however the store draws each release's group.
 4. The suggested minimum version strands no more than the allowed share, and no newer one would do.
 5. Input that can't be understood is refused with its line, and never skipped or guessed at.
 
