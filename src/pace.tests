@@ -71,6 +71,12 @@ test "a paused release isn't blamed for the slow one that replaces it" {
   expect releases[4..].map(release => release.comparison?.verdict) == [some(:on_pace), some(:slow)]
 }
 
+test "a release isn't blamed for a slow one that replaces it at the same percentage" {
+  var fleet = after_four_usual([100], each(2..=7))
+  fleet.launches.push(Launch { start: 29, percentages: [100], daily_uptake: 0.05 })
+  expect fifth_verdict(fleet) != :slow
+}
+
 test "log lines after the last count change nothing" {
   var fleet = after_four_usual(usual_ramp, 2)
   fleet.launches.push(Launch { start: 30, percentages: [100] })
