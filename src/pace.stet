@@ -39,12 +39,19 @@ pub spec fn is_no_faster(rollout: Rollout, uptake: [Share], days: [Census]) -> B
   }
 }
 
-// On some unpaused day, the share on this release or newer was more than the margin below what its
-// rollout reaches with this uptake.
-pub spec fn is_slower(rollout: Rollout, uptake: [Share], days: [Census], margin: Share) -> Bool {
+// On some day before anything interrupted it, the share on this release or newer was more than the
+// margin below what its rollout reaches with this uptake.
+pub spec fn is_slower(
+  rollout: Rollout,
+  rollouts: [Rollout],
+  uptake: [Share],
+  days: [Census],
+  margin: Share,
+) -> Bool {
   any day in days {
     day.total > 0
       and rollout.offer_on(day.date) > 0
+      and rollout.is_uninterrupted(rollouts, day.date)
       and day.adoption_of(rollout.version) * whole
         < reach(uptake, rollout.offers_through(day.date)) * (whole - margin)
   }
@@ -62,7 +69,7 @@ pub spec fn is_truly_slow(
     if every other in rollouts {
       if other.start() < rollout.start() { is_no_faster(other, uptake, days) }
     } {
-      is_slower(rollout, uptake, days, margin)
+      is_slower(rollout, rollouts, uptake, days, margin)
     }
   }
 }

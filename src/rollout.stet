@@ -50,6 +50,17 @@ pub spec fn Rollout.offers_before(self, day: Int) -> [Share] {
   if offer > 0 { @offers_before(day - 1) + [offer] } else { @offers_before(day - 1) }
 }
 
+// From its start through this date, no newer release was on offer.
+pub spec fn Rollout.is_uninterrupted(self, rollouts: [Rollout], through: time.Date) -> Bool {
+  every date: time.Date {
+    if @start() <= date <= through {
+      every newer in rollouts {
+        if @version.parts < newer.version.parts { newer.offer_on(date) == 0 }
+      }
+    }
+  }
+}
+
 // Returns the first day on which a newer release was offered to more devices. From then on, the
 // share on this release or newer tells of that rollout, and not of this one.
 pub fn Rollout.overtaken_on(self, newer: Rollout) -> time.Date? {
