@@ -116,6 +116,17 @@ test "the margin decides how far below the band is slow" with scenarios {
   })
 }
 
+test "the report says when a release that fell behind was interrupted" with scenarios {
+  with_tool(() => {
+    write_file("counts", counts_file.replace("2.10,2000", "2.10,1400"))
+    write_file("log", "{log_file}\n2026-01-15,2.11,10\n")
+    lines = run_command("counts log --release 2.10").stdout.lines().map(line => "{line}")
+    expect lines[0] == "2.10 is below the band, but a newer release may be why."
+    expect lines[5]
+      == "  It wasn't found slow before 2026-01-15, when a newer release was on offer."
+  })
+}
+
 test "a log with no release to judge still gives a minimum" with scenarios {
   (rows, opening) = each(
     ("", "No rollout in the log had started by 2026-01-19.\n\nSuggested minimum: 2.8."),

@@ -3,7 +3,7 @@ import time
 import ./band
 import ./census { Census, is_earliest_first }
 import ./curve { Curve, Exposure, Point, full_day }
-import ./rollout { Rollout, Step, is_oldest_first }
+import ./rollout { Rollout, Step, is_before, is_oldest_first }
 import ./share { Share, whole }
 import ./uptake { Uptake, reach }
 import ./verdict { Comparison }
@@ -23,6 +23,7 @@ pub data Release {
   rollout: Rollout,
   step: Step,  // The state of the rollout on the last counted day.
   is_overtaken: Bool,
+  interrupted: time.Date?,
   curve: Curve,
   earlier: List<Curve>,  // The curves that make its band.
   comparison: Comparison?,
@@ -88,8 +89,13 @@ pub fn study(days: [Census], rollouts: [Rollout], settings: Settings) -> List<Re
     rollouts.has(release.rollout)
       and release.curve.follows(release.rollout, days)
       and are_before(release.earlier, result[..at], release.rollout.start())
-      and release.comparison
-        == verdict.compare(release.curve, release.earlier, settings.max_exposure(), settings.margin)
+      and release.comparison == verdict.assess(
+        release.curve,
+        release.earlier,
+        settings.max_exposure(),
+        settings.margin,
+        release.interrupted,
+      )
   }
 
   claim every release in result {
@@ -120,17 +126,27 @@ pub fn study(days: [Census], rollouts: [Rollout], settings: Settings) -> List<Re
     // The curve goes on past the window, so that later releases can be compared right up to it.
     traced = curve.trace(rollout, days, overtaken, joined, 2 * settings.max_exposure())
     earlier = earlier_curves(releases, rollout.start(), settings)
-    comparison = verdict.compare(traced, earlier, settings.max_exposure(), settings.margin)
+    interrupted = rollout.interrupted_on(rollouts)
+    comparison =
+      verdict.assess(traced, earlier, settings.max_exposure(), settings.margin, interrupted)
     release = Release {
       rollout,
       step,
       is_overtaken: overtaken is some(date) and date <= today,
+      interrupted,
       curve: traced,
       earlier,
       comparison,
     }
 
-    proof slow_is_truly_slow(release, releases, rollouts, days, settings.margin)
+    spec before = verdict.compare(
+      release.curve,
+      release.earlier,
+      settings.max_exposure(),
+      settings.margin,
+      interrupted,
+    )
+    proof slow_is_truly_slow(release, before, releases, rollouts, days, settings.margin)
     releases.push(release)
   }
 
@@ -139,6 +155,7 @@ pub fn study(days: [Census], rollouts: [Rollout], settings: Settings) -> List<Re
 
 proof fn slow_is_truly_slow(
   release: Release,
+  before: Comparison?,
   older: [Release],
   rollouts: [Rollout],
   days: [Census],
@@ -150,8 +167,10 @@ proof fn slow_is_truly_slow(
     rollouts.has(each.rollout) and each.curve.follows(each.rollout, days)
   }
 
-  require if release.comparison is some(found) and found.verdict is :slow {
-    release.curve.points.has(found.point)
+  require if release.is_slow() {
+    before is some(found)
+      and release.curve.points.has(found.point)
+      and release.rollout.is_uninterrupted(rollouts, found.point.reading.date)
       and found.point.reading.share * whole < found.floor * (whole - margin)
       and verdict.is_sure(
         found.floor,

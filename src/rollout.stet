@@ -61,6 +61,34 @@ pub spec fn Rollout.is_uninterrupted(self, rollouts: [Rollout], through: time.Da
   }
 }
 
+// Returns the first day, from its start, on which a newer release was on offer. Devices then take
+// that one in its place, so the share on this release or newer no longer shows just its own pace.
+pub fn Rollout.interrupted_on(self, rollouts: [Rollout]) -> time.Date? {
+  claim every date: time.Date {
+    if is_before(date, result) { @is_uninterrupted(rollouts, date) }
+  }
+
+  rollouts
+    .filter_map(other => {
+      if @version.is_older_than(other.version) { other.first_offer_from(@start()) } else { none }
+    })
+    .min()
+}
+
+// With no end, every date is before it.
+pub fn is_before(date: time.Date, end: time.Date?) -> Bool {
+  end is not some(first) or date < first
+}
+
+fn Rollout.first_offer_from(self, from: time.Date) -> time.Date? {
+  claim if result is some(first) { from <= first and @offer_on(first) > 0 }
+  claim every date: time.Date {
+    if from <= date and is_before(date, result) { @offer_on(date) == 0 }
+  }
+
+  @steps.map(step => max(step.date, from)).filter(date => @offer_on(date) > 0).min()
+}
+
 // Returns the first day on which a newer release was offered to more devices. From then on, the
 // share on this release or newer tells of that rollout, and not of this one.
 pub fn Rollout.overtaken_on(self, newer: Rollout) -> time.Date? {

@@ -92,6 +92,22 @@ test "a release is joined when a newer one is on offer while it's short of 100%"
   expect rollouts[0].joined_on(rollouts[1]) == joined
 }
 
+test "a release is interrupted on its first day that a newer one is on offer" {
+  (entries, interrupted) = each(
+    ([(3, "3", "1"), (5, "2", "100"), (6, "2", "0")], some(day(3))),
+    ([(-2, "2", "1"), (2, "2", "0"), (4, "2", "5")], some(day(0))),
+    ([(-2, "2", "1"), (-1, "2", "pause"), (4, "2", "resume")], some(day(4))),
+    ([(-2, "2", "1"), (-1, "2", "5"), (0, "2", "0")], none),
+  )
+  rollouts = log([(0, "1", "100")] + entries)
+  expect rollouts[0].interrupted_on(rollouts) == interrupted
+}
+
+test "an older release doesn't interrupt a newer one" {
+  rollouts = log([(0, "2.10", "5"), (3, "2.9", "100")])
+  expect rollouts[1].interrupted_on(rollouts) is none
+}
+
 test "a bad row is refused with its line" {
   (row, message) = each(
     ("2026-01-03,2.9,101", `"101" isn't pause, resume or a percentage from 0 to 100`),

@@ -18,6 +18,7 @@ polyline { fill: none; stroke-linejoin: round }
 .pause { fill: #111827 }
 .slow { color: #c81e1e }
 .held_back { color: #7e22ce }
+.interrupted { color: #b45309 }
 .unclear { color: #57606f }
 .on_pace { color: #1d4ed8 }
 .ahead { color: #15803d }

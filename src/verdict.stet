@@ -1,14 +1,17 @@
 // Judges one release against earlier ones. It sees only curves, so it can't see a paused day.
+import time
 import ./band { Band }
 import ./census { Devices }
 import ./curve { Curve, Exposure, Point, Reading }
 import ./holdback
+import ./rollout { is_before }
 import ./share { Share, whole }
 import ./uptake { Uptake, reach }
 
 pub table Verdict | label: Str {
   slow            | "slow"
   held_back       | "held back"
+  interrupted     | "interrupted"
   unclear         | "unclear"
   on_pace         | "on pace"
   ahead           | "ahead"
@@ -26,9 +29,47 @@ pub spec fn is_sure(floor: Share, offers: [Share], earlier: [Curve]) -> Bool {
   }
 }
 
-// Judges the release at its latest point within `window` that has a band.
-pub fn compare(curve: Curve, earlier: [Curve], window: Exposure, margin: Share) -> Comparison? {
-  claim if result is some(found) { curve.points.has(found.point) }
+// Judges the release at its latest point. An interruption may be why it fell behind, so it's only
+// called slow if it was already slow before that.
+pub fn assess(
+  curve: Curve,
+  earlier: [Curve],
+  window: Exposure,
+  margin: Share,
+  interrupted: time.Date?,
+) -> Comparison? {
+  // A release that's slow both then and now is never let off.
+  claim (result?.verdict == :slow)
+    == (compare(curve, earlier, window, margin)?.verdict == :slow
+      and compare(curve, earlier, window, margin, interrupted)?.verdict == :slow)
+
+  // It changes nothing but a verdict of slow.
+  claim result == compare(curve, earlier, window, margin)
+    or result is some(found)
+      and found.verdict is :interrupted
+      and compare(curve, earlier, window, margin) == Comparison { ..found, verdict: :slow }
+
+  latest = try compare(curve, earlier, window, margin)
+  if latest.verdict is :slow
+      and compare(curve, earlier, window, margin, interrupted)?.verdict != :slow {
+    return Comparison { ..latest, verdict: :interrupted }
+  }
+
+  latest
+}
+
+// Compares the release at its latest point that's within `window`, is before `end` and has a band.
+pub fn compare(
+  curve: Curve,
+  earlier: [Curve],
+  window: Exposure,
+  margin: Share,
+  end: time.Date? = none,
+) -> Comparison? {
+  claim if result is some(found) {
+    curve.points.has(found.point) and is_before(found.point.reading.date, end)
+  }
+
   claim if result is some(found) and found.verdict is :slow {
     found.point.reading.share * whole < min(found.band.low, found.floor) * (whole - margin)
   }
@@ -44,7 +85,9 @@ pub fn compare(curve: Curve, earlier: [Curve], window: Exposure, margin: Share) 
 
   // No later point in the window has a band, and if there's no verdict, none has.
   claim every at, point in curve.points {
-    if point.exposure <= window and band.at_exposure(earlier, point.exposure) is not none {
+    if point.exposure <= window
+        and is_before(point.reading.date, end)
+        and band.at_exposure(earlier, point.exposure) is not none {
       result is some(found) and curve.points[at..].has(found.point)
     }
   }
@@ -57,7 +100,7 @@ pub fn compare(curve: Curve, earlier: [Curve], window: Exposure, margin: Share) 
   }
 
   for point in reverse curve.points {
-    if point.exposure > window { continue }
+    if point.exposure > window or not is_before(point.reading.date, end) { continue }
     usual = band.at_exposure(earlier, point.exposure) else continue
     floor = floor_at(curve, point, earlier) else panic("the same releases made a band")
     was_held = earlier.any(peer => holdback.was_opened_sooner(peer, point))
