@@ -36,6 +36,31 @@ test "a pause of any length, on any day, changes only the date of the verdict" {
   expect late.point.reading == curve.Reading { ..plain.point.reading, date: day(33 + length) }
 }
 
+// Three releases go straight to 100%. The third's log is `lines`, whose days count from its start.
+fn verdict_with_log(percentages: [Int], lines: [(Int, Str)]) -> Verdict? {
+  usual = List.filled_by(2, week => Launch { start: week * 7, percentages: [100] })
+  fleet = Fleet {
+    launches: usual + [Launch { start: 14, percentages }],
+    days: 14 + percentages.size,
+  }
+
+  own = lines.map(((number, value)) => (14 + number, "1.3", value))
+  rollouts = fixtures.log([(0, "1.1", "100"), (7, "1.2", "100")] + own)
+  study(fleet.censuses(), rollouts, defaults)[2].comparison?.verdict
+}
+
+test "a release isn't slow for a pause that ended on the day that it began" {
+  expect verdict_with_log([100, 30], [(0, "100"), (1, "pause"), (1, "resume")]) != :slow
+}
+
+test "a release isn't slow for a pause that lasted for most of the day that it was resumed" {
+  expect verdict_with_log([100, 0, 30], [(0, "100"), (1, "pause"), (2, "resume")]) != :slow
+}
+
+test "a release isn't slow for a pause that a log with its newest line first hides" {
+  expect verdict_with_log([50, 0, 0], [(1, "pause"), (1, "100"), (0, "50")]) != :slow
+}
+
 test "a release isn't slow when a newer one takes its users the next day" {
   var fleet = after_four_usual([100], 7)
   fleet.launches.push(Launch { start: 29, percentages: [100] })
