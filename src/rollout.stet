@@ -11,7 +11,9 @@ import ./version { Version }
 pub data Step { date: time.Date, percentage: Share, is_paused: Bool }
 
 // The steps are in order, with one for a day at most. The first is the day that it was released.
-pub data Rollout { version: Version, steps: List<Step> } where steps.size > 0
+// `pauses` has the date of each pause line, even if a later line replaces it for that day.
+pub data Rollout { version: Version, steps: List<Step>, pauses: List<time.Date> }
+  where steps.size > 0
 
 pub fn Rollout.start(self) -> time.Date { @steps[0].date }
 
@@ -50,11 +52,12 @@ pub spec fn Rollout.offers_before(self, day: Int) -> [Share] {
   if offer > 0 { @offers_before(day - 1) + [offer] } else { @offers_before(day - 1) }
 }
 
-// From its start through this date, no newer release was on offer.
+// From its start through this date, it was never paused or at 0%, and no newer release was on
+// offer.
 pub spec fn Rollout.is_uninterrupted(self, rollouts: [Rollout], through: time.Date) -> Bool {
   every date: time.Date {
     if @start() <= date <= through {
-      every newer in rollouts {
+      @offer_on(date) > 0 and not @pauses.has(date) and every newer in rollouts {
         if @version.parts < newer.version.parts { newer.offer_on(date) == 0 }
       }
     }
@@ -130,10 +133,17 @@ pub spec fn is_oldest_first(rollouts: [Rollout]) -> Bool {
   }
 }
 
-// Each rollout has the log's offer on every date, and any other version was never offered.
+spec fn Rollout.has_pauses_of(self, entries: [Entry]) -> Bool {
+  every entry in entries {
+    if entry.version.parts == @version.parts and entry.change is :pause { @pauses.has(entry.date) }
+  }
+}
+
+// Each rollout has the log's pauses, and its offer on every date. Any other version was never
+// offered.
 pub spec fn follow_log(rollouts: [Rollout], entries: [Entry]) -> Bool {
   (every rollout in rollouts {
-    every date: time.Date {
+    rollout.has_pauses_of(entries) and every date: time.Date {
       says_offer(entries, rollout.version, date, rollout.offer_on(date))
     }
   })
@@ -159,6 +169,7 @@ pub fn from_entries(entries: [Entry]) -> List<Rollout> {
   var rollouts = List<Rollout>()
   for at, history in histories {
     invariant is_oldest_first(rollouts)
+    invariant every rollout in rollouts { rollout.has_pauses_of(entries) }
     invariant every rollout in rollouts { rollout.has_no_offer_before_start() }
     invariant every rollout in rollouts {
       every later in histories[at..] { rollout.version.parts < later[0].version.parts }
@@ -206,7 +217,9 @@ fn from_history(history: [Entry], entries: ProofOnly<List<Entry>>) -> Rollout? {
   proved require is_history(history, entries)
 
   claim if succeeds and result is some(rollout) {
-    rollout.version == history[0].version and rollout.has_no_offer_before_start()
+    rollout.version == history[0].version
+      and rollout.has_no_offer_before_start()
+      and rollout.has_pauses_of(entries)
   }
 
   claim if succeeds {
@@ -224,7 +237,8 @@ fn from_history(history: [Entry], entries: ProofOnly<List<Entry>>) -> Rollout? {
 
   first = try steps.find_where(step => step.percentage > 0)
   prove every date: time.Date { offer_in(steps[first..], date) == offer_in(steps, date) }
-  Rollout { version: history[0].version, steps: steps[first..] }
+  pauses = history.filter(entry => entry.change is :pause).map(entry => entry.date)
+  Rollout { version: history[0].version, steps: steps[first..], pauses }
 }
 
 fn steps_of(history: [Entry]) -> List<Step> {
