@@ -121,9 +121,9 @@ test "the report says when a release that fell behind was interrupted" with scen
     write_file("counts", counts_file.replace("2.10,2000", "2.10,1400"))
     write_file("log", "{log_file}\n2026-01-15,2.11,10\n")
     lines = run_command("counts log --release 2.10").stdout.lines().map(line => "{line}")
-    expect lines[0] == "2.10 is below the band, but a newer release may be why."
+    expect lines[0] == "2.10 is below the band, but a pause or a newer release may be why."
     expect lines[5]
-      == "  It wasn't found slow before 2026-01-15, when a newer release was on offer."
+      == "  It wasn't found slow before 2026-01-15, when it was paused or a newer one was on offer."
   })
 }
 

@@ -64,18 +64,31 @@ pub spec fn Rollout.is_uninterrupted(self, rollouts: [Rollout], through: time.Da
   }
 }
 
-// Returns the first day, from its start, on which a newer release was on offer. Devices then take
-// that one in its place, so the share on this release or newer no longer shows just its own pace.
+// Returns the first day, from its start, on which it was stopped or a newer release was on offer.
+// From then on, its curve may show more than its own pace. A pause can take part of a day that
+// counts as open, and devices take a newer release in this one's place.
 pub fn Rollout.interrupted_on(self, rollouts: [Rollout]) -> time.Date? {
   claim every date: time.Date {
     if is_before(date, result) { @is_uninterrupted(rollouts, date) }
   }
 
-  rollouts
-    .filter_map(other => {
-      if @version.is_older_than(other.version) { other.first_offer_from(@start()) } else { none }
-    })
-    .min()
+  replaced = rollouts.filter_map(other => {
+    if @version.is_older_than(other.version) { other.first_offer_from(@start()) } else { none }
+  })
+
+  (replaced + @stops()).min()
+}
+
+// The dates, from its start, on which it was paused or went back to 0%.
+fn Rollout.stops(self) -> List<time.Date> {
+  claim every date: time.Date {
+    if @start() <= date and (@offer_on(date) == 0 or @pauses.has(date)) {
+      result.any(stop => stop <= date)
+    }
+  }
+
+  closed = @steps.filter(step => step.is_paused or step.percentage == 0).map(step => step.date)
+  closed + @pauses.filter(date => date >= @start())
 }
 
 // With no end, every date is before it.

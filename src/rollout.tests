@@ -103,6 +103,16 @@ test "a release is interrupted on its first day that a newer one is on offer" {
   expect rollouts[0].interrupted_on(rollouts) == interrupted
 }
 
+test "a release is interrupted by its first pause or return to 0%, once it has started" {
+  (entries, interrupted) = each(
+    ([(0, "1", "5"), (2, "1", "pause"), (2, "1", "resume")], some(day(2))),
+    ([(0, "1", "5"), (3, "1", "0"), (4, "1", "pause")], some(day(3))),
+    ([(-2, "1", "0"), (-1, "1", "pause"), (0, "1", "5")], none),
+  )
+  rollouts = log(entries)
+  expect rollouts[0].interrupted_on(rollouts) == interrupted
+}
+
 test "an older release doesn't interrupt a newer one" {
   rollouts = log([(0, "2.10", "5"), (3, "2.9", "100")])
   expect rollouts[1].interrupted_on(rollouts) is none

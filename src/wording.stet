@@ -18,7 +18,7 @@ pub fn headline(release: Release, settings: Settings) -> Text {
   match comparison.verdict {
     :slow => "{version} is spreading slowly"
     :held_back => "{version} was held back, with no sign that it's slow"
-    :interrupted => "{version} is below the band, but a newer release may be why"
+    :interrupted => "{version} is below the band, but a pause or a newer release may be why"
     :unclear => "{version} is outside the band, but it's too soon to say why"
     :on_pace => "{version} is on pace for its rollout"
     :ahead => "{version} is ahead of earlier releases"
@@ -46,7 +46,9 @@ pub fn evidence(release: Release, settings: Settings) -> List<Text> {
 
   sentences.push("Its rollout has been {rollout_state(release)} since {release.step.date}.")
   if release.comparison?.verdict == :interrupted and release.interrupted is some(date) {
-    sentences.push("It wasn't found slow before {date}, when a newer release was on offer.")
+    sentences.push(
+      "It wasn't found slow before {date}, when it was paused or a newer one was on offer."
+    )
   } else if release.is_overtaken {
     sentences.push("A newer release has overtaken it.")
   }
