@@ -123,6 +123,16 @@ test "a release that's left at a low percentage is held back, unless it's slow a
   expect fifth_verdict(after_four_usual(held, each(3, 8, 14), 0.1)) == :slow
 }
 
+test "a release on the usual ramp isn't held back because one earlier release skipped the ramp" {
+  launches = List.filled_by(9, week => Launch {
+    start: week * 7,
+    percentages: if week == 3 { [100] } else { usual_ramp },
+    daily_uptake: if week == 8 { 0.2 } else { 0.3 },
+  })
+
+  expect studied(Fleet { launches, days: 56 + 9 })[8].comparison?.verdict == :unclear
+}
+
 test "a release that's opened up after a long hold isn't slow while it catches up" {
   opened = List.filled(20, 10) + [100]
   expect fifth_verdict(after_four_usual(opened, each(21, 22))) == :held_back
