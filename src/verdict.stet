@@ -29,6 +29,14 @@ pub spec fn is_sure(floor: Share, offers: [Share], earlier: [Curve]) -> Bool {
   }
 }
 
+// The earlier release had the same offers up to this point, and got more than the margin further.
+spec fn is_ahead_on_same_offers(peer: Curve, curve: Curve, point: Point, margin: Share) -> Bool {
+  point.open_days <= min(peer.offers.size, curve.offers.size)
+    and peer.offers[..point.open_days] == curve.offers[..point.open_days]
+    and peer.share_at(point.exposure) is some(theirs)
+    and point.reading.share * whole < theirs * (whole - margin)
+}
+
 // Judges the release at its latest point. An interruption may be why it fell behind, so it's only
 // called slow if it was already slow before that.
 pub fn assess(
@@ -81,6 +89,13 @@ pub fn compare(
         and is_more_than_chance(found.point.reading.share, bar, found.point.reading.total) {
       found.verdict is :slow
     }
+  }
+
+  // Its rollout is no excuse if over a quarter of the earlier releases did better with the same
+  // one.
+  claim if result is some(found) and found.verdict is :held_back {
+    earlier.count(peer => is_ahead_on_same_offers(peer, curve, found.point, margin))
+      <= earlier.size / 4
   }
 
   // No later point in the window has a band, and if there's no verdict, none has.
