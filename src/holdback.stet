@@ -103,5 +103,9 @@ fn scaled(reached: Share, theirs: [Share], own: [Share]) -> Share {
 
 // Returns whether `earlier` had the exposure of this point in fewer unpaused days.
 pub fn was_opened_sooner(earlier: Curve, point: Point) -> Bool {
+  claim if result and 1 <= point.open_days <= earlier.offers.size {
+    earlier.offers[..point.open_days].sum() > point.exposure
+  }
+
   earlier.offers.first_items(point.open_days - 1).sum(offer => offer) >= point.exposure
 }

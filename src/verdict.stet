@@ -118,7 +118,7 @@ pub fn compare(
     if point.exposure > window or not is_before(point.reading.date, end) { continue }
     usual = band.at_exposure(earlier, point.exposure) else continue
     floor = floor_at(curve, point, earlier) else panic("the same releases made a band")
-    was_held = earlier.any(peer => holdback.was_opened_sooner(peer, point))
+    was_held = is_held_back(curve, point, earlier, margin)
     verdict = judge(point.reading, usual, floor, was_held, margin)
     return Comparison { point, band: usual, floor, verdict }
   }
@@ -136,6 +136,30 @@ pub fn floor_at(curve: Curve, point: Point, earlier: [Curve]) -> Share? {
 
   peers = earlier.filter(peer => peer.share_at(point.exposure) is not none)
   band.middle_half(peers.map(peer => holdback.sure_share(curve, point, peer)))?.low
+}
+
+// A later opening doesn't explain the gap to a release that wasn't opened any sooner. As in the
+// band, a quarter of the earlier releases may be odd ones.
+fn is_held_back(curve: Curve, point: Point, earlier: [Curve], margin: Share) -> Bool {
+  proved require curve.points.has(point)
+
+  claim if result {
+    earlier.count(peer => is_ahead_on_same_offers(peer, curve, point, margin)) <= earlier.size / 4
+  }
+
+  prove every peer in earlier {
+    if is_ahead_on_same_offers(peer, curve, point, margin) {
+      not holdback.was_opened_sooner(peer, point)
+    }
+  }
+
+  unexplained = earlier.count(peer => {
+    peer.share_at(point.exposure) is some(theirs)
+      and falls_short(point.reading.share, theirs, margin)
+      and not holdback.was_opened_sooner(peer, point)
+  })
+
+  unexplained <= earlier.count(peer => peer.share_at(point.exposure) is not none) / 4
 }
 
 fn judge(reading: Reading, usual: Band, floor: Share, was_held: Bool, margin: Share) -> Verdict {

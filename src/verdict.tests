@@ -28,6 +28,20 @@ test "a release is only held back if an earlier one had its exposure in fewer da
   expect beside_two(traced([(50, 10), (50, 20)]), [(10, 1), (90, 40)]) == :unclear
 }
 
+test "a release isn't held back if over a quarter of the earlier ones did better, opened no sooner" {
+  own = traced([(50, 10), (50, 20)])
+  (sooner, same_days) = (traced([(100, 40)]), traced([(10, 1), (90, 40)]))
+  (count, expected) = each((2, Verdict.held_back), (3, Verdict.unclear))
+  earlier = List.filled(8 - count, sooner) + List.filled(count, same_days)
+  expect compare(own, earlier, 7 * full_day, tenth)?.verdict == expected
+}
+
+test "a release is still held back beside ones that were held as long, and did no better" {
+  own = traced([(50, 10), (50, 20)])
+  earlier = List.filled(6, traced([(100, 40)])) + [own, own, traced([(10, 1), (90, 40)])]
+  expect compare(own, earlier, 7 * full_day, tenth)?.verdict == :held_back
+}
+
 test "the floor is the low edge of the earlier releases' sure shares, leaving out a quarter" {
   own = traced([(50, 1)])
   earlier = [40, 10, 30, 20].map(reached => traced([(100, reached)]))
