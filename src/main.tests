@@ -145,6 +145,16 @@ test "a last day that looks incomplete is pointed out" with scenarios {
   })
 }
 
+test "a last day that lacks the lines for old versions is pointed out" with scenarios {
+  with_tool(() => {
+    write_file("counts", "{counts_file}\n2026-01-20,2.10,2000\n2026-01-20,2.9,7800\n")
+    ran = run_command("counts log -o chart.svg")
+    expect ran.stdout.contains("Suggested minimum: 2.9. It strands 0 devices")
+    expect ran.stdout.contains("use --as-of")
+    expect (read_file("chart.svg") else panic("no chart")).contains("use --as-of")
+  })
+}
+
 test "a count on the calendar's last day is accepted" with scenarios {
   with_tool(() => {
     write_file("counts", "date,version,devices\n9999-12-31,1,5\n")
