@@ -27,3 +27,23 @@ test "a last day looks incomplete if it has under three quarters of the devices 
   expect plan([census(0, [("1", 1_000)]), census(1, [("1", devices)])], 0).looks_incomplete()
     == is_short
 }
+
+data Line { devices: u8, is_lost: Bool }
+
+test "whichever of the last day's lines are lost, the minimum is still safe or there's a warning" (
+  lines: [Line; 5],
+  allowed: Share,
+) {
+  names = ["2.8", "2.9", "2.10", "2.11", "2.12"]
+  full = List.filled_by(5, at => (names[at], Int(lines[at].devices) + 1))
+  kept =
+    full.filter(((name, _)) => not lines[names.find(name) else panic("it's one of them")].is_lost)
+  if kept.is_empty() { return }
+
+  // No device has updated since the day before, so that day is the truth.
+  truth = census(0, full)
+  made = plan([truth, census(1, kept)], allowed)
+  stranded = truth.stranded_by(made.candidates[made.suggested].version)
+  expect stranded * whole <= allowed * truth.total or wording.caution(made) is not none
+  if kept == full { expect wording.caution(made) is none }
+}
