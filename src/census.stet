@@ -53,6 +53,15 @@ fn Census.position_of(self, version: Version) -> Size {
   @counts.partition_point(count => count.version.is_older_than(version))
 }
 
+// Returns how many of these devices are on versions that `later` has no count for, not even 0.
+pub fn Census.unlisted_in(self, later: Census) -> Devices {
+  @counts.sum(count => if later.has(count.version) { 0 } else { count.devices })
+}
+
+fn Census.has(self, version: Version) -> Bool {
+  @counts.get(@position_of(version)) is some(count) and count.version.is_same_as(version)
+}
+
 // Returns how many devices would be locked out if `minimum` were the oldest supported version.
 pub fn Census.stranded_by(self, minimum: Version) -> Devices {
   claim result == older_than(@counts, minimum)

@@ -150,7 +150,7 @@ test "a last day that lacks the lines for old versions is pointed out" with scen
     write_file("counts", "{counts_file}\n2026-01-20,2.10,2000\n2026-01-20,2.9,7800\n")
     ran = run_command("counts log -o chart.svg")
     expect ran.stdout.contains("Suggested minimum: 2.9. It strands 0 devices")
-    expect ran.stdout.contains("use --as-of")
+    expect ran.stdout.contains("2026-01-20 has no lines for versions that had 200 devices.")
     expect (read_file("chart.svg") else panic("no chart")).contains("use --as-of")
   })
 }

@@ -13,6 +13,7 @@ pub data Plan {
   date: time.Date,
   total: Devices,
   previous_total: Devices?,
+  unlisted: Devices,  // What the versions with no line on `date` had on the counted day before.
   allowed: Share,
   candidates: List<Candidate>,  // Oldest first.
   suggested: Size,              // A position in `candidates`.
@@ -50,6 +51,7 @@ pub fn plan(days: [Census], allowed: Share) -> Plan {
     date: today.date,
     total: today.total,
     previous_total: days.get(days.size - 2)?.total,
+    unlisted: days.get(days.size - 2)?.unlisted_in(today) else 0,
     allowed,
     candidates,
     suggested: today.minimum(allowed),
@@ -99,4 +101,10 @@ pub proof fn plan_is_right_for_the_file(
 // An export that's taken early in a day has only the keenest users, who are on newer versions.
 pub fn Plan.looks_incomplete(self) -> Bool {
   @previous_total is some(previous) and @total * 4 < previous * 3
+}
+
+// An export that's cut short can lose whole versions, and far fewer devices than would show in the
+// total. This asks whether the suggested minimum would be unsafe if it stranded those too.
+pub fn Plan.lacks_lines_that_matter(self) -> Bool {
+  (@candidates[@suggested].stranded + @unlisted) * whole > @allowed * (@total + @unlisted)
 }

@@ -47,3 +47,9 @@ test "whichever of the last day's lines are lost, the minimum is still safe or t
   expect stranded * whole <= allowed * truth.total or wording.caution(made) is not none
   if kept == full { expect wording.caution(made) is none }
 }
+
+test "a version that dies out is no reason for a warning, if it's within the allowed share or says 0" {
+  before = census(0, [("1", 10), ("2", 990)])
+  expect wording.caution(plan([before, census(1, [("2", 990)])], 10_000)) is none
+  expect wording.caution(plan([before, census(1, [("1", 0), ("2", 990)])], 0)) is none
+}

@@ -90,8 +90,15 @@ pub fn advice(plan: Plan) -> Text {
 }
 
 pub fn caution(plan: Plan) -> Text? {
-  if not plan.looks_incomplete() { return none }
-  "Far fewer devices were counted on {plan.date} than before. If it's incomplete, use --as-of."
+  reason: Text = if plan.looks_incomplete() {
+    "Far fewer devices were counted on {plan.date} than before"
+  } else if plan.lacks_lines_that_matter() {
+    "{plan.date} has no lines for versions that had {plan.unlisted.with_noun("device")}"
+  } else {
+    return none
+  }
+
+  "{reason}. If it's incomplete, use --as-of."
 }
 
 pub fn outlook(candidate: Candidate) -> Text {
