@@ -162,6 +162,13 @@ test "a slow release is found even if it skips the usual ramp" {
   expect fifth_verdict(after_four_usual([100], each(2..8), 0.12)) == :slow
 }
 
+test "a slow release is still found after a higher version was tried and pulled" {
+  fleet = after_four_usual(usual_ramp, 7, 0.05)
+  pulled = fixtures.log([(-30, "2.0", "5"), (-28, "2.0", "pause")])
+  expect study(fleet.censuses(), fleet.rollouts() + pulled, defaults)[4].comparison?.verdict
+    == :slow
+}
+
 test "a release isn't slow beside ones that were lifted by the devices their successors reached" {
   launches = List.filled_by(4, week => Launch { start: week * 7, percentages: [50] })
   fleet = Fleet { launches, days: 21 + each(1..=14), draw: 1, is_prompted_anew: each(false, true) }
