@@ -288,3 +288,16 @@ test "if devices update at one pace, no schedule of holds, pauses and newer rele
     expect comparison.floor <= comparison.point.reading.share + 2
   }
 }
+
+test "whatever a higher version did before it was pulled, later releases are judged the same" (
+  schedule: Schedule,
+  is_paused: Bool,
+  uptake: Tenths,
+) {
+  offers = percentages(schedule).map(percentage => "{percentage}")
+    + [if is_paused { "pause" } else { "0" }]
+  first = 1 - schedule.gap - (offers.size - 1)
+  pulled = fixtures.log(List.filled_by(offers.size, at => (first + at, "2.0", offers[at][..])))
+  fleet = after_four_usual(usual_ramp, 7, F64(uptake) / 10.0)
+  expect study(fleet.censuses(), fleet.rollouts() + pulled, defaults)[..5] == studied(fleet)
+}
