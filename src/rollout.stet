@@ -116,9 +116,12 @@ pub fn Rollout.overtaken_on(self, newer: Rollout) -> time.Date? {
 }
 
 // Returns the first day on which a newer release may have been offered to a device that this one
-// wasn't. A store can draw a new group for each release, so that's any day short of 100%.
+// wasn't. A store can draw a new group for each release, so that's any day of this rollout
+// that's short of 100%.
 pub fn Rollout.joined_on(self, newer: Rollout) -> time.Date? {
-  @changes(newer).filter(date => newer.offer_on(date) > 0 and @offer_on(date) < whole).min()
+  @changes(newer)
+    .filter(date => date >= @start() and newer.offer_on(date) > 0 and @offer_on(date) < whole)
+    .min()
 }
 
 fn Rollout.changes(self, other: Rollout) -> List<time.Date> {

@@ -85,7 +85,8 @@ test "a release is joined when a newer one is on offer while it's short of 100%"
   (entries, joined) = each(
     ([(0, "1", "50"), (3, "2", "1"), (4, "1", "100")], some(day(3))),
     ([(0, "1", "100"), (3, "2", "1"), (5, "1", "pause")], some(day(5))),
-    ([(0, "1", "100"), (-2, "2", "1"), (-1, "2", "pause")], some(day(-2))),
+    ([(0, "1", "50"), (-2, "2", "1"), (1, "2", "pause")], some(day(0))),
+    ([(0, "1", "100"), (-2, "2", "1"), (-1, "2", "pause")], none),
     ([(0, "1", "50"), (3, "2", "1"), (3, "1", "100")], none),
   )
   rollouts = log(entries)
