@@ -19,6 +19,16 @@ test "a gap counts once it's over three times the root of the larger number of d
   }
 }
 
+test "a release is ahead once it's more than the margin above the band" {
+  (share, margin, expected) = each(
+    (330_000, tenth, Verdict.on_pace),
+    (330_001, tenth, Verdict.ahead),
+    (480_000, 5 * tenth, Verdict.ahead),
+  )
+  reading = Reading { date: day(0), share, total: 1_000_000 }
+  expect judge(reading, level(300_000), 0, false, margin) == expected
+}
+
 fn level(share: Share) -> Band { Band { low: share, median: share, high: share } }
 
 test "a release is only held back if an earlier one had its exposure in fewer days" {
