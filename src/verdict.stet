@@ -91,6 +91,14 @@ pub fn compare(
     }
   }
 
+  // It's on pace exactly if it's within the margin of the band, on either side.
+  claim if result is some(found) {
+    (found.verdict is :on_pace)
+      == (found.band.low * (whole - margin)
+        <= found.point.reading.share * whole
+        <= found.band.high * (whole + margin))
+  }
+
   // Its rollout is no excuse if over a quarter of the earlier releases did better with the same
   // one.
   claim if result is some(found) and found.verdict is :held_back {
