@@ -179,7 +179,7 @@ fn judge(reading: Reading, usual: Band, floor: Share, was_held: Bool, margin: Sh
     }
 
     if is_more_than_chance(seen, bar, reading.total) { :slow } else { :unclear }
-  } else if falls_short(usual.high, seen, margin) {
+  } else if seen * whole > usual.high * (whole + margin) {
     if is_more_than_chance(usual.high, seen, reading.total) { :ahead } else { :unclear }
   } else {
     :on_pace
