@@ -37,3 +37,13 @@ test "a forecast is the median wait of the last eight minimums that became safe"
   // The last eight waits are 2, 4, and so on up to 256 days.
   expect for_each_version(counted, 0)[11] == :expected(day(512 + 32))
 }
+
+test "a minimum isn't expected to be safe before an older one is" {
+  // 2 and 3 took 20 days from 60%, and were never counted lower. 4 and 5 took two days from 0%.
+  counted = [
+    census(0, [("1", 40), ("3", 60)]),
+    census(18, [("1", 20), ("3", 80)]),
+    census(20, [("2", 0), ("3", 0), ("4", 0), ("5", 30), ("6", 60), ("7", 10)]),
+  ]
+  expect for_each_version(counted, 0)[4..] == [:expected(day(40)), :expected(day(40))]
+}
