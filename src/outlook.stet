@@ -14,6 +14,13 @@ const max_precedents = 8
 pub fn for_each_version(days: [Census], allowed: Share) -> List<Outlook> {
   require days.size > 0
 
+  // A newer minimum strands all that an older one does, so it can't be safe any sooner.
+  claim every at, newer in result {
+    every older in result[..at] {
+      if older is :expected(first) and newer is :expected(second) { first <= second }
+    }
+  }
+
   var outlooks = List<Outlook>(), precedents = List<Precedent>()
   for count in days[days.size - 1].counts {
     first = first_safe_day(days, count.version, allowed)
