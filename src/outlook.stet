@@ -22,15 +22,23 @@ pub fn for_each_version(days: [Census], allowed: Share) -> List<Outlook> {
   }
 
   var outlooks = List<Outlook>(), precedents = List<Precedent>()
+  var soonest = days[days.size - 1].date
   for count in days[days.size - 1].counts {
+    invariant every older in outlooks {
+      if older is :expected(date) { date <= soonest }
+    }
+
     first = first_safe_day(days, count.version, allowed)
     if first == 0 {
       outlooks.push(:safe_throughout)
     } else if first < days.size {
       outlooks.push(:safe_since(days[first].date))
       precedents.push(Precedent { version: count.version, first_safe_day: first })
+    } else if forecast(days, count.version, precedents.last_items(max_precedents)) is some(date) {
+      soonest = max(soonest, date)
+      outlooks.push(:expected(soonest))
     } else {
-      outlooks.push(forecast(days, count.version, precedents.last_items(max_precedents)))
+      outlooks.push(:unknown)
     }
   }
 
@@ -57,7 +65,7 @@ fn first_safe_day(days: [Census], minimum: Version, allowed: Share) -> Size {
 // The last devices leave a version far more slowly than the first, so a trend would promise too
 // much. This asks how long older versions took to become safe, from the share that this strands
 // now.
-fn forecast(days: [Census], version: Version, precedents: [Precedent]) -> Outlook {
+fn forecast(days: [Census], version: Version, precedents: [Precedent]) -> time.Date? {
   today = days[days.size - 1]
   now = today.adoption_of(version)
   waits = precedents.filter_map(precedent => {
@@ -66,6 +74,6 @@ fn forecast(days: [Census], version: Version, precedents: [Precedent]) -> Outloo
     time.days_between(alike.date, days[precedent.first_safe_day].date)
   })
 
-  if waits.size < min_precedents { return :unknown }
-  :expected(today.date.plus_days(waits.sorted()[waits.size / 2]) else return :unknown)
+  if waits.size < min_precedents { return none }
+  today.date.plus_days(waits.sorted()[waits.size / 2])
 }
