@@ -33,6 +33,11 @@ test "each release's tile has its own verdict" {
   expect picture.contains("class='end ink slow'>slow<")
 }
 
+test "an unclear release isn't said to need more time, since its window may be long past" {
+  expect picture_of(after_four_usual([5, 20, 50, 100], 40, 0.2))
+    .contains(">1.5 is outside the band, for no clear reason<")
+}
+
 test "a held release has a line for the share that it was sure to reach" {
   expect picture_of(after_four_usual([20], 12)).count("class='floor'") == 1 + 1
 }
