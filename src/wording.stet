@@ -19,7 +19,7 @@ pub fn headline(release: Release, settings: Settings) -> Text {
     :slow => "{version} is spreading slowly"
     :held_back => "{version} was held back, with no sign that it's slow"
     :interrupted => "{version} is below the band, but a pause or a newer release may be why"
-    :unclear => "{version} is outside the band, but it's too soon to say why"
+    :unclear => "{version} is outside the band, for no clear reason"
     :on_pace => "{version} is on pace for its rollout"
     :ahead => "{version} is ahead of earlier releases"
   }
