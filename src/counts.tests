@@ -55,4 +55,5 @@ expect parse("date,version\n") fails BadLine {
   message: "expected the columns date, version and devices",
 }
 
+expect parse("\n\ndate,version\n") fails BadLine { line: 3, .. }
 expect parse("") fails BadLine { line: 1, .. }
