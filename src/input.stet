@@ -64,7 +64,7 @@ pub fn Rows.new(text: Str, column: Str) -> Rows {
   prove reader.names.size == header.size
   prove every at, name in reader.names { name == header[at].bytes.trim().lower_ascii() }
   if not ["date", "version", column].all(name => reader.names.has(name)) {
-    fail BadLine { line: 1, message: "expected the columns date, version and {column}" }
+    fail BadLine { line: reader.line, message: "expected the columns date, version and {column}" }
   }
 
   spec body = csv.without_bom(text, true)
