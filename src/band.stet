@@ -17,6 +17,14 @@ pub fn at_exposure(earlier: [Curve], exposure: Exposure) -> Band? {
       and earlier.any(curve => curve.share_at(exposure) == band.high)
   }
 
+  // At most a quarter of them are beyond each edge.
+  spec shares = earlier.filter_map(curve => curve.share_at(exposure))
+
+  claim if result is some(band) {
+    shares.count(share => share < band.low) <= shares.size / 4
+      and shares.count(share => share > band.high) <= shares.size / 4
+  }
+
   middle_half(earlier.filter_map(curve => curve.share_at(exposure)))
 }
 

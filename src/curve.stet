@@ -102,7 +102,9 @@ pub fn trace(
     if rollout.start() <= census.date and rollout.offer_on(census.date) > 0 {
       result.points.any(point => point.reading.date == census.date)
         or (overtaken is some(end) and end <= census.date)
-        or result.exposure >= enough
+        or result.exposure >= enough and any end: time.Date {
+          end <= census.date and result.offers == rollout.offers_before(time.epoch_day(end))
+        }
     }
   }
 

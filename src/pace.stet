@@ -98,6 +98,13 @@ pub fn study(days: [Census], rollouts: [Rollout], settings: Settings) -> List<Re
       )
   }
 
+  // So a slow release was slow before any pause or newer release, even if no uptake fits the fleet.
+  claim every release in result {
+    every date: time.Date {
+      if is_before(date, release.interrupted) { release.rollout.is_uninterrupted(rollouts, date) }
+    }
+  }
+
   claim every release in result {
     if release.is_slow() {
       is_truly_slow(release.rollout, rollouts, days, settings.margin)
