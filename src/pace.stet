@@ -23,7 +23,7 @@ pub data Release {
   rollout: Rollout,
   step: Step,  // The state of the rollout on the last counted day.
   is_overtaken: Bool,
-  interrupted: time.Date?,
+  interrupted: time.Date?,  // When it was first stopped, or a newer release was on offer.
   curve: Curve,
   earlier: List<Curve>,  // The curves that make its band.
   comparison: Comparison?,

@@ -1,4 +1,4 @@
-// Judges one release against earlier ones. It sees only curves, so it can't see a paused day.
+// Judges one release against earlier ones, by curves, which have no paused days.
 import time
 import ./band { Band }
 import ./census { Devices }
