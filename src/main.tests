@@ -209,3 +209,74 @@ test "the chart never replaces an input, and a failure to save it is reported" w
     expect run_command("counts log -o missing/chart.svg").exit_code == 3
   })
 }
+
+// 1.1 and 1.2 each reach 50% in a day at 100%, and 80% in two. The fifth day has 90,000 devices
+// that are left for a test to put on 1.2 and newer.
+const five_days = """
+  date,version,devices
+  2027-01-01,1.0,50000
+  2027-01-01,1.1,50000
+  2027-01-02,1.0,20000
+  2027-01-02,1.1,80000
+  2027-01-03,1.0,10000
+  2027-01-03,1.1,40000
+  2027-01-03,1.2,50000
+  2027-01-04,1.0,500
+  2027-01-04,1.1,19500
+  2027-01-04,1.2,80000
+  2027-01-05,1.0,500
+  2027-01-05,1.1,9500
+
+  """
+
+const two_releases = "date,version,rollout\n2027-01-01,1.1,100\n2027-01-03,1.2,100\n"
+
+// What 1.3 reaches in a day at 20%, at the usual pace.
+const usual_fifth_day = "2027-01-05,1.2,80000\n2027-01-05,1.3,10000\n"
+
+const on_pace_report = """
+  1.3 is on pace for its rollout.
+    On 2027-01-05, 10.0% of devices were on it or newer, after 0.20 days of exposure.
+    Earlier releases had 10.0% to 10.0% at that exposure.
+    Its rollout has been at 20% since 2027-01-05.
+
+  Release  Verdict  Rollout  As of       Exposure  On it or newer  Band
+  1.3      on pace  at 20%   2027-01-05      0.20           10.0%  10.0% to 10.0%
+  1.2      no band  at 100%  2027-01-05      3.00           90.0%
+  1.1      no band  at 100%  2027-01-05      5.00           99.5%
+
+  Suggested minimum: 1.1. It strands 500 devices (0.50%), and 1% is allowed.
+
+  Minimum  Strands   Share  Safe
+  1.3       90,000  90.00%  not yet
+  1.2       10,000  10.00%  not yet
+  1.1          500   0.50%  since 2027-01-04      suggested
+  1.0            0   0.00%  on every counted day
+
+  """
+
+fn with_five_days(more_counts: Str, log: Str, scene: fn()) {
+  with_tool(() => {
+    write_file("counts", five_days + more_counts)
+    write_file("log", log)
+    scene()
+  })
+}
+
+test "a newest-first log is refused if two lines for one day differ" with scenarios {
+  log = """
+    date,version,rollout
+    2027-01-05,1.3,20
+    2027-01-05,1.3,100
+    2027-01-03,1.2,100
+    2027-01-01,1.1,100
+    """
+  with_five_days(usual_fifth_day, log, () => {
+    expect run_command("counts log") == refusal(
+      "log:3: 1.3 has different lines for 2027-01-05, and the dates run backward. "
+        + "Put the lines in the order that they happened"
+    )
+    write_file("log", log.replace("1.3,100", "1.3,20%"))
+    expect run_command("counts log") == CommandResult { stdout: on_pace_report }
+  })
+}
