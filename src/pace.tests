@@ -301,3 +301,29 @@ test "whatever a higher version did before it was pulled, later releases are jud
   fleet = after_four_usual(usual_ramp, 7, F64(uptake) / 10.0)
   expect study(fleet.censuses(), fleet.rollouts() + pulled, defaults)[..5] == studied(fleet)
 }
+
+type Week = Int where 0 <= it <= 4
+
+fn verdicts_with(days: [Census], lines: [Text]) -> List<Verdict?> {
+  rollouts = rollout.parse("date,version,rollout\n{lines.join("")}")
+  study(days, rollouts, defaults).map(release => release.comparison?.verdict)
+}
+
+test "a log in date order gives the same verdicts upside down, or is refused" (
+  changes: List<(Week, Gap, Offer)>,
+  uptake: Tenths,
+) {
+  fleet = after_four_usual(usual_ramp, 7, F64(uptake) / 10.0)
+  var entries = fleet.log_entries()
+  for (week, gap, offer) in changes {
+    value: Text = if offer is :paused { "pause" } else { "{offer.percentage}%" }
+    entries.push((week * 7 + gap - 1, "1.{week + 1}", value))
+  }
+
+  entries.sort_by(entry => entry.0)
+  lines = entries.map(((number, name, value)) => "{day(number)},{name},{value}\n")
+  days = fleet.censuses()
+  expected = verdicts_with(days, lines)
+  turned = verdicts_with(days, lines.reversed()) catch _ { return }
+  expect turned == expected
+}
