@@ -5,7 +5,7 @@
 - **Is a release that was slow before its pause still slow?** Here it is. It keeps the verdict of its last unpaused day, and the pause is shown beside it.
 - **Is it better to miss a slow release than to blame one unfairly?** Here it is, since the spec says never. Only devices that are still on an earlier release count toward the sure share, so it stops growing soon after that release's successor is out. A mildly slow release can therefore read "slow" in its first week and "unclear" after it.
 - **Is a release slow if it only fell behind after a pause, or after a newer one was out?** Here it isn't, however far it falls. It reads "interrupted", with its figures. The alternative is to call it slow, and sometimes blame it for the pause or the successor.
-- **Should the log have times of day?** Here a line holds for its whole day. A release that's launched or widened in the evening can read "slow" on that day, if the earlier ones went out in the morning. A log that runs backward is misread on a day with two lines.
+- **Should the log have times of day?** Here a line holds for its whole day. A release that's launched or widened in the evening can read "slow" on that day, if the earlier ones went out in the morning.
 - **Does a newer version ever stay on offer beside the weekly releases, such as 3.0 at 1%?** Here none of those releases can then be called slow, and a pause ends their curves. Leaving that version out of the log avoids it.
 - **Do devices get releases outside the log?** Here they're taken not to. A release can read "slow" if the earlier ones went to beta testers and it didn't, or if a slow hotfix that isn't logged replaces it.
 - **Which day's devices does the minimum version protect?** Here, those of the latest day in the counts. A device that wasn't counted that day isn't seen. The warnings only look one counted day back, so they miss a gap that lasts for two.
@@ -17,6 +17,7 @@
 3. A release is never called slow because its rollout was paused, or was held at a low percentage, whichever day updates peak on and however the store draws each release's group.
 4. The suggested minimum version strands no more than the allowed share, and no newer one would do.
 5. Input that can't be understood is refused with its line, and never skipped or guessed at.
+6. Turning a log upside down, if it's in date order and has two dates or more, never changes a verdict. The verdicts are the same, or it's refused.
 
 ## Other rules
 - A version is numbers with dots, and may begin with a v. 2.9 and 2.9.0 are one version. A suffix such as -beta is refused.
@@ -24,6 +25,7 @@
 - A day with no devices at all is treated as not counted, and a version that's missing on a counted day has none.
 - If the last day has under three quarters of the devices of the one before, the report and the chart warn that it may be incomplete. They also do if it has no line for versions that the day before had, and the minimum would be unsafe if it stranded their devices too.
 - If a version has several log lines on one day, the last in the file holds for the whole day. A pause line interrupts the release even so. A percentage ends a pause. A pause or resume before any percentage is refused.
+- Where lines run backward, the refusal names the first line in the file that differs from one above it for its version and day, even if that's after `--as-of`. 20 and 20% say the same, and so do pause and paused.
 - A release starts on its first day above 0%. Log lines after the last counted day have no effect, and a version that isn't in the log has no curve.
 - A release's curve ends for good when a newer one is offered to more devices, which includes any that's open while it's paused. It has no curve if a newer one was already offered as widely when it started. It's then shown as overtaken.
 - A band only uses releases that have a lower version and started earlier. With two or three of them, it's their whole range.

@@ -22,9 +22,13 @@ pub fn census(number: Int, counts: [(Str, Int)]) -> Census {
 }
 
 // Each entry is a day's number, a version and what the log says.
-pub fn log(entries: [(Int, Str, Str)]) -> List<Rollout> {
+pub fn log_text(entries: [(Int, Str, Str)]) -> Text {
   lines = entries.map(((number, name, value)) => "{day(number)},{name},{value}\n")
-  rollout.parse("date,version,rollout\n{lines.join("")}") catch _ { panic("not a log") }
+  "date,version,rollout\n{lines.join("")}"
+}
+
+pub fn log(entries: [(Int, Str, Str)]) -> List<Rollout> {
+  rollout.parse(log_text(entries)) catch _ { panic("not a log") }
 }
 
 // Each day has an offer, and the share that was then on the release. Both are percentages.

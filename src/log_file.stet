@@ -96,6 +96,50 @@ pub fn parse(text: Str) -> List<Entry> {
   entries
 }
 
+// Of a day's lines for a version, the last holds. Where the dates run backward, it could as well be
+// the earliest, so this refuses the first line that differs from one above it.
+pub fn check_order(entries: [Entry]) {
+  // Nothing in a newest-first log that's accepted depends on the order of a day's lines.
+  claim if succeeds and runs_backward(entries) {
+    every entry in entries {
+      every other in entries {
+        if entry.version.parts == other.version.parts and entry.date == other.date {
+          entry.change == other.change
+        }
+      }
+    }
+  }
+
+  is_all_backward = runs_backward(entries)
+  var backward = entries.group_by(entry => entry.version.parts)
+  backward.retain((_, history) => runs_backward(history))
+
+  var first_changes = Map<(List<u64>, time.Date), Change>()
+  for at, entry in entries {
+    invariant if is_all_backward {
+      every done in entries[..at] {
+        first_changes.get((done.version.parts, done.date)) == done.change
+      }
+    }
+
+    if not is_all_backward and not backward.has(entry.version.parts) { continue }
+    first = first_changes.get_or_insert((entry.version.parts, entry.date), entry.change)
+    if entry.change != first {
+      fail input.BadLine {
+        line: entry.line,
+        message: "{entry.version} has different lines for {entry.date}, and the dates run "
+          + "backward. Put the lines in the order that they happened",
+      }
+    }
+  }
+}
+
+// The dates fall at least once, and never rise.
+fn runs_backward(entries: [Entry]) -> Bool {
+  dates = entries.map(entry => entry.date)
+  not dates.is_sorted() and dates.reversed().is_sorted()
+}
+
 fn parse_change(text: Str) -> Change? {
   match text.lower_ascii() {
     "pause" | "paused" => :pause

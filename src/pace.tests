@@ -1,5 +1,6 @@
 import ./fixtures { day }
 import ./fleet { Fleet, Launch, after_four_usual, usual_ramp }
+import ./input { BadLine }
 import ./verdict { Verdict }
 
 const defaults = Settings { history: 8, window: 7, margin: 100_000 }
@@ -58,7 +59,12 @@ test "a release isn't slow for a pause that lasted for most of the day that it w
 }
 
 test "a release isn't slow for a pause that a log with its newest line first hides" {
-  expect verdict_with_log([50, 0, 0], [(1, "pause"), (1, "100"), (0, "50")]) != :slow
+  newest_first = [(15, "1.3", "pause"), (15, "1.3", "100"), (14, "1.3", "50")]
+  text = fixtures.log_text([(0, "1.1", "100"), (7, "1.2", "100")] + newest_first)
+  expect rollout.parse(text) fails BadLine { line: 5, .. }
+
+  // With a later line at the end, the dates don't run backward, so the log is accepted.
+  expect verdict_with_log([50, 0, 0], [(1, "pause"), (1, "100"), (0, "50"), (9, "resume")]) != :slow
 }
 
 test "a release isn't slow when a newer one takes its users the next day" {

@@ -140,6 +140,7 @@ pub fn parse(text: Str) -> List<Rollout> {
   claim if succeeds { are_read_from(result, text) and is_oldest_first(result) }
 
   entries = log_file.parse(text)
+  log_file.check_order(entries)
   from_entries(entries)
 }
 
