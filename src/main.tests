@@ -280,3 +280,29 @@ test "a newest-first log is refused if two lines for one day differ" with scenar
     expect run_command("counts log") == CommandResult { stdout: on_pace_report }
   })
 }
+
+test "a mistyped version that's above all the counts is pointed out" with scenarios {
+  expected = """
+    1.30 has no counts to judge it by.
+      Its rollout has been at 20% since 2027-01-05.
+      The counts have nothing as new as 1.30. Check line 4 of the log.
+
+    Release  Verdict    Rollout  As of       Exposure  On it or newer  Band
+    1.30     no counts  at 20%
+    1.2      no band    at 100%  2027-01-05      3.00           90.0%
+    1.1      no band    at 100%  2027-01-05      5.00           99.5%
+
+    """
+  with_five_days(usual_fifth_day, "{two_releases}2027-01-05,1.30,20\n", () => {
+    expect run_command("counts log").stdout.starts_with(expected)
+  })
+}
+
+test "a release whose only line has 0 devices can still be slow" with scenarios {
+  fifth_day = "2027-01-05,1.2,90000\n2027-01-05,1.3,0\n"
+  with_five_days(fifth_day, "{two_releases}2027-01-05,1.3,20\n", () => {
+    printed = run_command("counts log").stdout
+    expect printed.starts_with("1.3 is spreading slowly.\n  On 2027-01-05, 0.00% of devices")
+    expect not printed.contains("Check line")
+  })
+}
