@@ -7,6 +7,7 @@ import ./rollout { Rollout, Step, is_before, is_oldest_first }
 import ./share { Share, whole }
 import ./uptake { Uptake, reach }
 import ./verdict { Comparison }
+import ./version { Version }
 
 pub type History = Int where it >= band.min_releases, "must be at least 2"
 pub type Window = Int where 1 <= it <= 3650, "must be from 1 to 3650"
@@ -75,6 +76,13 @@ pub spec fn is_truly_slow(
   }
 }
 
+// Some day has a line for this version or a newer one, even if it's for 0 devices.
+spec fn is_in_counts(version: Version, days: [Census]) -> Bool {
+  any day in days {
+    any count in day.counts { version.parts <= count.version.parts }
+  }
+}
+
 // Returns the releases that had started by the last of `days`, oldest version first.
 pub fn study(days: [Census], rollouts: [Rollout], settings: Settings) -> List<Release> {
   require days.size > 0
@@ -108,6 +116,13 @@ pub fn study(days: [Census], rollouts: [Rollout], settings: Settings) -> List<Re
   claim every release in result {
     if release.is_slow() {
       is_truly_slow(release.rollout, rollouts, days, settings.margin)
+    }
+  }
+
+  // A release that's newer than anything in the counts has no verdict, so it's never slow.
+  claim every release in result {
+    if not is_in_counts(release.rollout.version, days) {
+      release.curve.points.is_empty() and release.comparison is none
     }
   }
 
