@@ -18,6 +18,7 @@
 4. The suggested minimum version strands no more than the allowed share, and no newer one would do.
 5. Input that can't be understood is refused with its line, and never skipped or guessed at.
 6. Turning a log upside down, if it's in date order and has two dates or more, never changes a verdict. The verdicts are the same, or it's refused.
+7. A release that's newer than anything in the counts is never called slow.
 
 ## Other rules
 - A version is numbers with dots, and may begin with a v. 2.9 and 2.9.0 are one version. A suffix such as -beta is refused.
@@ -28,6 +29,7 @@
 - Where lines run backward, the refusal names the first line in the file that differs from one above it for its version and day, even if that's after `--as-of`. 20 and 20% say the same, and so do pause and paused.
 - A release starts on its first day above 0%. Log lines after the last counted day have no effect, and a version that isn't in the log has no curve.
 - A release's curve ends for good when a newer one is offered to more devices, which includes any that's open while it's paused. It has no curve if a newer one was already offered as widely when it started. It's then shown as overtaken.
+- A release that's newer than anything in the counts still overtakes and interrupts lower ones, as the log says. A line on a day with no devices at all doesn't put it in the counts.
 - A band only uses releases that have a lower version and started earlier. With two or three of them, it's their whole range.
 - The share that a release was sure to reach comes only from the devices on each earlier release itself. It uses the days from its start until a newer release was on offer while that one was short of 100%, and none on which it had more devices than it was offered to.
 - A release isn't held back if over a quarter of the earlier ones did better by more than the margin without being opened sooner.

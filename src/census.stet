@@ -62,6 +62,13 @@ fn Census.has(self, version: Version) -> Bool {
   @counts.get(@position_of(version)) is some(count) and count.version.is_same_as(version)
 }
 
+// A count of 0 devices is enough.
+pub fn Census.has_as_new_as(self, version: Version) -> Bool {
+  claim result == any count in @counts { version.parts <= count.version.parts }
+
+  @counts.last() is some(newest) and not newest.version.is_older_than(version)
+}
+
 // Returns how many devices would be locked out if `minimum` were the oldest supported version.
 pub fn Census.stranded_by(self, minimum: Version) -> Devices {
   claim result == older_than(@counts, minimum)

@@ -1,4 +1,5 @@
 // The whole picture.
+import ./focus { Focus }
 import ./pace { Release, Settings }
 import ./pace_panel
 import ./retirement { Plan }
@@ -6,9 +7,9 @@ import ./stranding_panel
 import ./svg { Panel }
 import ./wording
 
-pub fn draw(releases: [Release], focus: Release?, settings: Settings, plan: Plan) -> Text {
-  first = if focus is some(release) {
-    pace_panel.draw(releases, release, settings, plan.date)
+pub fn draw(releases: [Release], focus: Focus?, settings: Settings, plan: Plan) -> Text {
+  first = if focus is some(chosen) {
+    pace_panel.draw(releases, chosen, settings, plan.date)
   } else {
     Panel {
       shapes: [svg.label(0.0, 16.0, "heading", wording.no_releases(plan))],

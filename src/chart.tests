@@ -10,7 +10,7 @@ const defaults = Settings { history: 8, window: 7, margin: 100_000 }
 fn picture_of(fleet: Fleet) -> Text {
   days = fleet.censuses()
   releases = pace.study(days, fleet.rollouts(), defaults)
-  draw(releases, releases.last(), defaults, retirement.plan(days, 10_000))
+  draw(releases, Focus.choose(releases, none), defaults, retirement.plan(days, 10_000))
 }
 
 test "the chart has the release's points, its pause, its band and a tile for each release" {
@@ -69,7 +69,28 @@ test "any counts and log that are accepted give a report, and a chart that's ins
   settings = Settings { ..defaults, window }
   releases = pace.study(days, rollout.parse("date,version,rollout\n{logged.join("")}"), settings)
   plan = retirement.plan(days, allowed)
-  expect report.write(releases, releases.last(), settings, plan).contains("Suggested minimum")
-  picture = draw(releases, releases.last(), settings, plan)
+  expect report.write(releases, Focus.choose(releases, none), settings, plan)
+    .contains("Suggested minimum")
+  picture = draw(releases, Focus.choose(releases, none), settings, plan)
   expect not ["NaN", "inf", "'-", ",-"].any(word => picture.contains(word))
+}
+
+// How far down its panel the first label with these words is.
+fn y_of(picture: Str, words: Str) -> Int {
+  label = picture.lines().first_where(line => line.starts_with("<text") and line.contains(words))
+    else panic("no such label")
+  label.split('\'').get(3)?.to_int() else panic("it has no y")
+}
+
+test "a warning pushes the rest of the panel down, and is wrapped if it's too wide" {
+  (typo, drop) = each(("15", 18), ("20260129.123456789.123456789.123456789.123456789.1", 36))
+  fleet = after_four_usual([50], 3, 0.1)
+  days = fleet.censuses()
+  releases = pace.study(days, fleet.rollouts() + fixtures.log([(30, typo, "100")]), defaults)
+  focus = Focus.choose(releases, fixtures.version("1.5"))
+  picture = draw(releases, focus, defaults, retirement.plan(days, 10_000))
+  expect y_of(picture, "A newer release has overtaken it.") == 112
+  below = ["log.", "Share of devices on", "This release", "Each release against", ">no counts<"]
+  expect below.map(words => y_of(picture, words) - drop) == [112, 138, 494, 528, 554]
+  expect picture.contains(" height=\"{812 + drop}\" ")
 }

@@ -6,6 +6,7 @@ import time
 import ./census { Census }
 import ./chart
 import ./counts
+import ./focus { Focus }
 import ./input { BadLine }
 import ./pace { History, Release, Settings, Window }
 import ./report
@@ -79,10 +80,13 @@ fn load_days(options: Options) -> List<Census> {
   days
 }
 
-fn choose_focus(releases: [Release], wanted: Version?) -> Release? {
-  version = wanted else return releases.last()
-  releases.first_where(release => release.rollout.version.is_same_as(version))
-    else fail Failure.bad_input("--release: no rollout of {version} had started by the last count")
+fn choose_focus(releases: [Release], wanted: Version?) -> Focus? {
+  focus = Focus.choose(releases, wanted)
+  if focus is none and wanted is some(version) {
+    fail Failure.bad_input("--release: no rollout of {version} had started by the last count")
+  }
+
+  focus
 }
 
 spec fn has_read_rollouts(options: Options, rollouts: [Rollout]) -> Bool {
@@ -99,10 +103,11 @@ fn load_rollouts(options: Options) -> List<Rollout> {
   load(options.log, rollout.parse)
 }
 
-spec fn were_found(releases: [Release], focus: Release?, plan: Plan) -> Bool {
+spec fn were_found(releases: [Release], focus: Focus?, plan: Plan) -> Bool {
   (any pace.study returned found { found == releases })
     and (any retirement.plan returned found { found == plan })
-    and (focus is not some(release) or releases.has(release))
+    and (any Focus.choose returned found { found == focus })
+    and (focus is not some(chosen) or releases.has(chosen.release))
 }
 
 fn run(options: Options) {

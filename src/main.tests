@@ -306,3 +306,37 @@ test "a release whose only line has 0 devices can still be slow" with scenarios 
     expect not printed.contains("Check line")
   })
 }
+
+// The report's first paragraph ends with these lines, and the chart has each of them.
+fn expect_closing_lines(options: Str, lines: [Str]) {
+  printed = run_command("counts log -o chart.svg {options}").stdout
+  expect printed.cut_text("\n\n").0.ends_with(lines.map(line => "\n  {line}").join(""))
+  picture = (read_file("chart.svg") else panic("no chart")).replace("&#39;", "'")
+  for line in lines { expect picture.contains(">{line}</text>") }
+}
+
+test "the warning names the highest uncounted release and its first line in the file"
+    with scenarios {
+  typos = "2027-01-05,1.40,0\n2027-01-05,1.30,20\n2027-01-04,1.40,1\n2027-01-06,1.50,20\n"
+  with_five_days(usual_fifth_day, "{two_releases}\n{typos}", () => {
+    warning = "The counts have nothing as new as 1.40. Check line 5 of the log."
+    expect_closing_lines(each("", "--release 1.1", "--release 1.30"), [warning])
+    printed = run_command("counts log").stdout
+    expect printed.count("Check line") == 1 and printed.count("  no counts  ") == 2
+  })
+}
+
+test "a release's line can be on any counted day up to --as-of" with scenarios {
+  (line, options, is_counted) = each(
+    ("2027-01-01,1.30,0", "", true),
+    ("2027-01-05,2,0", "", true),
+    ("2027-01-06,1.30,1\n2027-01-06,1.2,99999", "", true),
+    ("2027-01-06,1.30,1", "--as-of 2027-01-05", false),
+    ("2027-01-06,1.30,0", "", false),  // A day with no devices isn't counted.
+  )
+  with_five_days("{usual_fifth_day}{line}\n", "{two_releases}2027-01-05,1.30,20\n", () => {
+    printed = run_command("counts log {options}").stdout
+    expect printed.starts_with(if is_counted { "1.30 is spreading" } else { "1.30 has no counts" })
+    expect printed.contains("Check line 4") == not is_counted
+  })
+}

@@ -22,7 +22,8 @@ pub fn Settings.max_exposure(self) -> Exposure { @window * full_day }
 
 pub data Release {
   rollout: Rollout,
-  step: Step,  // The state of the rollout on the last counted day.
+  step: Step,        // The state of the rollout on the last counted day.
+  is_counted: Bool,  // The counts have a line for it, or for a newer version.
   is_overtaken: Bool,
   interrupted: time.Date?,  // When it was first stopped, or a newer release was on offer.
   curve: Curve,
@@ -121,9 +122,8 @@ pub fn study(days: [Census], rollouts: [Rollout], settings: Settings) -> List<Re
 
   // A release that's newer than anything in the counts has no verdict, so it's never slow.
   claim every release in result {
-    if not is_in_counts(release.rollout.version, days) {
-      release.curve.points.is_empty() and release.comparison is none
-    }
+    release.is_counted == is_in_counts(release.rollout.version, days)
+      and (release.is_counted or release.curve.points.is_empty() and release.comparison is none)
   }
 
   today = days[days.size - 1].date
@@ -145,8 +145,15 @@ pub fn study(days: [Census], rollouts: [Rollout], settings: Settings) -> List<Re
     overtaken = rollouts[at + 1..].filter_map(newer => rollout.overtaken_on(newer)).min()
     joined = rollouts[at + 1..].filter_map(newer => rollout.joined_on(newer)).min()
 
-    // The curve goes on past the window, so that later releases can be compared right up to it.
-    traced = curve.trace(rollout, days, overtaken, joined, 2 * settings.max_exposure())
+    // A version that's above all the counts may be a typo, so its share isn't taken to be 0%.
+    is_counted = days.any(day => day.has_as_new_as(rollout.version))
+    traced = if is_counted {
+      // The curve goes on past the window, so that later releases can be compared right up to it.
+      curve.trace(rollout, days, overtaken, joined, 2 * settings.max_exposure())
+    } else {
+      Curve.new()
+    }
+
     earlier = earlier_curves(releases, rollout.start(), settings)
     interrupted = rollout.interrupted_on(rollouts)
     comparison =
@@ -154,6 +161,7 @@ pub fn study(days: [Census], rollouts: [Rollout], settings: Settings) -> List<Re
     release = Release {
       rollout,
       step,
+      is_counted,
       is_overtaken: overtaken is some(date) and date <= today,
       interrupted,
       curve: traced,

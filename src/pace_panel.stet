@@ -1,7 +1,9 @@
 // The chart's first panel: one release against its band, and then every release in small.
 import markup
 import time
+import unicode/wrapping
 import ./curve { Exposure, Point, full_day }
+import ./focus { Focus }
 import ./pace { Release, Settings }
 import ./plot { Frame }
 import ./share { Share, one_percent, whole }
@@ -10,27 +12,35 @@ import ./verdict
 import ./wording
 
 const width = 760.0
+const line_height = 18.0
+const digit_width = 7.3  // In a line below the headline. Its words are narrower on average.
+const usual_lines = 5    // More than these push the rest of the panel down.
 const plot_left = 44.0
-const plot_top = 152.0
 const plot_height = 280.0
-const legend_y = 490.0
-const tiles_top = 540.0
 const tiles_per_row = 5
 const tile_width = 140.0
 const tile_height = 104.0
 
-pub fn draw(releases: [Release], focus: Release, settings: Settings, today: time.Date) -> Panel {
-  var shapes: List<Html> = [svg.label(0.0, 16.0, "heading", wording.headline(focus, settings))]
-  for at, sentence in wording.evidence(focus, settings) {
-    shapes.push(svg.label(0.0, 40.0 + 18.0 * F64(at), "lead", sentence))
+pub fn draw(releases: [Release], focus: Focus, settings: Settings, today: time.Date) -> Panel {
+  chosen = focus.release
+  var shapes: List<Html> = [svg.label(0.0, 16.0, "heading", wording.headline(chosen, settings))]
+  lines = wording.details(focus, settings).flat_map(detail => {
+    wrapping.at_spaces(detail, width, word => digit_width * F64(word.size))
+  })
+
+  for at, line in lines {
+    shapes.push(svg.label(0.0, 40.0 + line_height * F64(at), "lead", line))
   }
 
-  frame = zoomed_frame(focus, settings)
-  shapes.append(axes(frame, focus))
-  shapes.append(frame.band(focus.earlier))
-  for traced in focus.earlier { shapes.push(frame.curve(traced, "earlier")) }
-  shapes.append(focus_marks(frame, focus, today))
-  shapes.append(legend(focus))
+  plot_top = 62.0 + line_height * F64(max(lines.size, usual_lines))
+  legend_y = plot_top + plot_height + 58.0
+  tiles_top = legend_y + 50.0
+  frame = zoomed_frame(chosen, settings, plot_top)
+  shapes.append(axes(frame, chosen))
+  shapes.append(frame.band(chosen.earlier))
+  for traced in chosen.earlier { shapes.push(frame.curve(traced, "earlier")) }
+  shapes.append(focus_marks(frame, chosen, today))
+  shapes.append(legend(chosen, legend_y))
 
   shapes.push(
     svg.label(
@@ -40,7 +50,7 @@ pub fn draw(releases: [Release], focus: Release, settings: Settings, today: time
       "Each release against its own band, over {settings.window.with_noun("day")} of exposure",
     )
   )
-  for at, release in releases.reversed() { shapes.append(tile(release, at, settings)) }
+  for at, release in releases.reversed() { shapes.append(tile(release, at, tiles_top, settings)) }
   Panel {
     shapes,
     width,
@@ -51,7 +61,7 @@ pub fn draw(releases: [Release], focus: Release, settings: Settings, today: time
 fn color_of(release: Release) -> Str { (release.comparison else return "unclear").verdict.name }
 
 // A young release would be a speck in the whole window, so this shows about twice its exposure.
-fn zoomed_frame(focus: Release, settings: Settings) -> Frame {
+fn zoomed_frame(focus: Release, settings: Settings, top: F64) -> Frame {
   reached = focus.last_point(settings)?.exposure else settings.max_exposure()
   max_exposure = min((2 * reached).round_up(full_day), settings.max_exposure())
   var highest: Share = 0
@@ -70,7 +80,7 @@ fn zoomed_frame(focus: Release, settings: Settings) -> Frame {
 
   Frame {
     left: plot_left,
-    top: plot_top,
+    top,
     width: width - plot_left - 12.0,
     height: plot_height,
     max_exposure,
@@ -160,8 +170,7 @@ fn floor_line(frame: Frame, focus: Release, judged: Point) -> Html {
   svg.line(spots, "floor")
 }
 
-fn legend(focus: Release) -> List<Html> {
-  y = legend_y
+fn legend(focus: Release, y: F64) -> List<Html> {
   [
     svg.segment(44.0, y, 64.0, y, "curve {color_of(focus)}"),
     svg.label(70.0, y + 4.0, "plain", "This release"),
@@ -176,7 +185,7 @@ fn legend(focus: Release) -> List<Html> {
   ] + pause_mark(682.0, y)
 }
 
-fn tile(release: Release, at: Size, settings: Settings) -> List<Html> {
+fn tile(release: Release, at: Size, tiles_top: F64, settings: Settings) -> List<Html> {
   left = F64(at % tiles_per_row) * (width - tile_width) / F64(tiles_per_row - 1)
   top = tiles_top + tile_height * F64(at / tiles_per_row)
   frame = Frame {

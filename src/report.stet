@@ -1,16 +1,19 @@
 // The printed report.
 import unicode
+import ./focus { Focus }
 import ./pace { Release, Settings }
 import ./retirement { Plan }
 import ./wording
 
-// `focus` is the release that the report leads with.
-pub fn write(releases: [Release], focus: Release?, settings: Settings, plan: Plan) -> Text {
-  claim if focus is some(release) { result.starts_with(wording.headline(release, settings)) }
+pub fn write(releases: [Release], focus: Focus?, settings: Settings, plan: Plan) -> Text {
+  claim if focus is some(chosen) {
+    result.starts_with(wording.headline(chosen.release, settings))
+  }
+
   claim result.contains(wording.advice(plan))
 
-  pace_part = if focus is some(release) {
-    "{summary(release, settings)}\n{release_table(releases, settings)}"
+  pace_part = if focus is some(chosen) {
+    "{summary(chosen, settings)}\n{release_table(releases, settings)}"
   } else {
     "{wording.no_releases(plan)}.\n"
   }
@@ -18,9 +21,9 @@ pub fn write(releases: [Release], focus: Release?, settings: Settings, plan: Pla
   "{pace_part}\n{retirement_section(plan)}"
 }
 
-fn summary(release: Release, settings: Settings) -> Text {
-  evidence = wording.evidence(release, settings).map(sentence => "  {sentence}\n")
-  "{wording.headline(release, settings)}.\n{evidence.join("")}"
+fn summary(focus: Focus, settings: Settings) -> Text {
+  details = wording.details(focus, settings).map(sentence => "  {sentence}\n")
+  "{wording.headline(focus.release, settings)}.\n{details.join("")}"
 }
 
 fn release_table(releases: [Release], settings: Settings) -> Text {

@@ -12,7 +12,8 @@ pub data Step { date: time.Date, percentage: Share, is_paused: Bool }
 
 // The steps are in order, with one for a day at most. The first is the day that it was released.
 // `pauses` has the date of each pause line, even if a later line replaces it for that day.
-pub data Rollout { version: Version, steps: List<Step>, pauses: List<time.Date> }
+// `first_line` is where the file first names the version, for messages.
+pub data Rollout { version: Version, steps: List<Step>, pauses: List<time.Date>, first_line: Int }
   where steps.size > 0
 
 pub fn Rollout.start(self) -> time.Date { @steps[0].date }
@@ -255,7 +256,8 @@ fn from_history(history: [Entry], entries: ProofOnly<List<Entry>>) -> Rollout? {
   first = try steps.find_where(step => step.percentage > 0)
   prove every date: time.Date { offer_in(steps[first..], date) == offer_in(steps, date) }
   pauses = history.filter(entry => entry.change is :pause).map(entry => entry.date)
-  Rollout { version: history[0].version, steps: steps[first..], pauses }
+  first_line = history.map(entry => entry.line).min() else panic("a history isn't empty")
+  Rollout { version: history[0].version, steps: steps[first..], pauses, first_line }
 }
 
 fn steps_of(history: [Entry]) -> List<Step> {

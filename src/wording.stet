@@ -1,5 +1,6 @@
 // The words for each finding, which the report and the chart share.
 import ./curve { Exposure, full_day }
+import ./focus { Focus }
 import ./pace { Release, Settings }
 import ./retirement { Candidate, Plan }
 import ./share { Share, one_percent }
@@ -25,7 +26,20 @@ pub fn headline(release: Release, settings: Settings) -> Text {
   }
 }
 
-// Returns the sentences that back up the headline.
+// Returns the lines that go below the headline.
+pub fn details(focus: Focus, settings: Settings) -> List<Text> {
+  var lines = evidence(focus.release, settings)
+  if focus.uncounted is some(rollout) {
+    lines.push(
+      "The counts have nothing as new as {rollout.version}. "
+        + "Check line {rollout.first_line} of the log."
+    )
+  }
+
+  lines
+}
+
+// Returns the sentences that back up a release's verdict.
 pub fn evidence(release: Release, settings: Settings) -> List<Text> {
   var sentences = List<Text>()
   if release.shown_point(settings) is some(point) {
