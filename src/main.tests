@@ -340,3 +340,27 @@ test "a release's line can be on any counted day up to --as-of" with scenarios {
     expect printed.contains("Check line 4") == not is_counted
   })
 }
+
+test "a beta that keeps a release from being called slow is pointed out" with scenarios {
+  expected = """
+    1.3 is below the band, but a pause or a newer release may be why.
+      On 2027-01-05, 5.0% of devices were on it or newer, after 0.20 days of exposure.
+      Earlier releases had 10.0% to 10.0% at that exposure.
+      At their pace, its own rollout was sure to reach 10.0%.
+      Its rollout has been at 20% since 2027-01-05.
+      It wasn't found slow before 2027-01-05, when it was paused or a newer one was on offer.
+      3.0 was on offer when 1.3 started, so 1.3 can't be called slow.
+      If 3.0 is a beta, leave it out of the log.
+
+    Release  Verdict      Rollout  As of       Exposure  On it or newer  Band
+    3.0      on pace      at 0.1%  2027-01-05      0.00           0.05%  0.05% to 0.05%
+    1.3      interrupted  at 20%   2027-01-05      0.20            5.0%  10.0% to 10.0%
+    1.2      no band      at 100%  2027-01-05      3.00           90.0%
+    1.1      no band      at 100%  2027-01-05      5.00           99.5%
+
+    """
+  fifth_day = "2027-01-05,1.2,85000\n2027-01-05,1.3,4950\n2027-01-05,3.0,50\n"
+  with_five_days(fifth_day, "{two_releases}2027-01-05,1.3,20\n2027-01-05,3.0,0.1\n", () => {
+    expect run_command("counts log --release 1.3").stdout.starts_with(expected)
+  })
+}
