@@ -30,6 +30,7 @@
 - A release starts on its first day above 0%. Log lines after the last counted day have no effect, and a version that isn't in the log has no curve.
 - A release's curve ends for good when a newer one is offered to more devices, which includes any that's open while it's paused. It has no curve if a newer one was already offered as widely when it started. It's then shown as overtaken.
 - A release that's newer than anything in the counts still overtakes and interrupts lower ones, as the log says. A line on a day with no devices at all doesn't put it in the counts.
+- Of releases that started last on the same day, the warning about a beta is for the highest. It names the highest version that was on offer that day, and one that was paused or at 0% wasn't.
 - A band only uses releases that have a lower version and started earlier. With two or three of them, it's their whole range.
 - The share that a release was sure to reach comes only from the devices on each earlier release itself. It uses the days from its start until a newer release was on offer while that one was short of 100%, and none on which it had more devices than it was offered to.
 - A release isn't held back if over a quarter of the earlier ones did better by more than the margin without being opened sooner.

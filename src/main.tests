@@ -364,3 +364,14 @@ test "a beta that keeps a release from being called slow is pointed out" with sc
     expect run_command("counts log --release 1.3").stdout.starts_with(expected)
   })
 }
+
+test "a beta that leads the report is pointed out too, after a missing count" with scenarios {
+  with_five_days(usual_fifth_day, "{two_releases}2027-01-04,3.0,0.1\n2027-01-05,1.3,20\n", () => {
+    expect run_command("counts log").stdout.starts_with("3.0 ")
+    expect_closing_lines("", [
+      "The counts have nothing as new as 3.0. Check line 4 of the log.",
+      "3.0 was on offer when 1.3 started, so 1.3 can't be called slow.",
+      "If 3.0 is a beta, leave it out of the log.",
+    ])
+  })
+}

@@ -1,6 +1,6 @@
 // The words for each finding, which the report and the chart share.
 import ./curve { Exposure, full_day }
-import ./focus { Focus }
+import ./focus { Focus, Overlap }
 import ./pace { Release, Settings }
 import ./retirement { Candidate, Plan }
 import ./share { Share, one_percent }
@@ -34,6 +34,11 @@ pub fn details(focus: Focus, settings: Settings) -> List<Text> {
       "The counts have nothing as new as {rollout.version}. "
         + "Check line {rollout.first_line} of the log."
     )
+  }
+
+  if focus.overlap is some(Overlap { release, higher }) {
+    lines.push("{higher} was on offer when {release} started, so {release} can't be called slow.")
+    lines.push("If {higher} is a beta, leave it out of the log.")
   }
 
   lines
