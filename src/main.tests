@@ -375,3 +375,41 @@ test "a beta that leads the report is pointed out too, after a missing count" wi
     ])
   })
 }
+
+// At 20%, 1.3 reaches half of the usual share on its first day, and nearly catches up on its
+// second.
+const slow_start = """
+  2027-01-05,1.2,85000
+  2027-01-05,1.3,5000
+  2027-01-06,1.0,500
+  2027-01-06,1.1,9500
+  2027-01-06,1.2,75000
+  2027-01-06,1.3,15000
+  """
+
+test "a held release that was slow before says when, unless it was interrupted" with scenarios {
+  (pause, headline, last_slow) = each(
+    ("", "1.3 was held back.", "  It was last found slow on 2027-01-05.\n"),
+    (
+      "2027-01-05,1.3,pause\n2027-01-05,1.3,resume\n",
+      "1.3 was held back, with no sign that it's slow.",
+      "",
+    ),
+  )
+  expected = """
+    {headline}
+      On 2027-01-06, 15.0% of devices were on it or newer, after 0.40 days of exposure.
+      Earlier releases had 20.0% to 20.0% at that exposure.
+      At their pace, its own rollout was sure to reach 16.0%.
+      Its rollout has been at 20% since 2027-01-05.
+    {last_slow}
+    Release  Verdict    Rollout  As of       Exposure  On it or newer  Band
+    1.3      held back  at 20%   2027-01-06      0.40           15.0%  20.0% to 20.0%
+    1.2      no band    at 100%  2027-01-06      4.00           90.0%
+    1.1      no band    at 100%  2027-01-06      6.00           99.5%
+
+    """
+  with_five_days(slow_start, "{two_releases}2027-01-05,1.3,20\n{pause}", () => {
+    expect run_command("counts log").stdout.starts_with(expected)
+  })
+}
