@@ -1,4 +1,8 @@
+import time
+import ./curve { Curve }
 import ./fixtures
+import ./fleet { after_four_usual }
+import ./verdict
 
 const defaults = Settings { history: 8, window: 7, margin: 100_000 }
 
@@ -44,4 +48,52 @@ test "the report names the highest version that was on offer when the release st
   focus = Focus.choose(releases, wanted.map(at => fixtures.version(names[at])))
   lines = write(releases, focus, defaults, retirement.plan(days, 0)).lines().map(line => "{line}")
   expect lines.filter(line => line.contains("called slow") or line.contains("beta")) == expected
+}
+
+// Replays the curve a day at a time, and judges it on each. A fleet is counted every day.
+fn slow_days(release: Release) -> List<time.Date> {
+  var so_far = Curve.new(), found = List<time.Date>()
+  for at, point in release.curve.points {
+    so_far.add_day(release.curve.offers[at], point.reading, none)
+    judged = verdict.assess(
+      so_far,
+      release.earlier,
+      defaults.max_exposure(),
+      defaults.margin,
+      release.interrupted,
+    ) else continue
+    if judged.verdict is :slow { found.push(judged.point.reading.date) }
+  }
+
+  found
+}
+
+type Percentage = Int where 1 <= it <= 100
+type Hundredths = Int where 5 <= it <= 30
+type Age = Int where 1 <= it <= 30
+
+test "a release that's held back or unclear has the last day on which it would have been slow" (
+  percentages: [Percentage; 2],
+  hold: Age,
+  is_paused: Bool,
+  uptake: Hundredths,
+  age: Age,
+) {
+  var offers = List.filled(hold, Int(percentages[0]))
+  if is_paused { offers.push(0) }
+  offers.push(percentages[1])
+  fleet = after_four_usual(offers, age, F64(uptake) / 100.0)
+  days = fleet.censuses()
+  releases = pace.study(days, fleet.rollouts(), defaults)
+  focus = Focus.choose(releases, none)
+  printed = write(releases, focus, defaults, retirement.plan(days, 0))
+
+  today = releases[4].comparison?.verdict
+  if today is some(:held_back | :unclear) and slow_days(releases[4]).last() is some(date) {
+    expect not printed.contains("no sign that it's slow")
+    expect printed.contains("\n  It was last found slow on {date}.\n\n")
+  } else {
+    expect printed.contains("no sign that it's slow") == (today == :held_back)
+    expect not printed.contains("last found slow")
+  }
 }
