@@ -19,6 +19,7 @@
 5. Input that can't be understood is refused with its line, and never skipped or guessed at.
 6. Turning a log upside down, if it's in date order and has two dates or more, never changes a verdict. The verdicts are the same, or it's refused.
 7. A release that's newer than anything in the counts is never called slow.
+8. The report never says "no sign that it's slow" of a release that was slow earlier on its curve. A point that would be "interrupted" doesn't count.
 
 ## Other rules
 - A version is numbers with dots, and may begin with a v. 2.9 and 2.9.0 are one version. A suffix such as -beta is refused.

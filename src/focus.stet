@@ -1,11 +1,14 @@
 // The release that the report and the chart lead with, and what they point out beside it.
-import ./pace { Release }
+import time
+import ./pace { Release, Settings }
 import ./rollout { Rollout }
+import ./verdict
 import ./version { Version }
 
 pub data Focus {
   release: Release,
-  uncounted: Rollout?,  // The highest release that's newer than anything in the counts.
+  last_slow: time.Date?,  // When it would last have been slow, if it's now held back or unclear.
+  uncounted: Rollout?,    // The highest release that's newer than anything in the counts.
   overlap: Overlap?,
 }
 
@@ -13,8 +16,22 @@ pub data Focus {
 pub data Overlap { release: Version, higher: Version }
 
 // Leads with the release that's `wanted`, or else the newest. `releases` has the oldest first.
-pub fn Focus.choose(releases: [Release], wanted: Version?) -> Focus? {
+pub fn Focus.choose(releases: [Release], wanted: Version?, settings: Settings) -> Focus? {
   claim if result is some(focus) { releases.has(focus.release) }
+
+  // A held-back or unclear release has a last slow day exactly if it was ever slow.
+  claim if result is some(focus) {
+    own = focus.release
+    (focus.last_slow is not none)
+      == (own.comparison?.verdict is some(:held_back | :unclear)
+        and verdict.was_ever_slow(
+          own.curve,
+          own.earlier,
+          settings.max_exposure(),
+          settings.margin,
+          own.interrupted,
+        ))
+  }
 
   chosen = try releases.last_where(release => {
     wanted is not some(version) or release.rollout.version.is_same_as(version)
@@ -24,9 +41,22 @@ pub fn Focus.choose(releases: [Release], wanted: Version?) -> Focus? {
   watched = if wanted is none { last_started(releases) } else { chosen.rollout }
   Focus {
     release: chosen,
+    last_slow: last_slow_day(chosen, settings),
     uncounted: releases.last_where(release => not release.is_counted)?.rollout,
     overlap: overlap_at_start(watched, releases),
   }
+}
+
+fn last_slow_day(release: Release, settings: Settings) -> time.Date? {
+  if release.comparison?.verdict is not some(:held_back | :unclear) { return none }
+  point = try verdict.last_slow_point(
+    release.curve,
+    release.earlier,
+    settings.max_exposure(),
+    settings.margin,
+    release.interrupted,
+  )
+  point.reading.date
 }
 
 fn last_started(releases: [Release]) -> Rollout {

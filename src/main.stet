@@ -80,8 +80,8 @@ fn load_days(options: Options) -> List<Census> {
   days
 }
 
-fn choose_focus(releases: [Release], wanted: Version?) -> Focus? {
-  focus = Focus.choose(releases, wanted)
+fn choose_focus(releases: [Release], wanted: Version?, settings: Settings) -> Focus? {
+  focus = Focus.choose(releases, wanted, settings)
   if focus is none and wanted is some(version) {
     fail Failure.bad_input("--release: no rollout of {version} had started by the last count")
   }
@@ -156,7 +156,7 @@ fn run(options: Options) {
   }
 
   releases = pace.study(days, rollouts, settings)
-  focus = choose_focus(releases, options.release)
+  focus = choose_focus(releases, options.release, settings)
   plan = retirement.plan(days, options.allow.share)
   if options.out is some(out) {
     picture = chart.draw(releases, focus, settings, plan)

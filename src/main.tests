@@ -413,3 +413,21 @@ test "a held release that was slow before says when, unless it was interrupted" 
     expect run_command("counts log").stdout.starts_with(expected)
   })
 }
+
+test "the last slow day comes before either warning" with scenarios {
+  last_slow = "It was last found slow on 2027-01-05."
+  log = "{two_releases}2027-01-05,1.3,20\n"
+  with_five_days(slow_start, "{log}2027-01-06,1.30,1\n", () => {
+    expect_closing_lines("--release 1.3", [
+      last_slow,
+      "The counts have nothing as new as 1.30. Check line 5 of the log.",
+    ])
+    expect run_command("counts log -o - --release 1.3").stdout.contains(">1.3 was held back<")
+    write_file("log", "{log}2027-01-06,1.2.1,1\n")
+    expect_closing_lines("", [
+      last_slow,
+      "1.3 was on offer when 1.2.1 started, so 1.2.1 can't be called slow.",
+      "If 1.3 is a beta, leave it out of the log.",
+    ])
+  })
+}

@@ -1,5 +1,6 @@
 import ./fixtures { day }
 import ./fleet { Fleet, Launch, after_four_usual, usual_ramp }
+import ./focus { Focus }
 import ./input { BadLine }
 import ./verdict { Verdict }
 
@@ -289,6 +290,7 @@ test "if devices update at one pace, no schedule of holds, pauses and newer rele
   for release in releases {
     comparison = release.comparison else continue
     expect comparison.verdict != :slow
+    expect Focus.choose(releases, release.rollout.version, defaults)?.last_slow is none
 
     // The margin could hide a floor that's a little too high. Rounding can cost a device or two.
     expect comparison.floor <= comparison.point.reading.share + 2

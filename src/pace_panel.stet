@@ -23,7 +23,7 @@ const tile_height = 104.0
 
 pub fn draw(releases: [Release], focus: Focus, settings: Settings, today: time.Date) -> Panel {
   chosen = focus.release
-  var shapes: List<Html> = [svg.label(0.0, 16.0, "heading", wording.headline(chosen, settings))]
+  var shapes: List<Html> = [svg.label(0.0, 16.0, "heading", wording.headline(focus, settings))]
   lines = wording.details(focus, settings).flat_map(detail => {
     wrapping.at_spaces(detail, width, word => digit_width * F64(word.size))
   })

@@ -6,9 +6,7 @@ import ./retirement { Plan }
 import ./wording
 
 pub fn write(releases: [Release], focus: Focus?, settings: Settings, plan: Plan) -> Text {
-  claim if focus is some(chosen) {
-    result.starts_with(wording.headline(chosen.release, settings))
-  }
+  claim if focus is some(chosen) { result.starts_with(wording.headline(chosen, settings)) }
 
   claim result.contains(wording.advice(plan))
 
@@ -23,7 +21,7 @@ pub fn write(releases: [Release], focus: Focus?, settings: Settings, plan: Plan)
 
 fn summary(focus: Focus, settings: Settings) -> Text {
   details = wording.details(focus, settings).map(sentence => "  {sentence}\n")
-  "{wording.headline(focus.release, settings)}.\n{details.join("")}"
+  "{wording.headline(focus, settings)}.\n{details.join("")}"
 }
 
 fn release_table(releases: [Release], settings: Settings) -> Text {

@@ -1,7 +1,7 @@
 import time
 import ./curve { Curve }
 import ./fixtures
-import ./fleet { after_four_usual }
+import ./fleet { Fleet, after_four_usual }
 import ./verdict
 
 const defaults = Settings { history: 8, window: 7, margin: 100_000 }
@@ -45,7 +45,7 @@ test "the report names the highest version that was on offer when the release st
 
   days = [fixtures.census(last_day, [("1.0", 100), ("3.0", 0)])]
   releases = pace.study(days, fixtures.log(entries), defaults)
-  focus = Focus.choose(releases, wanted.map(at => fixtures.version(names[at])))
+  focus = Focus.choose(releases, wanted.map(at => fixtures.version(names[at])), defaults)
   lines = write(releases, focus, defaults, retirement.plan(days, 0)).lines().map(line => "{line}")
   expect lines.filter(line => line.contains("called slow") or line.contains("beta")) == expected
 }
@@ -85,7 +85,7 @@ test "a release that's held back or unclear has the last day on which it would h
   fleet = after_four_usual(offers, age, F64(uptake) / 100.0)
   days = fleet.censuses()
   releases = pace.study(days, fleet.rollouts(), defaults)
-  focus = Focus.choose(releases, none)
+  focus = Focus.choose(releases, none, defaults)
   printed = write(releases, focus, defaults, retirement.plan(days, 0))
 
   today = releases[4].comparison?.verdict
@@ -96,4 +96,25 @@ test "a release that's held back or unclear has the last day on which it would h
     expect printed.contains("no sign that it's slow") == (today == :held_back)
     expect not printed.contains("last found slow")
   }
+}
+
+fn opening_of(fleet: Fleet) -> List<Text> {
+  days = fleet.censuses()
+  releases = pace.study(days, fleet.rollouts(), defaults)
+  focus = Focus.choose(releases, none, defaults) else panic("no release")
+  summary(focus, defaults).lines().map(line => "{line}")
+}
+
+test "a slow day after a pause counts, if the release was already slow before it" {
+  offers: List<Int> = [20, 20, 0, 20]
+  expect opening_of(after_four_usual(offers, 9, 0.15))[0] == "1.5 is spreading slowly."
+  lines = opening_of(after_four_usual(offers, each(10, 14), 0.15))
+  expect lines[0] == "1.5 was held back."
+  expect lines.last() == "  It was last found slow on {fixtures.day(28 + 8)}."
+}
+
+test "an unclear release keeps its headline, and says when it was last slow" {
+  lines = opening_of(after_four_usual([5, 20, 50, 100], 40, 0.2))
+  expect lines[0] == "1.5 is outside the band, for no clear reason."
+  expect lines.last() == "  It was last found slow on {fixtures.day(28 + 7)}."
 }

@@ -75,7 +75,9 @@ pub fn compare(
   end: time.Date? = none,
 ) -> Comparison? {
   claim if result is some(found) {
-    curve.points.has(found.point) and is_before(found.point.reading.date, end)
+    curve.points.has(found.point)
+      and is_before(found.point.reading.date, end)
+      and compare_at(curve, found.point, earlier, margin) == found
   }
 
   claim if result is some(found) and found.verdict is :slow {
@@ -124,11 +126,72 @@ pub fn compare(
 
   for point in reverse curve.points {
     if point.exposure > window or not is_before(point.reading.date, end) { continue }
-    usual = band.at_exposure(earlier, point.exposure) else continue
-    floor = floor_at(curve, point, earlier) else panic("the same releases made a band")
-    was_held = is_held_back(curve, point, earlier, margin)
-    verdict = judge(point.reading, usual, floor, was_held, margin)
-    return Comparison { point, band: usual, floor, verdict }
+    if compare_at(curve, point, earlier, margin) is some(found) { return found }
+  }
+
+  none
+}
+
+// Compares the release at one of its points, if that has a band.
+fn compare_at(curve: Curve, point: Point, earlier: [Curve], margin: Share) -> Comparison? {
+  proved require curve.points.has(point)
+
+  // It's only slow if it's more than the margin short of what it was offered to.
+  claim if result?.verdict == :slow {
+    curve.offers[..point.open_days].any(offer => falls_short(point.reading.share, offer, margin))
+  }
+
+  usual = try band.at_exposure(earlier, point.exposure)
+  floor = floor_at(curve, point, earlier) else panic("the same releases made a band")
+  was_held = is_held_back(curve, point, earlier, margin)
+  verdict = judge(point.reading, usual, floor, was_held, margin)
+  Comparison { point, band: usual, floor, verdict }
+}
+
+// The release was slow at some point in the window, before anything interrupted it.
+pub spec fn was_ever_slow(
+  curve: Curve,
+  earlier: [Curve],
+  window: Exposure,
+  margin: Share,
+  interrupted: time.Date?,
+) -> Bool {
+  any point in curve.points {
+    point.exposure <= window
+      and is_before(point.reading.date, interrupted)
+      and compare_at(curve, point, earlier, margin)?.verdict == :slow
+  }
+}
+
+// Returns the latest point at which `assess` would call the release slow, had its curve ended
+// there.
+pub fn last_slow_point(
+  curve: Curve,
+  earlier: [Curve],
+  window: Exposure,
+  margin: Share,
+  interrupted: time.Date?,
+) -> Point? {
+  claim (result is not none) == was_ever_slow(curve, earlier, window, margin, interrupted)
+  claim if result is some(point) {
+    curve.points.has(point) and compare_at(curve, point, earlier, margin)?.verdict == :slow
+  }
+
+  was_already_slow = compare(curve, earlier, window, margin, interrupted)?.verdict == :slow
+  end = if was_already_slow { none } else { interrupted }
+  for at, point in reverse curve.points {
+    invariant every later in curve.points[at..] {
+      if later.exposure <= window and is_before(later.reading.date, end) {
+        compare_at(curve, later, earlier, margin)?.verdict != :slow
+      }
+    }
+
+    if point.exposure > window or not is_before(point.reading.date, end) { continue }
+
+    // A floor is costly, and never above the widest offer. This saves most of a long hold's.
+    offers = curve.offers[..point.open_days]
+    if not offers.any(offer => falls_short(point.reading.share, offer, margin)) { continue }
+    if compare_at(curve, point, earlier, margin)?.verdict == :slow { return point }
   }
 
   none

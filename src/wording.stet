@@ -6,10 +6,15 @@ import ./retirement { Candidate, Plan }
 import ./share { Share, one_percent }
 import ./verdict { Comparison }
 
-pub fn headline(release: Release, settings: Settings) -> Text {
-  claim result.ends_with("slowly") == release.is_slow()
-  claim result.starts_with("{release.rollout.version} ")
+pub fn headline(focus: Focus, settings: Settings) -> Text {
+  claim result.ends_with("slowly") == focus.release.is_slow()
+  claim result.starts_with("{focus.release.rollout.version} ")
 
+  // This is the one that ends "with no sign that it's slow".
+  claim result.ends_with("slow")
+    == (focus.release.comparison?.verdict == :held_back and focus.last_slow is none)
+
+  release = focus.release
   version = release.rollout.version
   comparison = release.comparison else {
     if release.last_point(settings) is none { return "{version} has no counts to judge it by" }
@@ -18,6 +23,7 @@ pub fn headline(release: Release, settings: Settings) -> Text {
 
   match comparison.verdict {
     :slow => "{version} is spreading slowly"
+    :held_back if focus.last_slow is not none => "{version} was held back"
     :held_back => "{version} was held back, with no sign that it's slow"
     :interrupted => "{version} is below the band, but a pause or a newer release may be why"
     :unclear => "{version} is outside the band, for no clear reason"
@@ -29,6 +35,7 @@ pub fn headline(release: Release, settings: Settings) -> Text {
 // Returns the lines that go below the headline.
 pub fn details(focus: Focus, settings: Settings) -> List<Text> {
   var lines = evidence(focus.release, settings)
+  if focus.last_slow is some(date) { lines.push("It was last found slow on {date}.") }
   if focus.uncounted is some(rollout) {
     lines.push(
       "The counts have nothing as new as {rollout.version}. "
