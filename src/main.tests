@@ -431,3 +431,18 @@ test "the last slow day comes before either warning" with scenarios {
     ])
   })
 }
+
+test "two ignored columns can have one name" with scenarios {
+  log = """
+    date,version,rollout,note,Note
+    2027-01-01,1.1,100,a,b
+    2027-01-03,1.2,100,a,b
+    2027-01-05,1.3,100,a,b
+    2027-01-05,1.3,20,a,b
+    """
+  with_five_days(usual_fifth_day, log, () => {
+    expect run_command("counts log") == CommandResult { stdout: on_pace_report }
+    write_file("counts", (five_days + usual_fifth_day).replace("\n", ",note,note\n"))
+    expect run_command("counts log") == CommandResult { stdout: on_pace_report }
+  })
+}
