@@ -47,31 +47,35 @@ pub spec fn Row.is_read_from(self, cells: Cells) -> Bool {
   time.parsed_date(cells.date) == @date and @version.name == cells.version and @value == cells.value
 }
 
-pub type Rows { reader: csv.Reader, column: Text }
+// This keeps the columns' names itself, since `csv.named_reader` refuses any that are repeated.
+pub type Rows { reader: csv.Reader, names: List<Text>, column: Text }
   claim @reader.separator_byte() == ',' and not @reader.is_exact()
 
 pub spec fn Rows.remaining(self) -> List<Cells> {
   csv.table_of(@reader.remaining(), ',')
-    .map(record => cells_in(record, @reader.names.map(name => name.bytes), @column))
+    .map(record => cells_in(record, @names.map(name => name.bytes), @column))
 }
 
 pub fn Rows.new(text: Str, column: Str) -> Rows {
   claim if succeeds { result.remaining() == lines_of(text, column) }
 
-  var reader = csv.named_reader(text, ',') catch e { fail malformed(e) }
-  spec header = reader.names
-  reader.rename_columns(name => name.trim().lower_ascii()) catch e { fail malformed(e) }
-  prove reader.names.size == header.size
-  prove every at, name in reader.names { name == header[at].bytes.trim().lower_ascii() }
-  if not ["date", "version", column].all(name => reader.names.has(name)) {
+  var reader = csv.reader(text, ',')
+  _ = reader.next() catch e { fail malformed(e.line, e.kind) }
+  names = reader.row.map(name => name.trim().lower_ascii())
+  needed = ["date", "version", column]
+  if needed.any(wanted => names.count(name => name == wanted) > 1) {
+    fail malformed(reader.line, :duplicate_column)
+  }
+
+  if not needed.all(name => names.has(name)) {
     fail BadLine { line: reader.line, message: "expected the columns date, version and {column}" }
   }
 
   spec body = csv.without_bom(text, true)
   spec records = csv.table_of(body, ',')
-  prove records[0] == header.map(name => name.bytes)
-  prove reader.names.map(name => name.bytes) == records[0].map(name => name.trim().lower_ascii())
-  Rows { reader, column }
+  prove records[0] == reader.row.map(name => name.bytes)
+  prove names.map(name => name.bytes) == records[0].map(name => name.trim().lower_ascii())
+  Rows { reader, names, column }
 }
 
 pub fn Rows.next(edit self) -> Row? {
@@ -86,26 +90,28 @@ pub fn Rows.next(edit self) -> Row? {
     }
   }
 
-  has_row = @reader.next() catch e { fail malformed(e) }
+  has_row = @reader.next() catch e { fail malformed(e.line, e.kind) }
   if not has_row { return none }
 
   line = @reader.line
-  date_text = cell(@reader, "date")
+  if @reader.row.size != @names.size { fail malformed(line, :wrong_cell_count) }
+  date_text = @cell("date")
   date = time.Date.parse(date_text)
     else fail BadLine { line, message: "\"{date_text}\" isn't a date such as 2027-01-31" }
-  name = cell(@reader, "version")
+  name = @cell("version")
   version = Version.parse(name)
     else fail BadLine { line, message: "\"{name}\" isn't a version such as 2.10.1" }
-  Row { line, date, version, value: cell(@reader, @column) }
+  Row { line, date, version, value: @cell(@column) }
 }
 
-fn malformed(error: csv.ParseError) -> BadLine {
-  BadLine { line: error.line, message: "{error.kind.message()}" }
+fn malformed(line: Int, kind: csv.ErrorKind) -> BadLine {
+  BadLine { line, message: "{kind.message()}" }
 }
 
-fn cell(reader: csv.Reader, column: Str) -> Str {
+fn Rows.cell(self, column: Str) -> Str {
   claim result
-    == cell_in(reader.row.map(text => text.bytes), reader.names.map(name => name.bytes), column)
+    == cell_in(@reader.row.map(text => text.bytes), @names.map(name => name.bytes), column)
 
-  (reader.get(column) else panic("the header was checked")).trim()
+  at = @names.find_where(name => name == column) else panic("the header was checked")
+  @reader.row[at].trim()
 }
