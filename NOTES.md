@@ -1,15 +1,7 @@
 # Notes
 
 ## Open questions
-- **What is "similar exposure"?** The spec doesn't say. Here it's days of rollout, weighted by the percentage, so two days at 50% equal one at 100%. A paused day adds nothing.
-- **Is a release that was slow before its pause still slow?** Here it is. It keeps the verdict of its last unpaused day, and the pause is shown beside it.
-- **Is it better to miss a slow release than to blame one unfairly?** Here it is, since the spec says never. Only devices that are still on an earlier release count toward the sure share, so it stops growing soon after that release's successor is out. A mildly slow release can therefore read "slow" in its first week and "unclear" after it.
-- **Is a release slow if it only fell behind after a pause, or after a newer one was out?** Here it isn't, however far it falls. It reads "interrupted", with its figures. The alternative is to call it slow, and sometimes blame it for the pause or the successor.
-- **Should the log have times of day?** Here a line holds for its whole day. A release that's launched or widened in the evening can read "slow" on that day, if the earlier ones went out in the morning.
-- **Does a newer version ever stay on offer beside the weekly releases, such as 3.0 at 1%?** Here none of those releases can then be called slow, and a pause ends their curves. Leaving that version out of the log avoids it.
-- **Do devices get releases outside the log?** Here they're taken not to. A release can read "slow" if the earlier ones went to beta testers and it didn't, or if a slow hotfix that isn't logged replaces it.
-- **Which day's devices does the minimum version protect?** Here, those of the latest day in the counts. A device that wasn't counted that day isn't seen. The warnings only look one counted day back, so they miss a gap that lasts for two.
-- **What share may be stranded?** The spec gives no number, so it's an option, and 1% by default.
+None.
 
 ## Rules that must always hold
 1. Versions are ordered by their numeric parts, so 2.10 follows 2.9.
@@ -31,9 +23,12 @@
 - A release starts on its first day above 0%. Log lines after the last counted day have no effect, and a version that isn't in the log has no curve.
 - A release's curve ends for good when a newer one is offered to more devices, which includes any that's open while it's paused. It has no curve if a newer one was already offered as widely when it started. It's then shown as overtaken.
 - A release that's newer than anything in the counts still overtakes and interrupts lower ones, as the log says. A line on a day with no devices at all doesn't put it in the counts.
-- Of releases that started last on the same day, the warning about a beta is for the highest. It names the highest version that was on offer that day, and one that was paused or at 0% wasn't.
+- Of releases that started last on the same day, the warning about a beta is for the highest. It names the highest version that was on offer that day, leaving out any that was paused or at 0%.
 - A band only uses releases that have a lower version and started earlier. With two or three of them, it's their whole range.
 - The share that a release was sure to reach comes only from the devices on each earlier release itself. It uses the days from its start until a newer release was on offer while that one was short of 100%, and none on which it had more devices than it was offered to.
+- It's better to miss a slow release than to blame one unfairly. The sure share stops growing soon after an earlier release's successor is out, so a mildly slow release can read "slow" in its first week and "unclear" after it.
+- A paused release keeps the verdict of its last unpaused day, even if that's slow, and the pause is shown beside it.
+- A release that only fell behind after a pause, or after a newer one was out, reads "interrupted" and never "slow", however far it falls.
 - A release isn't held back if over a quarter of the earlier ones did better by more than the margin without being opened sooner.
 - A gap from the band only counts if it's over three times the square root of the larger number of devices.
 - An expected date is the median time that the last two to eight safe minimums took to become safe, from the same stranded share. With fewer than two, no date is given. If an older minimum's date is later, it takes that one.
