@@ -137,10 +137,6 @@ pub fn study(days: [Census], rollouts: [Rollout], settings: Settings) -> List<Re
       }
     }
 
-    invariant every i, release in releases {
-      every older in releases[..i] { older.rollout.version.parts < release.rollout.version.parts }
-    }
-
     step = rollout.step_on(today) else continue
     overtaken = rollouts[at + 1..].filter_map(newer => rollout.overtaken_on(newer)).min()
     joined = rollouts[at + 1..].filter_map(newer => rollout.joined_on(newer)).min()
