@@ -118,6 +118,10 @@ fn run(options: Options) {
       and settings.margin == options.margin.share
   }
 
+  claim before Focus.choose(_, wanted, settings) {
+    wanted == options.release and pace.study(_, _, settings) returned _
+  }
+
   claim before retirement.plan(days, allowed) {
     has_read_days(options, days) and allowed == options.allow.share
   }

@@ -7,7 +7,6 @@ import ./wording
 
 pub fn write(releases: [Release], focus: Focus?, settings: Settings, plan: Plan) -> Text {
   claim if focus is some(chosen) { result.starts_with(wording.headline(chosen, settings)) }
-
   claim result.contains(wording.advice(plan))
 
   pace_part = if focus is some(chosen) {
