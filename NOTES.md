@@ -1,7 +1,7 @@
 # Notes
 
 ## Open questions
-None.
+1. Should a newest-first log be refused where a platform's own lines are all for one day, and two of them differ for one version? A file of just those lines doesn't run backward, so judging the platform alone would accept it and let the last line hold. But turning the whole log upside down would then change a verdict, against rule 6. For now rule 6 wins, and it's refused with its line.
 
 ## Rules that must always hold
 1. Versions are ordered by their numeric parts, so 2.10 follows 2.9.
@@ -12,14 +12,20 @@ None.
 6. Turning a log upside down, if it's in date order and has two dates or more, never changes a verdict. The verdicts are the same, or it's refused.
 7. A release that's newer than anything in the counts is never called slow.
 8. The report never says "no sign that it's slow" of a release that was slow earlier on its curve. A point that would be "interrupted" doesn't count.
+9. Each platform gets exactly the verdicts and the minimum that files of its own would give. Another platform's counts, pauses and releases never change them.
+10. The minimum for all platforms strands no more than the allowed share of any one of them, however small it is.
 
 ## Other rules
 - A version is numbers with dots, and may begin with a v. 2.9 and 2.9.0 are one version. A suffix such as -beta is refused.
-- Two counts for one version and day are refused, and not added up. So is a day with over a trillion devices.
+- A platform's name is trimmed of ASCII whitespace, in `--platform` too. Its characters are Unicode code points, and the control characters are U+0000 to U+001F and U+007F to U+009F.
+- A platform is spelled as its first line in the counts has it, even if that line has 0 devices or is after `--as-of`.
+- A line is refused even if it's for a platform that's left out, or that `--platform` doesn't choose. So a pause for every platform needs an earlier percentage on each one in the counts. A refusal that comes from one platform's log lines names the platform.
+- With `--platform`, `--release` is refused unless it has started on that platform, since there's no overview to say so.
+- Two counts for one platform, version and day are refused, and not added up. So is a day with over a trillion devices on one platform.
 - A day with no devices at all is treated as not counted, and a version that's missing on a counted day has none.
 - If the last day has under three quarters of the devices of the one before, the report and the chart warn that it may be incomplete. They also do if it has no line for versions that the day before had, and the minimum would be unsafe if it stranded their devices too.
 - If a version has several log lines on one day, the last in the file holds for the whole day. A pause line interrupts the release even so. A percentage ends a pause. A pause or resume before any percentage is refused.
-- Where lines run backward, the refusal names the first line in the file that differs from one above it for its version and day, even if that's after `--as-of`. 20 and 20% say the same, and so do pause and paused.
+- Where lines run backward, the refusal names the first line in the file that differs from one above it for its version and day on any one platform, even if that's after `--as-of`. 20 and 20% say the same, and so do pause and paused.
 - A release starts on its first day above 0%. Log lines after the last counted day have no effect, and a version that isn't in the log has no curve.
 - A release's curve ends for good when a newer one is offered to more devices, which includes any that's open while it's paused. It has no curve if a newer one was already offered as widely when it started. It's then shown as overtaken.
 - A release that's newer than anything in the counts still overtakes and interrupts lower ones, as the log says. A line on a day with no devices at all doesn't put it in the counts.
