@@ -1,10 +1,12 @@
-// What the two input files have in common: CSV with a date, a version and one more column.
+// What the two input files have in common: CSV with a date, a version, one more column and perhaps
+// a platform.
 import csv
 import time
+import ./platform { Platform }
 import ./version { Version }
 
 pub data BadLine { line: Int, message: Text }
-pub data Row { line: Int, date: time.Date, version: Version, value: Text }
+pub data Row { line: Int, date: time.Date, platform: Platform, version: Version, value: Text }
 
 pub fn Row.problem(self, message: Str) -> BadLine { BadLine { line: @line, message } }
 
@@ -17,8 +19,9 @@ pub fn text_of(contents: [u8]) -> Str {
   fail BadLine { line: at + 1, message: "this line isn't UTF-8 text" }
 }
 
-// The three cells that matter in one line of a file, without the spaces around them.
-pub spec data Cells { date: List<u8>, version: List<u8>, value: List<u8> }
+// The cells that matter in one line of a file, without the spaces around them. `platform` is empty
+// if the file lacks that column.
+pub spec data Cells { date: List<u8>, platform: List<u8>, version: List<u8>, value: List<u8> }
 
 // Each line after the header. Columns are found by name, and any others are ignored.
 pub spec fn lines_of(text: [u8], column: [u8]) -> List<Cells> {
@@ -32,6 +35,7 @@ pub spec fn lines_of(text: [u8], column: [u8]) -> List<Cells> {
 spec fn cells_in(record: [List<u8>], names: [List<u8>], column: [u8]) -> Cells {
   Cells {
     date: cell_in(record, names, "date"),
+    platform: cell_in(record, names, "platform"),
     version: cell_in(record, names, "version"),
     value: cell_in(record, names, column),
   }
@@ -44,11 +48,20 @@ spec fn cell_in(record: [List<u8>], names: [List<u8>], column: [u8]) -> List<u8>
 }
 
 pub spec fn Row.is_read_from(self, cells: Cells) -> Bool {
-  time.parsed_date(cells.date) == @date and @version.name == cells.version and @value == cells.value
+  time.parsed_date(cells.date) == @date
+    and @platform.name == cells.platform
+    and @version.name == cells.version
+    and @value == cells.value
 }
 
 // This keeps the columns' names itself, since `csv.named_reader` refuses any that are repeated.
-pub type Rows { reader: csv.Reader, names: List<Text>, column: Text }
+pub type Rows {
+  reader: csv.Reader,
+  names: List<Text>,
+  column: Text,
+  pub readonly has_platforms: Bool,
+}
+  claim @has_platforms == @names.has("platform")
   claim @reader.separator_byte() == ',' and not @reader.is_exact()
 
 pub spec fn Rows.remaining(self) -> List<Cells> {
@@ -63,7 +76,7 @@ pub fn Rows.new(text: Str, column: Str) -> Rows {
   _ = reader.next() catch e { fail malformed(e.line, e.kind) }
   names = reader.row.map(name => name.trim().lower_ascii())
   needed = ["date", "version", column]
-  if needed.any(wanted => names.count(name => name == wanted) > 1) {
+  if (needed[..] + ["platform"]).any(wanted => names.count(name => name == wanted) > 1) {
     fail malformed(reader.line, :duplicate_column)
   }
 
@@ -75,7 +88,7 @@ pub fn Rows.new(text: Str, column: Str) -> Rows {
   spec records = csv.table_of(body, ',')
   prove records[0] == reader.row.map(name => name.bytes)
   prove names.map(name => name.bytes) == records[0].map(name => name.trim().lower_ascii())
-  Rows { reader, names, column }
+  Rows { reader, has_platforms: names.has("platform"), names, column }
 }
 
 pub fn Rows.next(edit self) -> Row? {
@@ -101,7 +114,14 @@ pub fn Rows.next(edit self) -> Row? {
   name = @cell("version")
   version = Version.parse(name)
     else fail BadLine { line, message: "\"{name}\" isn't a version such as 2.10.1" }
-  Row { line, date, version, value: @cell(@column) }
+  Row { line, date, platform: @platform(), version, value: @cell(@column) }
+}
+
+fn Rows.platform(self) -> Platform {
+  if not @has_platforms { return Platform.unnamed() }
+  Platform.parse(@cell("platform")) catch e {
+    fail BadLine { line: @reader.line, message: e.message }
+  }
 }
 
 fn malformed(line: Int, kind: csv.ErrorKind) -> BadLine {
