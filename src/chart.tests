@@ -2,7 +2,6 @@ import ./counts
 import ./fixtures { day }
 import ./fleet { Fleet, after_four_usual }
 import ./report
-import ./rollout
 import ./share
 
 const defaults = Settings { history: 8, window: 7, margin: 100_000 }
@@ -67,7 +66,8 @@ test "any counts and log that are accepted give a report, and a chart that's ins
   starts = List.filled_by(5, minor => "{day(0)},1.{minor},0\n")
   logged = starts + lines.map(line => "{day(line.0)},1.{line.1},{line.2.text}\n")
   settings = Settings { ..defaults, window }
-  releases = pace.study(days, rollout.parse("date,version,rollout\n{logged.join("")}"), settings)
+  releases =
+    pace.study(days, fixtures.parse_log("date,version,rollout\n{logged.join("")}"), settings)
   plan = retirement.plan(days, allowed)
   focus = Focus.choose(releases, none, settings)
   expect report.write(releases, focus, settings, plan).contains("Suggested minimum")

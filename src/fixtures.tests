@@ -2,6 +2,7 @@
 import time
 import ./census { Census, Count }
 import ./curve { Curve, Reading }
+import ./platform { Platform }
 import ./rollout { Rollout }
 import ./version { Version }
 
@@ -27,8 +28,11 @@ pub fn log_text(entries: [(Int, Str, Str)]) -> Text {
   "date,version,rollout\n{lines.join("")}"
 }
 
+// Reads a log for counts that have no platform column.
+pub fn parse_log(text: Str) -> List<Rollout> { rollout.parse(text, [Platform.unnamed()])[0] }
+
 pub fn log(entries: [(Int, Str, Str)]) -> List<Rollout> {
-  rollout.parse(log_text(entries)) catch _ { panic("not a log") }
+  parse_log(log_text(entries)) catch _ { panic("not a log") }
 }
 
 // Each day has an offer, and the share that was then on the release. Both are percentages.

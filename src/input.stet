@@ -10,6 +10,12 @@ pub data Row { line: Int, date: time.Date, platform: Platform, version: Version,
 
 pub fn Row.problem(self, message: Str) -> BadLine { BadLine { line: @line, message } }
 
+// A line in the log can be for every platform, and be wrong for just one of them.
+pub fn BadLine.on(self, platform: Platform) -> BadLine {
+  if not platform.is_named() { return self }
+  BadLine { line: @line, message: "{@message} (on {platform})" }
+}
+
 pub fn text_of(contents: [u8]) -> Str {
   claim if succeeds { result == contents }
 

@@ -9,6 +9,7 @@ import ./counts
 import ./focus { Focus }
 import ./input { BadLine }
 import ./pace { History, Release, Settings, Window }
+import ./platform { Platform }
 import ./report
 import ./retirement { Plan }
 import ./rollout { Rollout }
@@ -91,7 +92,7 @@ fn choose_focus(releases: [Release], wanted: Version?, settings: Settings) -> Fo
 
 spec fn has_read_rollouts(options: Options, rollouts: [Rollout]) -> Bool {
   any io.read(path, _) returned text {
-    path == options.log.path() and rollout.are_read_from(rollouts, text)
+    path == options.log.path() and rollout.are_read_from(rollouts, text, Platform.unnamed())
   }
 }
 
@@ -100,7 +101,7 @@ fn load_rollouts(options: Options) -> List<Rollout> {
     rollout.is_oldest_first(result) and has_read_rollouts(options, result)
   }
 
-  load(options.log, rollout.parse)
+  load(options.log, text => rollout.parse(text, [Platform.unnamed()]))[0]
 }
 
 spec fn were_found(releases: [Release], focus: Focus?, plan: Plan) -> Bool {

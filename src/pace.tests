@@ -62,7 +62,7 @@ test "a release isn't slow for a pause that lasted for most of the day that it w
 test "a release isn't slow for a pause that a log with its newest line first hides" {
   newest_first = [(15, "1.3", "pause"), (15, "1.3", "100"), (14, "1.3", "50")]
   text = fixtures.log_text([(0, "1.1", "100"), (7, "1.2", "100")] + newest_first)
-  expect rollout.parse(text) fails BadLine { line: 5, .. }
+  expect fixtures.parse_log(text) fails BadLine { line: 5, .. }
 
   // With a later line at the end, the dates don't run backward, so the log is accepted.
   expect verdict_with_log([50, 0, 0], [(1, "pause"), (1, "100"), (0, "50"), (9, "resume")]) != :slow
@@ -313,7 +313,7 @@ test "whatever a higher version did before it was pulled, later releases are jud
 type Week = Int where 0 <= it <= 4
 
 fn verdicts_with(days: [Census], lines: [Text]) -> List<Verdict?> {
-  rollouts = rollout.parse("date,version,rollout\n{lines.join("")}")
+  rollouts = fixtures.parse_log("date,version,rollout\n{lines.join("")}")
   study(days, rollouts, defaults).map(release => release.comparison?.verdict)
 }
 

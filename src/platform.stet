@@ -20,6 +20,8 @@ pub fn Platform.unnamed() -> Platform { Platform { key: "", name: "" } }
 
 pub fn Platform.is_named(self) -> Bool { not @key.is_empty() }
 
+pub fn Platform.is_same_as(self, other: Platform) -> Bool { @key == other.key }
+
 pub fn Platform.parse(name: Str) -> Platform {
   claim if succeeds { result.name == name }
 

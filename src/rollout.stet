@@ -4,6 +4,7 @@ part proofs/rollout
 import time
 import ./input
 import ./log_file { Entry, says_offer }
+import ./platform { Platform }
 import ./share { Share, whole }
 import ./version { Version }
 
@@ -129,20 +130,27 @@ fn Rollout.changes(self, other: Rollout) -> List<time.Date> {
   (@steps + other.steps).map(step => step.date)
 }
 
-// The rollouts follow the log that's in this text.
-pub spec fn are_read_from(rollouts: [Rollout], text: [u8]) -> Bool {
+// The rollouts follow just the lines of this log that reach the platform.
+pub spec fn are_read_from(rollouts: [Rollout], text: [u8], platform: Platform) -> Bool {
   any entries: List<Entry> {
     log_file.are_read_from(entries, input.lines_of(text, "rollout"))
-      and follow_log(rollouts, entries)
+      and follow_log(rollouts, entries.filter(entry => entry.reaches(platform)))
   }
 }
 
-pub fn parse(text: Str) -> List<Rollout> {
-  claim if succeeds { are_read_from(result, text) and is_oldest_first(result) }
+// Returns the rollouts of each of the counts' platforms, in their order.
+pub fn parse(text: Str, platforms: [Platform]) -> List<List<Rollout>> {
+  claim if succeeds {
+    result.size == platforms.size and every at, rollouts in result {
+      are_read_from(rollouts, text, platforms[at]) and is_oldest_first(rollouts)
+    }
+  }
 
-  entries = log_file.parse(text)
-  log_file.check_order(entries)
-  from_entries(entries)
+  entries = log_file.parse(text, platforms)
+  log_file.check_order(entries, platforms)
+  platforms.map(platform => {
+    from_entries(log_file.reaching(entries, platform)) catch e { fail e.on(platform) }
+  })
 }
 
 pub spec fn is_oldest_first(rollouts: [Rollout]) -> Bool {

@@ -1,4 +1,4 @@
-import ./fixtures { day, log, log_text }
+import ./fixtures { day, log, log_text, parse_log }
 import ./input { BadLine }
 
 fn offers(rollout: Rollout, days: Int) -> Text {
@@ -154,11 +154,14 @@ test "a bad row is refused with its line" {
     ("2026-01-01,2.9,pause", "2.9 has no percentage before this line"),
     ("2026-01-03,2.8,resume", "2.8 has no percentage before this line"),
   )
-  expect parse("date,version,rollout\n2026-01-02,2.9,5\n{row}\n") fails BadLine { line: 3, message }
+  expect parse_log("date,version,rollout\n2026-01-02,2.9,5\n{row}\n") fails BadLine {
+    line: 3,
+    message,
+  }
 }
 
 fn refused_line(rows: [(Int, Str, Str)]) -> Int? {
-  _ = parse(log_text(rows)) catch e { return e.line }
+  _ = parse_log(log_text(rows)) catch e { return e.line }
   none
 }
 
@@ -178,4 +181,59 @@ test "other logs are accepted, whatever their order" {
 
   // Only another version's lines run backward.
   expect refused_line([(1, "1", "100"), (0, "1", "5"), (2, "2", "100"), (2, "2", "20")]) is none
+}
+
+// Reads a log for Android and iOS. Each row is a day's number and the rest of its line.
+fn parse_for_both(rows: [(Int, Str)]) -> List<List<Rollout>> {
+  platforms = [Platform.parse("Android"), Platform.parse("iOS")] catch _ { panic("not a name") }
+  lines = rows.map(((number, rest)) => "{day(number)},{rest}\n")
+  parse("date,platform,version,rollout\n{lines.join("")}", platforms)
+}
+
+test "a line reaches its own platform in any case, or every platform if it names none" {
+  both = parse_for_both([(0, ",1,5"), (1, "IOS,1,pause"), (2, "android,1,50"), (3, " ,1,100")])
+  expect both.map(rollouts => offers(rollouts[0], 4)) == ["5% 5% 50% 100%", "5% 0% 0% 100%"]
+}
+
+test "a line for a platform that the counts lack is refused" {
+  expect parse_for_both([(0, "iOS,1,5"), (0, "andriod,1,5")]) fails BadLine {
+    line: 3,
+    message: `the counts have no line for the platform "andriod"`,
+  }
+
+  expect parse_log(
+    "date,platform,version,rollout\n{day(0)},,1,5\n{day(1)},iOS,1,9\n"
+  ) fails BadLine { line: 3, .. }
+}
+
+test "a pause for every platform needs a percentage on each" {
+  expect parse_for_both([(0, "Android,1,5"), (1, ",1,pause")]) fails BadLine {
+    line: 3,
+    message: "1 has no percentage before this line (on iOS)",
+  }
+}
+
+test "lines for different platforms never conflict, even if the whole log runs backward" {
+  expect parse_for_both([(1, "iOS,2,20"), (1, "Android,2,100"), (0, ",1,100")]) succeeds
+}
+
+test "a day's lines for a platform can't differ if its own lines run backward" {
+  // The whole log's dates rise and fall, and so do those of version 2.
+  expect parse_for_both([
+    (0, "Android,2,5"),
+    (1, "iOS,2,20"),
+    (1, ",2,100"),
+    (0, "iOS,1,100"),
+  ]) fails BadLine { line: 4, .. }
+}
+
+test "nor if the whole log does, since turning it upside down would change which one holds" {
+  rows = [(0, "Android,1,100"), (1, "iOS,2,100"), (1, "iOS,2,20")]
+  expect offers(parse_for_both(rows)[1][0], 2) == "0% 20%"
+  expect parse_for_both(rows.reversed()) fails BadLine { line: 3, .. }
+}
+
+test "the first conflict in the file is named, whichever platform it's on" {
+  rows = [(1, "Android,2,5"), (1, "iOS,2,5"), (1, "iOS,2,9"), (1, "Android,2,9"), (0, ",1,100")]
+  expect parse_for_both(rows) fails BadLine { line: 4, .. }
 }
