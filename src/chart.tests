@@ -62,7 +62,7 @@ test "any counts and log that are accepted give a report, and a chart that's ins
 ) {
   cells = Map.of(rows, row => ((row.0, row.1), row.2))
   counted = cells.map((key, devices) => "{day(key.0)},1.{key.1},{devices}\n")
-  days = counts.parse("date,version,devices\n{day(11)},0,1\n{counted.join("")}")
+  days = counts.parse("date,version,devices\n{day(11)},0,1\n{counted.join("")}")[0].days
   starts = List.filled_by(5, minor => "{day(0)},1.{minor},0\n")
   logged = starts + lines.map(line => "{day(line.0)},1.{line.1},{line.2.text}\n")
   settings = Settings { ..defaults, window }

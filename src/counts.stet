@@ -4,9 +4,18 @@ part proofs/counts
 import time
 import ./census { Census, Count, Devices, older_than, on_just }
 import ./input { Cells }
+import ./platform { Platform }
 import ./version { Version, parts_of }
 
+// One platform's counted days, in order. It may have none.
+pub data Counted { platform: Platform, days: List<Census> }
+
 pub spec fn lines_of(text: [u8]) -> List<Cells> { input.lines_of(text, "devices") }
+
+// The lines that a file of the platform's own would have.
+pub spec fn lines_for(lines: [Cells], platform: Platform) -> List<Cells> {
+  lines.filter(line => line.is_on(platform))
+}
 
 spec fn devices_in(line: Cells, date: time.Date) -> Int {
   if time.parsed_date(line.date) == date { parsed_int(line.value) else 0 } else { 0 }
@@ -57,12 +66,44 @@ pub spec fn are_read_from(days: [Census], lines: [Cells], last: time.Date?) -> B
     }
 }
 
-// Returns the days in order. A day that counted no devices has no shares, so it's left out.
-pub fn parse(text: Str) -> List<Census> {
-  claim if succeeds { are_read_from(result, lines_of(text), none) }
+// Each line is on one of the platforms, whose days are read from just its own lines.
+pub spec fn are_split_from(all: [Counted], lines: [Cells], last: time.Date?) -> Bool {
+  (every own in all {
+    are_read_from(own.days, lines_for(lines, own.platform), last)
+  })
+    and (every line in lines {
+      any own in all { line.is_on(own.platform) }
+    })
+    and every i in 0..all.size {
+      every j in i + 1..all.size { all[i].platform.key < all[j].platform.key }
+    }
+}
 
-  var days = in_order(tally(text))
+// Returns each platform that has a line, in the order of their keys.
+pub fn parse(text: Str) -> List<Counted> {
+  claim if succeeds { are_split_from(result, lines_of(text), none) }
+
   spec lines = lines_of(text)
+  var all = List<Counted>()
+  for _, own in take tally(text) {
+    spec own_lines = lines_for(lines, own.platform)
+    all.push(Counted {
+      platform: own.platform,
+      days: days_of(take own.by_date, proof_only(own_lines)),
+    })
+  }
+
+  all.sort_by(own => own.platform.key[..])
+  all
+}
+
+// A day that counted no devices has no shares, so it's left out.
+fn days_of(take by_date: Map<time.Date, Census>, lines: ProofOnly<List<Cells>>) -> List<Census> {
+  proved require all_tally(by_date, lines)
+
+  claim are_read_from(result, lines, none)
+
+  var days = in_order(by_date)
   prove every date: time.Date {
     if total_on(lines, date) > 0 {
       any line in lines { time.parsed_date(line.date) == date }
@@ -91,26 +132,52 @@ spec fn all_tally(days: Map<time.Date, Census>, lines: [Cells]) -> Bool {
     and every line in lines { time.parsed_date(line.date) is some(date) and days.has(date) }
 }
 
-fn tally(text: Str) -> Map<time.Date, Census> {
+data Tally { platform: Platform, by_date: Map<time.Date, Census> }
+
+spec fn each_tallies(platforms: Map<Text, Tally>, lines: [Cells]) -> Bool {
+  (every key, own in platforms {
+    own.platform.key == key and all_tally(own.by_date, lines_for(lines, own.platform))
+  })
+    and every line in lines {
+      any _, own in platforms { line.is_on(own.platform) }
+    }
+}
+
+fn tally(text: Str) -> Map<Text, Tally> {
   spec lines = lines_of(text)
 
-  claim if succeeds { all_tally(result, lines) }
+  claim if succeeds { each_tallies(result, lines) }
 
-  var days = Map<time.Date, Census>(), rows = input.Rows(text, "devices")
+  var platforms = Map<Text, Tally>(), rows = input.Rows(text, "devices")
   spec var done = 0
   while rows.next() is some(row) {
     invariant 0 <= done <= lines.size and rows.remaining() == lines[done..]
 
     // The days so far are a tally of just the lines that have been read.
-    invariant all_tally(days, lines[..done])
+    invariant each_tallies(platforms, lines[..done])
 
-    spec before = days
-    add_row(edit days, row)
-    proof one_more_line(before, days, lines[..done], lines[done], row)
+    if rows.has_platforms and not row.platform.is_named() {
+      fail row.problem("this line has no platform")
+    }
+
+    edit own = platforms.get_or_insert_by(row.platform.key, () => Tally {
+      platform: row.platform,
+      by_date: Map(),
+    })
+
+    spec before = own.by_date
+    add_row(edit own.by_date, row)
+    proof one_more_line(
+      before,
+      own.by_date,
+      lines_for(lines[..done], row.platform),
+      lines[done],
+      row,
+    )
     spec done += 1
   }
 
-  days
+  platforms
 }
 
 fn add_row(edit days: Map<time.Date, Census>, row: input.Row) {

@@ -8,7 +8,7 @@ test "days and versions are put in order, whatever the order of the rows and col
     2.9, 7 ,"a, b",2026-01-02
     2.9,0,,2026-01-03
     2.9,11,,2026-01-01
-    """)
+    """)[0].days
   expect days.map(census => (census.date, Int(census.total))) == [(day(0), 11), (day(1), 12)]
   expect days[1].counts.map(count => "{count.version}={count.devices}") == ["2.9=7", "2.10=5"]
 }
@@ -29,7 +29,7 @@ test "each day has just its own rows, whatever their order" (rows: List<(Day, Mi
     }
   }
 
-  days = parse("date,version,devices\n{lines.join("")}")
+  days = parse("date,version,devices\n{lines.join("")}").flat_map(own => own.days)
   expect days.flat_map(
     read_day => read_day.counts.map(count => "{read_day.date} {count.version} {count.devices}")
   ) == expected
@@ -57,3 +57,30 @@ expect parse("date,version\n") fails BadLine {
 
 expect parse("\n\ndate,version\n") fails BadLine { line: 3, .. }
 expect parse("") fails BadLine { line: 1, .. }
+
+const header = "date,platform,version,devices\n"
+
+test "each platform has its own days and its first spelling, in the order of lower case" {
+  all = parse(
+    header + """
+      2026-01-02,TV,1,0
+      2026-01-03,iOS,1,0
+      2026-01-01,android,1,1000000000000
+      2026-01-01,IOS,1,7
+      2026-01-02, Android ,1,9
+      """
+  )
+  expect all.map(own => "{own.platform} {own.days.map(census => Int(census.total))}")
+    == ["android [1000000000000, 9]", "iOS [7]", "TV []"]
+}
+
+test "a line with no platform, or a second count on its platform, is refused" {
+  (row, message) = each(
+    ("2026-01-01, ,2.8,1", "this line has no platform"),
+    ("2026-01-01,IOS,2.9,1", "2.9 is counted twice on 2026-01-01"),
+  )
+  expect parse("{header}2026-01-01,iOS,2.9,1\n2026-01-01,TV,2.9,1\n{row}\n") fails BadLine {
+    line: 4,
+    message,
+  }
+}

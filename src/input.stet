@@ -29,6 +29,8 @@ pub fn text_of(contents: [u8]) -> Str {
 // if the file lacks that column.
 pub spec data Cells { date: List<u8>, platform: List<u8>, version: List<u8>, value: List<u8> }
 
+pub spec fn Cells.is_on(self, wanted: Platform) -> Bool { @platform.lower_ascii() == wanted.key }
+
 // Each line after the header. Columns are found by name, and any others are ignored.
 pub spec fn lines_of(text: [u8], column: [u8]) -> List<Cells> {
   records = csv.table_of(csv.without_bom(text, true), ',')

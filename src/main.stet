@@ -5,7 +5,7 @@ import system
 import time
 import ./census { Census }
 import ./chart
-import ./counts
+import ./counts { Counted }
 import ./focus { Focus }
 import ./input { BadLine }
 import ./pace { History, Release, Settings, Window }
@@ -21,6 +21,7 @@ data Options {
   counts: cli.File,  // CSV with the columns date, version and devices
   log: cli.File,  // CSV with the columns date, version and rollout (a percentage, pause or resume)
   out: cli.FileOrDash?,  // save the chart as SVG, or with - print it in place of the report
+  platform: Text?,  // look at just this one of the names in the platform column
   release: Version?,  // the release to look at, in place of the newest
   allow: Percent = Percent { share: one_percent },  // the share of devices that may be stranded
   as_of: time.Date?,  // ignore everything after this day
@@ -33,6 +34,7 @@ Options is cli.Cli {
   counts as "COUNTS",
   log as "LOG",
   out as "-o --out FILE",
+  platform as "--platform NAME",
   release as "--release VERSION",
   allow as "--allow PERCENT",
   as_of as "--as-of DATE",
@@ -61,24 +63,52 @@ fn load<T: Owned>(file: cli.File, parse: fn(Str) -> T fails BadLine) -> T {
   }
 }
 
-spec fn has_read_days(options: Options, days: [Census]) -> Bool {
+spec fn has_read_counts(options: Options, all: [Counted]) -> Bool {
   any io.read(path, _) returned text {
     path == options.counts.path()
-      and counts.are_read_from(days, counts.lines_of(text), options.as_of)
+      and counts.are_split_from(all, counts.lines_of(text), options.as_of)
   }
 }
 
-fn load_days(options: Options) -> List<Census> {
-  claim if succeeds { result.size > 0 and has_read_days(options, result) }
+spec fn has_read_days(options: Options, days: [Census]) -> Bool {
+  any all: List<Counted> {
+    has_read_counts(options, all) and any own in all { own.days == days }
+  }
+}
 
-  var days = load(options.counts, counts.parse)
-  if options.as_of is some(last) { days.retain(day => day.date <= last) }
-  if days.is_empty() {
+// A platform with no days is kept, since the log's lines for it are still checked.
+fn load_counts(options: Options) -> List<Counted> {
+  claim if succeeds { has_read_counts(options, result) }
+
+  var all = load(options.counts, counts.parse)
+  if options.as_of is some(last) {
+    for edit own in all { own.days.retain(day => day.date <= last) }
+  }
+
+  if all.all(own => own.days.is_empty()) {
     until = if options.as_of is some(last) { " up to {last}" } else { "" }
     fail Failure.bad_input("{options.counts.text()}: no devices are counted{until}")
   }
 
-  days
+  all
+}
+
+fn is_chosen(own: Counted, options: Options) -> Bool {
+  not own.days.is_empty() and (options.platform is not some(name) or own.platform.is_called(name))
+}
+
+fn no_such_platform(name: Str, all: [Counted]) -> Failure {
+  choices = all.filter_map(own => {
+    if own.platform.is_named() and not own.days.is_empty() { "{own.platform}" } else { none }
+  })
+
+  advice: Text = if choices.is_empty() {
+    "The counts have no platform column"
+  } else {
+    "Choose from {choices.join(", ")}"
+  }
+
+  :bad_input("--platform: no devices are counted for \"{name}\". {advice}")
 }
 
 fn choose_focus(releases: [Release], wanted: Version?, settings: Settings) -> Focus? {
@@ -90,18 +120,22 @@ fn choose_focus(releases: [Release], wanted: Version?, settings: Settings) -> Fo
   focus
 }
 
-spec fn has_read_rollouts(options: Options, rollouts: [Rollout]) -> Bool {
+spec fn has_read_rollouts(options: Options, platform: Platform, rollouts: [Rollout]) -> Bool {
   any io.read(path, _) returned text {
-    path == options.log.path() and rollout.are_read_from(rollouts, text, Platform.unnamed())
+    path == options.log.path() and rollout.are_read_from(rollouts, text, platform)
   }
 }
 
-fn load_rollouts(options: Options) -> List<Rollout> {
+// Returns the rollouts of each of these platforms, in their order.
+fn load_rollouts(options: Options, all: [Counted]) -> List<List<Rollout>> {
   claim if succeeds {
-    rollout.is_oldest_first(result) and has_read_rollouts(options, result)
+    result.size == all.size and every at, rollouts in result {
+      rollout.is_oldest_first(rollouts) and has_read_rollouts(options, all[at].platform, rollouts)
+    }
   }
 
-  load(options.log, text => rollout.parse(text, [Platform.unnamed()]))[0]
+  platforms = all.map(own => own.platform)
+  load(options.log, text => rollout.parse(text, platforms))
 }
 
 spec fn were_found(releases: [Release], focus: Focus?, plan: Plan) -> Bool {
@@ -115,7 +149,7 @@ fn run(options: Options) {
   // The releases and the plan come from the two files and the user's options.
   claim before pace.study(days, rollouts, settings) {
     has_read_days(options, days)
-      and has_read_rollouts(options, rollouts)
+      and (any platform: Platform { has_read_rollouts(options, platform, rollouts) })
       and settings.margin == options.margin.share
   }
 
@@ -152,8 +186,17 @@ fn run(options: Options) {
       and io.is_same_file(path, options.log.path()) returned false
   }
 
-  days = load_days(options)
-  rollouts = load_rollouts(options)
+  all = load_counts(options)
+  logs = load_rollouts(options, all)
+  chosen = all.count(own => is_chosen(own, options))
+  if chosen == 0 and options.platform is some(name) { fail no_such_platform(name, all) }
+  if chosen > 1 {
+    fail Failure.bad_input("the counts have several platforms, so use --platform")
+  }
+
+  at = all.find_where(own => is_chosen(own, options)) else panic("one platform was chosen")
+  days = all[at].days
+  rollouts = logs[at]
   settings = Settings {
     history: options.history,
     window: options.window,

@@ -446,3 +446,149 @@ test "two ignored columns can have one name" with scenarios {
     expect run_command("counts log") == CommandResult { stdout: on_pace_report }
   })
 }
+
+// The ticket's export, in which 1.3 has its usual pace on iOS and a fifth of it on Android.
+const both_counts = """
+  date,platform,version,devices
+  2027-01-01,iOS,1.0,40000
+  2027-01-01,iOS,1.1,60000
+  2027-01-01,Android,1.0,5000
+  2027-01-01,Android,1.1,5000
+  2027-01-02,ios,1.0,16000
+  2027-01-02,ios,1.1,84000
+  2027-01-02,Android,1.0,2500
+  2027-01-02,Android,1.1,7500
+  2027-01-03,ios,1.0,4000
+  2027-01-03,ios,1.1,36000
+  2027-01-03,ios,1.2,60000
+  2027-01-03,Android,1.0,1000
+  2027-01-03,Android,1.1,4000
+  2027-01-03,Android,1.2,5000
+  2027-01-04,ios,1.0,900
+  2027-01-04,ios,1.1,15100
+  2027-01-04,ios,1.2,84000
+  2027-01-04,Android,1.0,200
+  2027-01-04,Android,1.1,2300
+  2027-01-04,Android,1.2,7500
+  2027-01-05,ios,1.0,100
+  2027-01-05,ios,1.1,400
+  2027-01-05,ios,1.2,87500
+  2027-01-05,ios,1.3,12000
+  2027-01-05,Android,1.0,80
+  2027-01-05,Android,1.1,420
+  2027-01-05,Android,1.2,8500
+  2027-01-05,Android,1.3,1000
+
+  """
+
+const both_log = """
+  date,platform,version,rollout
+  2027-01-01,,1.1,100
+  2027-01-03,,1.2,100
+  2027-01-05,android,1.3,100
+  2027-01-05,IOS,1.3,20
+
+  """
+
+const platform_log = "date,platform,version,rollout\n"
+
+fn with_files(counts: Str, log: Str, scene: fn()) {
+  scenarios.run(main, autostart: false, files: [("counts", counts), ("log", log)], scene)
+}
+
+test "--platform gives one platform's report, which no other's pause touches" with scenarios {
+  log = """
+    date,platform,version,rollout
+    2027-01-01,,1.1,100
+    2027-01-03,,1.2,100
+    2027-01-05,,1.3,100
+    2027-01-05,Android,1.3,pause
+    2027-01-05,iOS,1.30,20
+    """
+  expected = """
+    1.30 has no counts to judge it by.
+      Its rollout has been at 20% since 2027-01-05.
+      The counts have nothing as new as 1.30. Check line 6 of the log.
+
+    Release  Verdict      Rollout  As of       Exposure  On it or newer  Band
+    1.30     no counts    at 20%
+    1.3      interrupted  at 100%  2027-01-05      1.00           12.0%  60.0% to 60.0%
+    1.2      no band      at 100%  2027-01-05      3.00           99.5%
+    1.1      no band      at 100%  2027-01-05      5.00           99.9%
+
+    Suggested minimum: 1.2. It strands 500 devices (0.50%), and 1% is allowed.
+
+    Minimum  Strands   Share  Safe
+    1.3       88,000  88.00%  not yet
+    1.2          500   0.50%  since 2027-01-05      suggested
+    1.1          100   0.10%  since 2027-01-04
+    1.0            0   0.00%  on every counted day
+
+    """
+  with_files(both_counts, log, () => {
+    expect run_command("counts log --platform {each("IOS", "iOS", "' ios '")}")
+      == CommandResult { stdout: expected }
+  })
+}
+
+test "a platform with no devices up to --as-of is left out" with scenarios {
+  counts =
+    both_counts.lines().filter(line => not line.contains("Android") or line.contains("01-05"))
+  expected = """
+    1.2 has too few earlier releases to compare with.
+      On 2027-01-04, 84.0% of devices were on it or newer, after 2.00 days of exposure.
+      Its rollout has been at 100% since 2027-01-03.
+
+    Release  Verdict  Rollout  As of       Exposure  On it or newer  Band
+    1.2      no band  at 100%  2027-01-04      2.00           84.0%
+    1.1      no band  at 100%  2027-01-04      4.00           99.1%
+
+    Suggested minimum: 1.1. It strands 900 devices (0.90%), and 1% is allowed.
+
+    Minimum  Strands   Share  Safe
+    1.2       16,000  16.00%  not yet
+    1.1          900   0.90%  since 2027-01-04      suggested
+    1.0            0   0.00%  on every counted day
+
+    """
+  with_files(counts.join("\n"), both_log, () => {
+    expect run_command("counts log --as-of 2027-01-04") == CommandResult { stdout: expected }
+    expect run_command("counts log --as-of 2027-01-04 --platform Android")
+      == refusal(`--platform: no devices are counted for "Android". Choose from iOS`)
+    expect run_command("counts log --as-of 2026-12-31 {each("", "--platform iOS")}")
+      == refusal("counts: no devices are counted up to 2026-12-31")
+  })
+}
+
+test "an unknown platform is refused, with any that can be chosen" with scenarios {
+  with_files(both_counts + "2027-01-05,TV,1.0,0\n", both_log, () => {
+    expect run_command("counts log --platform web")
+      == refusal(`--platform: no devices are counted for "web". Choose from Android, iOS`)
+    write_file("counts", counts_file)
+    write_file("log", log_file)
+    name = each("iOS", "")
+    expect run_command("counts log --platform '{name}'") == refusal(
+      "--platform: no devices are counted for \"{name}\". The counts have no platform column"
+    )
+  })
+}
+
+test "both files are checked whole, whichever platform is chosen or left out" with scenarios {
+  backward = "2027-01-05,iOS,1.3,20\n2027-01-05,Android,1.3,100\n2027-01-05,,1.3,100\n"
+    + "2027-01-03,,1.2,100\n2027-01-01,,1.1,100\n"
+  (counts, log, start) = each<(Text, Text, Str)>(
+    (both_counts, both_log.replace("android", "andriod"), "log:4: the counts have no line for"),
+    (both_counts, platform_log + backward, "log:4: 1.3 has different lines for 2027-01-05"),
+    (both_counts + "2027-01-05,,1.2,100\n", both_log, "counts:30: this line has no platform"),
+    (
+      both_counts + "2027-01-06,TV,1,0\n",
+      both_log + "2027-01-06,,1.3,pause\n",
+      "log:6: 1.3 has no",
+    ),
+    (counts_file, both_log, "log:4: the counts have no line for"),
+  )
+  with_files(counts, log, () => {
+    ran = run_command("counts log {each("", "--platform Android", "--as-of 2027-01-02")}")
+    expect ran.exit_code == 2 and ran.stdout == "" and ran.stderr.starts_with("adoption: {start}")
+  })
+}

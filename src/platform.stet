@@ -22,6 +22,10 @@ pub fn Platform.is_named(self) -> Bool { not @key.is_empty() }
 
 pub fn Platform.is_same_as(self, other: Platform) -> Bool { @key == other.key }
 
+pub fn Platform.is_called(self, name: Str) -> Bool {
+  @is_named() and @key == name.trim().lower_ascii()
+}
+
 pub fn Platform.parse(name: Str) -> Platform {
   claim if succeeds { result.name == name }
 
