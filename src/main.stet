@@ -3,15 +3,13 @@ import cli
 import io
 import system
 import time
-import ./census { Census }
 import ./chart
 import ./counts { Counted }
-import ./focus { Focus }
+import ./findings { Findings }
 import ./input { BadLine }
-import ./pace { History, Release, Settings, Window }
+import ./pace { History, Settings, Window }
 import ./platform { Platform }
 import ./report
-import ./retirement { Plan }
 import ./rollout { Rollout }
 import ./share { Share, one_percent }
 import ./version { Version }
@@ -70,12 +68,6 @@ spec fn has_read_counts(options: Options, all: [Counted]) -> Bool {
   }
 }
 
-spec fn has_read_days(options: Options, days: [Census]) -> Bool {
-  any all: List<Counted> {
-    has_read_counts(options, all) and any own in all { own.days == days }
-  }
-}
-
 // A platform with no days is kept, since the log's lines for it are still checked.
 fn load_counts(options: Options) -> List<Counted> {
   claim if succeeds { has_read_counts(options, result) }
@@ -111,15 +103,6 @@ fn no_such_platform(name: Str, all: [Counted]) -> Failure {
   :bad_input("--platform: no devices are counted for \"{name}\". {advice}")
 }
 
-fn choose_focus(releases: [Release], wanted: Version?, settings: Settings) -> Focus? {
-  focus = Focus.choose(releases, wanted, settings)
-  if focus is none and wanted is some(version) {
-    fail Failure.bad_input("--release: no rollout of {version} had started by the last count")
-  }
-
-  focus
-}
-
 spec fn has_read_rollouts(options: Options, platform: Platform, rollouts: [Rollout]) -> Bool {
   any io.read(path, _) returned text {
     path == options.log.path() and rollout.are_read_from(rollouts, text, platform)
@@ -138,36 +121,48 @@ fn load_rollouts(options: Options, all: [Counted]) -> List<List<Rollout>> {
   load(options.log, text => rollout.parse(text, platforms))
 }
 
-spec fn were_found(releases: [Release], focus: Focus?, plan: Plan) -> Bool {
-  (any pace.study returned found { found == releases })
-    and (any retirement.plan returned found { found == plan })
-    and (any Focus.choose returned found { found == focus })
-    and (focus is not some(chosen) or releases.has(chosen.release))
+// Judges each chosen platform alone.
+fn judge_platforms(options: Options, settings: Settings) -> List<Findings> {
+  claim if succeeds { result.size > 0 and were_found(result) }
+
+  all = load_counts(options)
+  logs = load_rollouts(options, all)
+  var found = List<Findings>()
+  for at, own in all {
+    if not is_chosen(own, options) { continue }
+    found.push(findings.judge(own, logs[at], settings, options.release, options.allow.share))
+  }
+
+  if found.is_empty() and options.platform is some(name) { fail no_such_platform(name, all) }
+  if options.release is some(version) and found.all(own => own.unstarted is not none) {
+    fail Failure.bad_input("--release: no rollout of {version} had started by the last count")
+  }
+
+  found
+}
+
+spec fn were_found(all: [Findings]) -> Bool {
+  every own in all {
+    any findings.judge returned found { found == own }
+  }
 }
 
 fn run(options: Options) {
-  // The releases and the plan come from the two files and the user's options.
-  claim before pace.study(days, rollouts, settings) {
-    has_read_days(options, days)
-      and (any platform: Platform { has_read_rollouts(options, platform, rollouts) })
+  // Each platform's findings come from its own lines of the two files, and the user's options.
+  claim before findings.judge(own, rollouts, settings, wanted, allowed) {
+    (any all: List<Counted> { has_read_counts(options, all) and all.has(own) })
+      and has_read_rollouts(options, own.platform, rollouts)
       and settings.margin == options.margin.share
+      and wanted == options.release
+      and allowed == options.allow.share
   }
 
-  claim before Focus.choose(_, wanted, settings) {
-    wanted == options.release and pace.study(_, _, settings) returned _
-  }
-
-  claim before retirement.plan(days, allowed) {
-    has_read_days(options, days) and allowed == options.allow.share
-  }
-
-  // The report and the chart are made from those.
-  claim before report.write(releases, focus, _, plan) { were_found(releases, focus, plan) }
-  claim before chart.draw(releases, focus, _, plan) { were_found(releases, focus, plan) }
+  // The report is made from those.
+  claim before report.write_all(all, _) { were_found(all) }
 
   // It prints and saves only what those two made.
   claim before print(text) {
-    (any report.write returned made { made == text })
+    (any report.write_all returned made { made == text })
       or any chart.draw returned made { made == text }
   }
 
@@ -186,33 +181,21 @@ fn run(options: Options) {
       and io.is_same_file(path, options.log.path()) returned false
   }
 
-  all = load_counts(options)
-  logs = load_rollouts(options, all)
-  chosen = all.count(own => is_chosen(own, options))
-  if chosen == 0 and options.platform is some(name) { fail no_such_platform(name, all) }
-  if chosen > 1 {
-    fail Failure.bad_input("the counts have several platforms, so use --platform")
-  }
-
-  at = all.find_where(own => is_chosen(own, options)) else panic("one platform was chosen")
-  days = all[at].days
-  rollouts = logs[at]
   settings = Settings {
     history: options.history,
     window: options.window,
     margin: options.margin.share,
   }
 
-  releases = pace.study(days, rollouts, settings)
-  focus = choose_focus(releases, options.release, settings)
-  plan = retirement.plan(days, options.allow.share)
+  all = judge_platforms(options, settings)
   if options.out is some(out) {
-    picture = chart.draw(releases, focus, settings, plan)
+    [only] = all else fail Failure.bad_input("a chart shows one platform, so use --platform")
+    picture = chart.draw(only.releases, only.focus, settings, only.plan)
     file = out.file() else return print(picture)
     save(file, picture, [options.counts, options.log])
   }
 
-  print(report.write(releases, focus, settings, plan))
+  print(report.write_all(all, settings))
 }
 
 fn save(file: cli.File, picture: Str, inputs: [cli.File]) {

@@ -592,3 +592,223 @@ test "both files are checked whole, whichever platform is chosen or left out" wi
     expect ran.exit_code == 2 and ran.stdout == "" and ran.stderr.starts_with("adoption: {start}")
   })
 }
+
+test "two platforms get an overview, and then a report each" with scenarios {
+  expected = """
+    Android: 1.3 is spreading slowly.
+    iOS: 1.3 is on pace for its rollout.
+    Minimum for all platforms: 1.1, set by Android. It strands 180 devices in all.
+
+    == Android ==
+    1.3 is spreading slowly.
+      On 2027-01-05, 10.0% of devices were on it or newer, after 1.00 days of exposure.
+      Earlier releases had 50.0% to 50.0% at that exposure.
+      At their pace, its own rollout was sure to reach 50.0%.
+      Its rollout has been at 100% since 2027-01-05.
+
+    Release  Verdict  Rollout  As of       Exposure  On it or newer  Band
+    1.3      slow     at 100%  2027-01-05      1.00           10.0%  50.0% to 50.0%
+    1.2      no band  at 100%  2027-01-05      3.00           95.0%
+    1.1      no band  at 100%  2027-01-05      5.00           99.2%
+
+    Suggested minimum: 1.1. It strands 80 devices (0.80%), and 1% is allowed.
+
+    Minimum  Strands   Share  Safe
+    1.3        9,000  90.00%  not yet
+    1.2          500   5.00%  not yet
+    1.1           80   0.80%  since 2027-01-05      suggested
+    1.0            0   0.00%  on every counted day
+
+    == iOS ==
+    1.3 is on pace for its rollout.
+      On 2027-01-05, 12.0% of devices were on it or newer, after 0.20 days of exposure.
+      Earlier releases had 12.0% to 12.0% at that exposure.
+      Its rollout has been at 20% since 2027-01-05.
+
+    Release  Verdict  Rollout  As of       Exposure  On it or newer  Band
+    1.3      on pace  at 20%   2027-01-05      0.20           12.0%  12.0% to 12.0%
+    1.2      no band  at 100%  2027-01-05      3.00           99.5%
+    1.1      no band  at 100%  2027-01-05      5.00           99.9%
+
+    Suggested minimum: 1.2. It strands 500 devices (0.50%), and 1% is allowed.
+
+    Minimum  Strands   Share  Safe
+    1.3       88,000  88.00%  not yet
+    1.2          500   0.50%  since 2027-01-05      suggested
+    1.1          100   0.10%  since 2027-01-04
+    1.0            0   0.00%  on every counted day
+
+    """
+  with_files(both_counts, both_log, () => {
+    expect run_command("counts log") == CommandResult { stdout: expected }
+  })
+}
+
+test "the overview names each platform in a tie, and any whose last day is in doubt"
+    with scenarios {
+  counts = """
+    date,platform,version,devices
+    2027-01-03,TV,2.9,100
+    2027-01-03,TV,2.10,100
+    2027-01-04,iOS,2.8,10
+    2027-01-04,iOS,2.9,500
+    2027-01-04,iOS,2.10,9490
+    2027-01-04,TV,2.9,40
+    2027-01-04,TV,2.10,60
+    2027-01-04,android,2.8,60
+    2027-01-04,android,2.9.0,2940
+    2027-01-04,android,2.10,2000
+    2027-01-05,ios,2.8,1
+    2027-01-05,ios,2.9,40
+    2027-01-05,ios,2.10,9959
+    2027-01-05,android,2.8,0
+    2027-01-05,android,2.9.0,2000
+    2027-01-05,android,2.10,3000
+    """
+  log = """
+    date,version,rollout
+    2027-01-03,2.10,100
+    """
+  expected = """
+    android: 2.10 has too few earlier releases to compare with.
+    iOS: 2.10 has too few earlier releases to compare with.
+    TV: 2.10 has too few earlier releases to compare with.
+    Minimum for all platforms: 2.9.0, set by android, TV. It strands 1 device in all.
+      TV has no counts after 2027-01-04.
+      TV's last day may be incomplete.
+
+    == android ==
+    2.10 has too few earlier releases to compare with.
+      On 2027-01-05, 60.0% of devices were on it or newer, after 3.00 days of exposure.
+      Its rollout has been at 100% since 2027-01-03.
+
+    Release  Verdict  Rollout  As of       Exposure  On it or newer  Band
+    2.10     no band  at 100%  2027-01-05      3.00           60.0%
+
+    Suggested minimum: 2.9.0. It strands 0 devices (0.00%), and 1% is allowed.
+
+    Minimum  Strands   Share  Safe
+    2.10       2,000  40.00%  not yet
+    2.9.0          0   0.00%  since 2027-01-05      suggested
+    2.8            0   0.00%  on every counted day
+
+    == iOS ==
+    2.10 has too few earlier releases to compare with.
+      On 2027-01-05, 99.6% of devices were on it or newer, after 3.00 days of exposure.
+      Its rollout has been at 100% since 2027-01-03.
+
+    Release  Verdict  Rollout  As of       Exposure  On it or newer  Band
+    2.10     no band  at 100%  2027-01-05      3.00           99.6%
+
+    Suggested minimum: 2.10. It strands 41 devices (0.41%), and 1% is allowed.
+
+    Minimum  Strands  Share  Safe
+    2.10          41  0.41%  since 2027-01-05      suggested
+    2.9            1  0.01%  on every counted day
+    2.8            0  0.00%  on every counted day
+
+    == TV ==
+    2.10 has too few earlier releases to compare with.
+      On 2027-01-04, 60.0% of devices were on it or newer, after 2.00 days of exposure.
+      Its rollout has been at 100% since 2027-01-03.
+
+    Release  Verdict  Rollout  As of       Exposure  On it or newer  Band
+    2.10     no band  at 100%  2027-01-04      2.00           60.0%
+
+    Suggested minimum: 2.9. It strands 0 devices (0.00%), and 1% is allowed.
+      Far fewer devices were counted on 2027-01-04 than before. If it's incomplete, use --as-of.
+
+    Minimum  Strands   Share  Safe
+    2.10          40  40.00%  not yet
+    2.9            0   0.00%  on every counted day  suggested
+
+    """
+  with_files(counts, log, () => {
+    expect run_command("counts log") == CommandResult { stdout: expected }
+  })
+}
+
+test "a platform where --release hasn't started is reported as without it" with scenarios {
+  counts = """
+    date,platform,version,devices
+    2027-01-05,iOS,1.1,900
+    2027-01-05,iOS,1.2,99100
+    2027-01-05,Android,1.1,200
+    2027-01-05,Android,1.2,700
+    2027-01-05,Android,1.3,100
+    """
+  log = """
+    date,platform,version,rollout
+    2027-01-05,Android,1.3,20
+    2027-01-03,Android,1.2,50
+    2027-01-03,iOS,1.2,100
+    2027-01-01,,1.1,100
+    """
+  expected = """
+    Android: 1.3 has too few earlier releases to compare with.
+    iOS: 1.3 hasn't started.
+    Minimum for all platforms: 1.1, set by Android. It strands 0 devices in all.
+
+    == Android ==
+    1.3 has too few earlier releases to compare with.
+      On 2027-01-05, 10.0% of devices were on it or newer, after 0.20 days of exposure.
+      Its rollout has been at 20% since 2027-01-05.
+
+    Release  Verdict  Rollout  As of       Exposure  On it or newer  Band
+    1.3      no band  at 20%   2027-01-05      0.20           10.0%
+    1.2      no band  at 50%   2027-01-05      1.50           80.0%
+    1.1      no band  at 100%  2027-01-05      5.00          100.0%
+
+    Suggested minimum: 1.1. It strands 0 devices (0.00%), and 1% is allowed.
+
+    Minimum  Strands   Share  Safe
+    1.3          900  90.00%  not yet
+    1.2          200  20.00%  not yet
+    1.1            0   0.00%  on every counted day  suggested
+
+    == iOS ==
+    1.2 has too few earlier releases to compare with.
+      On 2027-01-05, 99.1% of devices were on it or newer, after 3.00 days of exposure.
+      Its rollout has been at 100% since 2027-01-03.
+
+    Release  Verdict  Rollout  As of       Exposure  On it or newer  Band
+    1.2      no band  at 100%  2027-01-05      3.00           99.1%
+    1.1      no band  at 100%  2027-01-05      5.00          100.0%
+
+    Suggested minimum: 1.2. It strands 900 devices (0.90%), and 1% is allowed.
+
+    Minimum  Strands  Share  Safe
+    1.2          900  0.90%  on every counted day  suggested
+    1.1            0  0.00%  on every counted day
+
+    """
+  with_files(counts, log, () => {
+    expect run_command("counts log --release 1.3") == CommandResult { stdout: expected }
+  })
+}
+
+test "--release is refused only if it has started on none of the chosen platforms" with scenarios {
+  with_files(both_counts, "{platform_log}2027-01-05,Android,1.3,100\n", () => {
+    expect run_command("counts log").stdout.lines()[1]
+      == "iOS: No rollout in the log had started by 2027-01-05."
+    expect run_command("counts log --release v1.3.0").stdout.lines()[1]
+      == "iOS: v1.3.0 hasn't started."
+    (version, options) = each(("1.4", ""), ("1.3", "--platform iOS"))
+    expect run_command("counts log --release {version} {options}")
+      == refusal("--release: no rollout of {version} had started by the last count")
+  })
+}
+
+test "a tiny platform sets the minimum for all, even one that the other never had" with scenarios {
+  counts = """
+    date,platform,version,devices
+    2027-01-05,iOS,1.0,3
+    2027-01-05,iOS,2.0,999999
+    2027-01-05,Watch,1.5,1
+    2027-01-05,Watch,2.0,9
+    """
+  with_files(counts, platform_log, () => {
+    expect run_command("counts log").stdout.lines()[2]
+      == "Minimum for all platforms: 1.5, set by Watch. It strands 3 devices in all."
+  })
+}

@@ -1,9 +1,30 @@
 // The printed report.
 import unicode
+import ./findings { Findings }
 import ./focus { Focus }
+import ./overview
 import ./pace { Release, Settings }
 import ./retirement { Plan }
 import ./wording
+
+// With two or more platforms, an overview comes first, and each one's report is under its name.
+pub fn write_all(all: [Findings], settings: Settings) -> Text {
+  require all.size > 0
+
+  claim if all is [only] { result == write_own(only, settings) }
+  claim if all.size > 1 { result.contains(overview.advice(overview.minimum_for(all))) }
+
+  if all is [only] { return write_own(only, settings) }
+  headlines = all.map(own => "{overview.headline(own, settings)}\n").join("")
+  advice = overview.advice(overview.minimum_for(all))
+  cautions = overview.cautions(all).map(line => "  {line}\n").join("")
+  reports = all.map(own => "\n== {own.platform} ==\n{write_own(own, settings)}").join("")
+  "{headlines}{advice}\n{cautions}{reports}"
+}
+
+fn write_own(own: Findings, settings: Settings) -> Text {
+  write(own.releases, own.focus, settings, own.plan)
+}
 
 pub fn write(releases: [Release], focus: Focus?, settings: Settings, plan: Plan) -> Text {
   claim if focus is some(chosen) { result.starts_with(wording.headline(chosen, settings)) }

@@ -19,6 +19,8 @@ pub data Plan {
   suggested: Size,              // A position in `candidates`.
 } where total > 0, suggested < candidates.size
 
+pub fn Plan.minimum(self) -> read Version { @candidates[@suggested].version }
+
 // Makes a plan for the last of `days`.
 pub fn plan(days: [Census], allowed: Share) -> Plan {
   require days.size > 0, days.all(day => day.total > 0)

@@ -1,0 +1,55 @@
+// All that's found for one platform, from its own counts and rollouts.
+import ./census { Census, older_than }
+import ./counts { Counted }
+import ./focus { Focus }
+import ./pace { Release, Settings }
+import ./platform { Platform }
+import ./retirement { Plan }
+import ./rollout { Rollout }
+import ./share { Share, whole }
+import ./version { Version }
+
+pub type Findings {
+  pub readonly platform: Platform,
+  pub readonly releases: List<Release>,
+  pub readonly focus: Focus?,
+  pub readonly unstarted: Version?,  // The release that was asked for, if it hasn't started here.
+  pub readonly plan: Plan,
+  pub readonly last_day: Census,
+}
+  claim older_than(@last_day.counts, @plan.minimum()) * whole <= @plan.allowed * @last_day.total
+
+pub fn judge(
+  own: Counted,
+  rollouts: [Rollout],
+  settings: Settings,
+  wanted: Version?,
+  allowed: Share,
+) -> Findings {
+  require own.days.size > 0
+  proved require census.is_earliest_first(own.days), rollout.is_oldest_first(rollouts)
+
+  claim result.platform == own.platform and result.last_day == own.days[own.days.size - 1]
+  claim result.releases == pace.study(own.days, rollouts, settings)
+  claim result.plan == retirement.plan(own.days, allowed)
+
+  // It leads with the wanted release, or else as if none were wanted.
+  claim if Focus.choose(result.releases, wanted, settings) is some(chosen) {
+    result.focus == chosen and result.unstarted is none
+  } else {
+    result.focus == Focus.choose(result.releases, none, settings) and result.unstarted == wanted
+  }
+
+  claim if result.focus is some(chosen) { result.releases.has(chosen.release) }
+
+  releases = pace.study(own.days, rollouts, settings)
+  focus = Focus.choose(releases, wanted, settings)
+  Findings {
+    platform: own.platform,
+    unstarted: if focus is none { wanted } else { none },
+    focus: focus else Focus.choose(releases, none, settings),
+    releases,
+    plan: retirement.plan(own.days, allowed),
+    last_day: own.days[own.days.size - 1],
+  }
+}

@@ -1,0 +1,74 @@
+// What the report and the chart begin with, when there are several platforms.
+import time
+import ./census { older_than }
+import ./findings { Findings }
+import ./pace { Settings }
+import ./platform { Platform }
+import ./share { whole }
+import ./version { Version }
+import ./wording
+
+pub data Minimum { version: Version, set_by: List<Platform>, stranded: Int }
+
+pub fn minimum_for(all: [Findings]) -> Minimum {
+  require all.size > 0
+
+  // It's the lowest of the suggested minimums.
+  claim any own in all { own.plan.minimum() == result.version }
+  claim every own in all { result.version.parts <= own.plan.minimum().parts }
+  claim result.stranded == all.sum(own => older_than(own.last_day.counts, result.version))
+
+  // It strands no more than the allowed share of any one platform, however small that is.
+  claim every own in all {
+    older_than(own.last_day.counts, result.version) * whole <= own.plan.allowed * own.last_day.total
+  }
+
+  var version = all[0].plan.minimum()
+  for own in all {
+    if own.plan.minimum().is_older_than(version) { version = own.plan.minimum() }
+  }
+
+  Minimum {
+    set_by: all.filter_map(own => {
+      if own.plan.minimum().is_same_as(version) { own.platform } else { none }
+    }),
+    stranded: all.sum(own => Int(own.last_day.stranded_by(version))),
+    version,
+  }
+}
+
+// The latest day that any platform was counted on.
+pub fn last_date(all: [Findings]) -> time.Date {
+  all.map(own => own.plan.date).max() else panic("there's a platform")
+}
+
+pub fn headline(own: Findings, settings: Settings) -> Text {
+  if own.unstarted is some(version) { return "{own.platform}: {version} hasn't started." }
+  focus = own.focus else return "{own.platform}: {wording.no_releases(own.plan)}."
+  "{own.platform}: {wording.headline(focus, settings)}."
+}
+
+pub fn advice(minimum: Minimum) -> Text {
+  claim result.starts_with("Minimum for all platforms: {minimum.version}, ")
+
+  names = minimum.set_by.map(platform => "{platform}").join(", ")
+  "Minimum for all platforms: {minimum.version}, set by {names}. "
+    + "It strands {minimum.stranded.with_noun("device")} in all."
+}
+
+// Returns the reasons to doubt the minimum, platform by platform.
+pub fn cautions(all: [Findings]) -> List<Text> {
+  latest = last_date(all)
+  var lines = List<Text>()
+  for own in all {
+    if own.plan.date < latest {
+      lines.push("{own.platform} has no counts after {own.plan.date}.")
+    }
+
+    if wording.caution(own.plan) is not none {
+      lines.push("{own.platform}'s last day may be incomplete.")
+    }
+  }
+
+  lines
+}
