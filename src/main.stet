@@ -157,17 +157,18 @@ fn run(options: Options) {
       and allowed == options.allow.share
   }
 
-  // The report is made from those.
+  // The report and the chart are made from those.
   claim before report.write_all(all, _) { were_found(all) }
+  claim before chart.draw_all(all, _) { were_found(all) }
 
   // It prints and saves only what those two made.
   claim before print(text) {
     (any report.write_all returned made { made == text })
-      or any chart.draw returned made { made == text }
+      or any chart.draw_all returned made { made == text }
   }
 
   claim before save(_, text, _) {
-    any chart.draw returned made { made == text }
+    any chart.draw_all returned made { made == text }
   }
 
   claim never uses Stdout except [print, save]
@@ -189,8 +190,7 @@ fn run(options: Options) {
 
   all = judge_platforms(options, settings)
   if options.out is some(out) {
-    [only] = all else fail Failure.bad_input("a chart shows one platform, so use --platform")
-    picture = chart.draw(only.releases, only.focus, settings, only.plan)
+    picture = chart.draw_all(all, settings)
     file = out.file() else return print(picture)
     save(file, picture, [options.counts, options.log])
   }

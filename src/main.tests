@@ -812,3 +812,47 @@ test "a tiny platform sets the minimum for all, even one that the other never ha
       == "Minimum for all platforms: 1.5, set by Watch. It strands 3 devices in all."
   })
 }
+
+// Each of a chart's panels, as where it's placed and what it holds.
+fn panels_of(picture: Str) -> List<(Text, Text)> {
+  picture.split_text("<g transform='translate(").list()[1..].map(group => {
+    (place, rest) = group.cut_text(")'>")
+    ("{place}", "{(rest else panic("it has no end")).cut_text("</g>").0}")
+  })
+}
+
+test "the chart has the overview, and then each platform's own panels under its name"
+    with scenarios {
+  with_files(both_counts, both_log, () => {
+    picture = run_command("counts log -o -").stdout
+    panels = panels_of(picture)
+    expect panels.map(panel => panel.0)
+      == ["32 32", "32 144", "32 212", "824 212", "32 888", "32 956", "824 956"]
+    expect picture.contains(` width="1446" height="1632" `)
+    for line in run_command("counts log").stdout.lines()[..3] {
+      expect panels[0].1.contains(">{line}</text>")
+    }
+
+    for (at, name) in [(1, "Android"), (4, "iOS")] {
+      alone = panels_of(run_command("counts log -o - --platform {name}").stdout)
+      expect panels[at].1.contains(">{name}</text>")
+      expect panels[at + 1..at + 3].map(panel => panel.1) == alone.map(panel => panel.1)
+    }
+  })
+}
+
+test "five long names are escaped, and an overview that wraps moves the rest down" with scenarios {
+  names = ["<", "A", "B", "C", "D"].map(first => first + "W".repeat(23))
+  lines = names.map(name => "2027-01-05,{name},1.0,10\n") + ["2027-01-06,{names[4]},1.0,1\n"]
+  with_files("date,platform,version,devices\n{lines.join("")}", platform_log, () => {
+    picture = run_command("counts log -o -").stdout
+    panels = panels_of(picture)
+    expect picture.contains("<title>App version adoption on 2027-01-06<")
+    expect picture.contains(">&lt;WW") and not picture.contains("<WW")
+
+    // The heading, five headlines, two lines for the minimum and five cautions.
+    expect panels[0].1.count("<text") == 1 + 5 + 2 + 5
+    expect panels[0].1.contains("y='238' class='lead ink unsafe'>{names[4]}&#39;s last day")
+    expect panels[1].0 == "32 306" and panels.size == 1 + 5 * 3
+  })
+}

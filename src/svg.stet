@@ -32,14 +32,22 @@ pub fn dot(spot: Spot, radius: F64, classes: Str, tooltip: Str) -> Html {
   "<circle cx='{number(spot.x)}' cy='{number(spot.y)}' r='{number(radius)}' class='{classes}'><title>{tooltip}</title></circle>\n"
 }
 
-// Returns a whole file, with the panels side by side.
-pub fn document(title: Str, panels: [Panel]) -> Text {
+// Returns a whole file, with each row's panels side by side, and one row below another.
+pub fn document(title: Str, rows: [List<Panel>]) -> Text {
   margin = 32.0
-  var groups = List<Html>(), width = margin, height = 0.0
-  for panel in panels {
-    groups.push("<g transform='translate({number(width)} {number(margin)})'>\n{panel.shapes}</g>\n")
-    width += panel.width + margin
-    height = max(height, panel.height + 2.0 * margin)
+  var groups = List<Html>(), width = margin, height = margin
+  for row in rows {
+    var left = margin, tallest = 0.0
+    for panel in row {
+      groups.push(
+        "<g transform='translate({number(left)} {number(height)})'>\n{panel.shapes}</g>\n"
+      )
+      left += panel.width + margin
+      tallest = max(tallest, panel.height)
+    }
+
+    width = max(width, left)
+    height += tallest + margin
   }
 
   (w, h) = (number(width), number(height))
