@@ -856,3 +856,138 @@ test "five long names are escaped, and an overview that wraps moves the rest dow
     expect panels[1].0 == "32 306" and panels.size == 1 + 5 * 3
   })
 }
+
+table App | shown: Str | logged: Str | scale: Int {
+  android | "android"  | "Android"   | 1_000
+  ios     | "iOS"      | "ios"       | 1_000_000
+  tv      | "TV"       | " tv "      | 1
+}
+
+table Word | text: Str {
+  nobody   | "0"
+  few      | "20"
+  all      | "100"
+  pause    | "pause"
+  resume   | "resume"
+}
+
+type Day = Int where 1 <= it <= 6
+type Minor = Int where 8 <= it <= 11
+data CountLine { app: App, day: Day, minor: Minor, devices: u8 }
+type Order = as_drawn | oldest_first | newest_first
+
+// Every platform has some devices, and no version is counted twice.
+fn usable(drawn: [CountLine]) -> List<CountLine> {
+  firsts = App.all.map(app => CountLine { app, day: 1, minor: 8, devices: 1 })
+  Map.of(drawn + firsts, line => ((line.app, line.day, line.minor), line)).values()
+}
+
+fn CountLine.count(self) -> Int { @app.scale * Int(@devices) }
+
+// The export, or else one platform's own file.
+fn counts_text(lines: [CountLine], only: App?) -> Text {
+  var text = if only is none {
+    "platform,date,version,devices\n"
+  } else {
+    "x,date,version,devices\n"
+  }
+
+  for line in lines {
+    if only is some(app) and app != line.app { continue }
+    text.add("{line.app.shown},{day(line.day)},1.{line.minor},{line.count()}\n")
+  }
+
+  text
+}
+
+// A platform's own log has blank lines in place of the others', to keep its line numbers.
+fn log_text(lines: [(App?, Int, Int, Word)], only: App?) -> Text {
+  var text = if only is none {
+    "platform,date,version,rollout\n"
+  } else {
+    "x,date,version,rollout\n"
+  }
+
+  for (app, number, minor, word) in lines {
+    if only is none or app is none or app == only {
+      text.add("{app?.logged else ""},{day(number)},1.{minor},{word.text}")
+    }
+
+    text.add("\n")
+  }
+
+  text
+}
+
+test "each platform gets the report that files of its own would give, or their refusal" (
+  counted: List<CountLine>,
+  logged: List<(App?, Day, Minor, Word)>,
+  order: Order,
+) with scenarios {
+  counts = usable(counted)
+  var log: List<(App?, Int, Int, Word)> = List.filled_by(4, at => (none, 0, 8 + at, :nobody))
+  for (app, number, minor, word) in logged { log.push((app, number, minor, word)) }
+  if order is not :as_drawn { log.sort_by(line => line.1) }
+  if order is :newest_first { log.reverse() }
+  with_files(counts_text(counts, none), log_text(log, none), () => {
+    together = run_command("counts log")
+    var headlines = "", reports = "", refusals = List<Text>()
+    for app in App.all {
+      write_file("own", counts_text(counts, app))
+      write_file("log", log_text(log, app))
+      alone = run_command("own log")
+      if alone.exit_code != 0 { refusals.push("{alone.stderr.trim()} (on {app.shown})\n") }
+      headlines.add("{app.shown}: {alone.stdout.cut('\n').0}\n")
+      reports.add("\n== {app.shown} ==\n{alone.stdout}")
+    }
+
+    if refusals.is_empty() {
+      expect together.stdout.starts_with(headlines) and together.stdout.ends_with(reports)
+    } else {
+      expect together.exit_code == 2 and refusals.has(together.stderr)
+    }
+  })
+}
+
+test "the printed minimum for all is safe on each platform's last day, and its devices add up" (
+  counted: List<CountLine>,
+  allowed: share.Share,
+) with scenarios {
+  counts = usable(counted)
+  with_files(counts_text(counts, none), platform_log, () => {
+    printed = run_command("counts log --allow {share.exact(allowed)}").stdout
+    advice = printed.lines()[3]
+    minimum = advice.strip_prefix("Minimum for all platforms: 1.")?.cut(',').0.to_int()
+      else panic("no minimum")
+    var in_all = 0
+    for app in App.all {
+      own = counts.filter(line => line.app == app and line.devices > 0)
+      last = own.filter(line => own.all(other => other.day <= line.day))
+      stranded = last.sum(line => if line.minor < minimum { line.count() } else { 0 })
+      expect stranded * share.whole <= allowed * last.sum(line => line.count())
+      in_all += stranded
+    }
+
+    expect advice.ends_with("It strands {in_all.with_noun("device")} in all.")
+  })
+}
+
+type FewDays = Int where 1 <= it <= 2
+
+test "a log for several platforms gives the same report upside down, or is refused" (
+  logged: List<(App?, FewDays, Bool)>,
+) with scenarios {
+  var log: List<(App?, Int, Int, Word)> = [(some(App.tv), 0, 8, Word.all)]
+  for (app, number, is_full) in logged.sorted_by(line => line.1) {
+    log.push((app, number, 8, if is_full { :all } else { :few }))
+  }
+
+  counts = App.all.map(app => CountLine { app, day: 3, minor: 8, devices: 1 })
+  with_files(counts_text(counts, none), log_text(log, none), () => {
+    upright = run_command("counts log")
+    write_file("log", log_text(log.reversed(), none))
+    turned = run_command("counts log")
+    expect upright.exit_code == 0
+    expect turned == upright or turned.stderr.contains("the dates run backward")
+  })
+}
