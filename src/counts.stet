@@ -79,29 +79,59 @@ pub spec fn are_split_from(all: [Counted], lines: [Cells], last: time.Date?) -> 
     }
 }
 
-// Returns each platform that has a line, in the order of their keys.
-pub fn parse(text: Str) -> List<Counted> {
-  claim if succeeds { are_split_from(result, lines_of(text), none) }
+// Returns each platform that has a line, in the order of their keys. Days after `last` are checked,
+// and then left out.
+pub fn parse(text: Str, last: time.Date? = none) -> List<Counted> {
+  claim if succeeds { are_split_from(result, lines_of(text), last) }
 
   spec lines = lines_of(text)
-  var all = List<Counted>()
-  for _, own in take tally(text) {
-    spec own_lines = lines_for(lines, own.platform)
-    all.push(Counted {
-      platform: own.platform,
-      days: days_of(take own.by_date, proof_only(own_lines)),
-    })
+  tallied = in_key_order(tally(text))
+  spec sorted = tallied
+  prove every own in sorted { all_tally(own.by_date, lines_for(lines, own.platform)) }
+  prove every line in lines {
+    any own in sorted { line.is_on(own.platform) }
   }
 
+  var all = List<Counted>()
+  for at, own in take tallied {
+    invariant all.size == at
+    invariant every i, done in all {
+      done.platform == sorted[i].platform
+        and are_read_from(done.days, lines_for(lines, done.platform), last)
+    }
+
+    spec own_lines = lines_for(lines, own.platform)
+    days = days_of(take own.by_date, last, proof_only(own_lines))
+    all.push(Counted { platform: own.platform, days })
+  }
+
+  all
+}
+
+fn in_key_order(take platforms: Map<Text, Tally>) -> List<Tally> {
+  proved require every key, own in platforms { own.platform.key == key }
+
+  claim is_permutation(result, (old platforms).values())
+  claim every i in 0..result.size {
+    every j in i + 1..result.size { result[i].platform.key < result[j].platform.key }
+  }
+
+  var all = List<Tally>()
+  for _, own in take platforms { all.push(own) }
+  prove identical(all, (old platforms).values())
   all.sort_by(own => own.platform.key[..])
   all
 }
 
 // A day that counted no devices has no shares, so it's left out.
-fn days_of(take by_date: Map<time.Date, Census>, lines: ProofOnly<List<Cells>>) -> List<Census> {
+fn days_of(
+  take by_date: Map<time.Date, Census>,
+  last: time.Date?,
+  lines: ProofOnly<List<Cells>>,
+) -> List<Census> {
   proved require all_tally(by_date, lines)
 
-  claim are_read_from(result, lines, none)
+  claim are_read_from(result, lines, last)
 
   var days = in_order(by_date)
   prove every date: time.Date {
@@ -110,7 +140,7 @@ fn days_of(take by_date: Map<time.Date, Census>, lines: ProofOnly<List<Cells>>) 
     }
   }
 
-  days.retain(day => day.total > 0)
+  days.retain(day => day.total > 0 and day.date <= (last else day.date))
   days
 }
 

@@ -19,6 +19,17 @@ pub type Findings {
 }
   claim older_than(@last_day.counts, @plan.minimum()) * whole <= @plan.allowed * @last_day.total
 
+pub spec fn Findings.is_for(self, own: Counted, allowed: Share) -> Bool {
+  @platform == own.platform and own.days.last() == @last_day and @plan.allowed == allowed
+}
+
+// Every platform that has devices is among the findings.
+pub spec fn cover(found: [Findings], all: [Counted], allowed: Share) -> Bool {
+  every own in all {
+    own.days.is_empty() or any judged in found { judged.is_for(own, allowed) }
+  }
+}
+
 pub fn judge(
   own: Counted,
   rollouts: [Rollout],
@@ -29,7 +40,7 @@ pub fn judge(
   require own.days.size > 0
   proved require census.is_earliest_first(own.days), rollout.is_oldest_first(rollouts)
 
-  claim result.platform == own.platform and result.last_day == own.days[own.days.size - 1]
+  claim result.is_for(own, allowed)
   claim result.releases == pace.study(own.days, rollouts, settings)
   claim result.plan == retirement.plan(own.days, allowed)
 

@@ -3,6 +3,7 @@ import cli
 import io
 import system
 import time
+import ./census
 import ./chart
 import ./counts { Counted }
 import ./findings { Findings }
@@ -71,12 +72,15 @@ spec fn has_read_counts(options: Options, all: [Counted]) -> Bool {
 // A platform with no days is kept, since the log's lines for it are still checked.
 fn load_counts(options: Options) -> List<Counted> {
   claim if succeeds { has_read_counts(options, result) }
-
-  var all = load(options.counts, counts.parse)
-  if options.as_of is some(last) {
-    for edit own in all { own.days.retain(day => day.date <= last) }
+  claim if succeeds {
+    any own in result { own.days.size > 0 }
   }
 
+  claim if succeeds {
+    every own in result { census.is_earliest_first(own.days) }
+  }
+
+  all = load(options.counts, text => counts.parse(text, options.as_of))
   if all.all(own => own.days.is_empty()) {
     until = if options.as_of is some(last) { " up to {last}" } else { "" }
     fail Failure.bad_input("{options.counts.text()}: no devices are counted{until}")
@@ -123,12 +127,22 @@ fn load_rollouts(options: Options, all: [Counted]) -> List<List<Rollout>> {
 
 // Judges each chosen platform alone.
 fn judge_platforms(options: Options, settings: Settings) -> List<Findings> {
-  claim if succeeds { result.size > 0 and were_found(result) }
+  claim if succeeds { result.size > 0 and were_found(options, result) }
 
   all = load_counts(options)
   logs = load_rollouts(options, all)
   var found = List<Findings>()
   for at, own in all {
+    invariant every judged in found {
+      any findings.judge returned made { made == judged }
+    }
+
+    invariant every done in all[..at] {
+      if is_chosen(done, options) {
+        any judged in found { judged.is_for(done, options.allow.share) }
+      }
+    }
+
     if not is_chosen(own, options) { continue }
     found.push(findings.judge(own, logs[at], settings, options.release, options.allow.share))
   }
@@ -141,10 +155,15 @@ fn judge_platforms(options: Options, settings: Settings) -> List<Findings> {
   found
 }
 
-spec fn were_found(all: [Findings]) -> Bool {
-  every own in all {
-    any findings.judge returned found { found == own }
-  }
+// Each of these was judged, and only --platform leaves out a platform that has devices.
+spec fn were_found(options: Options, found: [Findings]) -> Bool {
+  (every own in found {
+    any findings.judge returned made { made == own }
+  })
+    and any all: List<Counted> {
+      has_read_counts(options, all)
+        and (options.platform is not none or findings.cover(found, all, options.allow.share))
+    }
 }
 
 fn run(options: Options) {
@@ -158,8 +177,8 @@ fn run(options: Options) {
   }
 
   // The report and the chart are made from those.
-  claim before report.write_all(all, _) { were_found(all) }
-  claim before chart.draw_all(all, _) { were_found(all) }
+  claim before report.write_all(all, _) { were_found(options, all) }
+  claim before chart.draw_all(all, _) { were_found(options, all) }
 
   // It prints and saves only what those two made.
   claim before print(text) {

@@ -1,10 +1,12 @@
 // What the report and the chart begin with, when there are several platforms.
 import time
 import ./census { older_than }
+import ./counts { Counted, lines_for, older_on, total_on }
 import ./findings { Findings }
+import ./input { Cells }
 import ./pace { Settings }
 import ./platform { Platform }
-import ./share { whole }
+import ./share { Share, whole }
 import ./version { Version }
 import ./wording
 
@@ -34,6 +36,41 @@ pub fn minimum_for(all: [Findings]) -> Minimum {
     }),
     stranded: all.sum(own => Int(own.last_day.stranded_by(version))),
     version,
+  }
+}
+
+// Take any platform's own lines in the file, and the last date on which they have devices. The
+// minimum for all strands no more than the allowed share of those.
+pub proof fn minimum_is_safe_for_the_file(
+  found: [Findings],
+  all: [Counted],
+  lines: [Cells],
+  as_of: time.Date?,
+  allowed: Share,
+  platform: Platform,
+  date: time.Date,
+) {
+  spec own_lines = lines_for(lines, platform)
+
+  require found.size > 0,
+    counts.are_split_from(all, lines, as_of),
+    findings.cover(found, all, allowed)
+  require date <= (as_of else date), total_on(own_lines, date) > 0
+  require every later: time.Date {
+    if date < later <= (as_of else later) { total_on(own_lines, later) <= 0 }
+  }
+
+  claim older_on(own_lines, date, minimum_for(found).version) * whole
+    <= allowed * total_on(own_lines, date)
+
+  prove own_lines.size > 0
+  prove lines.has(own_lines[0]) and own_lines[0].is_on(platform)
+  prove any own in all { own.platform.key == platform.key }
+  if all.first_where(own => own.platform.key == platform.key) is some(own) {
+    prove lines_for(lines, own.platform) == own_lines
+    prove counts.are_read_from(own.days, own_lines, as_of)
+    prove own.days.size > 0 and own.days[own.days.size - 1].date == date
+    prove counts.tallies(own.days[own.days.size - 1], own_lines)
   }
 }
 
