@@ -14,6 +14,13 @@ pub fn write_all(all: [Findings], settings: Settings) -> Text {
   claim if all is [only] { result == write_own(only, settings) }
   claim if all.size > 1 { result.contains(overview.advice(overview.minimum_for(all))) }
 
+  // Each platform's report is made from its own findings.
+  claim before write(releases, focus, _, plan) {
+    any own in all {
+      own.releases == releases and own.focus == focus and own.plan == plan
+    }
+  }
+
   if all is [only] { return write_own(only, settings) }
   headlines = all.map(own => "{overview.headline(own, settings)}\n").join("")
   advice = overview.advice(overview.minimum_for(all))
