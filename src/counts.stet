@@ -95,6 +95,8 @@ pub fn parse(text: Str, last: time.Date? = none) -> List<Counted> {
   var all = List<Counted>()
   for at, own in take tallied {
     invariant all.size == at
+
+    // Each platform so far has the days of just its own lines.
     invariant every i, done in all {
       done.platform == sorted[i].platform
         and are_read_from(done.days, lines_for(lines, done.platform), last)

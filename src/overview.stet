@@ -63,13 +63,8 @@ pub proof fn minimum_is_safe_for_the_file(
   claim older_on(own_lines, date, minimum_for(found).version) * whole
     <= allowed * total_on(own_lines, date)
 
-  prove own_lines.size > 0
-  prove lines.has(own_lines[0]) and own_lines[0].is_on(platform)
-  prove any own in all { own.platform.key == platform.key }
   if all.first_where(own => own.platform.key == platform.key) is some(own) {
-    prove lines_for(lines, own.platform) == own_lines
     prove counts.are_read_from(own.days, own_lines, as_of)
-    prove own.days.size > 0 and own.days[own.days.size - 1].date == date
     prove counts.tallies(own.days[own.days.size - 1], own_lines)
   }
 }
