@@ -30,3 +30,13 @@ test "$(head -n 1 report)" = '1.520 is spreading slowly.'
 test "$(grep -c ' on pace ' report)" = 517
 grep -q '^Suggested minimum: 1.518\.' report
 python3 -c 'import xml.dom.minidom; xml.dom.minidom.parse("chart.svg")'
+
+# The same on two platforms, with their rows mixed. Only Android's last release is paused.
+awk 'NR == 1 { print "platform," $0; next } { print "iOS," $0; print "Android," $0 }' counts.csv > both.csv
+awk 'NR == 1 { print "platform," $0; next } { print "," $0; last = $0 }
+  END { sub(/100$/, "pause", last); print "Android," last }' log.csv > both_log.csv
+"$PROGRAM" both.csv both_log.csv --out chart.svg > both
+grep -q '^Minimum for all platforms: 1.518, set by Android, iOS\.' both
+test "$(grep -c '^1\.520 .* paused at 100% ' both)" = 1
+sed '1,/^== iOS ==$/d' both | cmp - report
+python3 -c 'import xml.dom.minidom; xml.dom.minidom.parse("chart.svg")'
