@@ -77,6 +77,18 @@ test "the example's report begins as README.md says, and has its one slow releas
   })
 }
 
+const platform_counts: [u8] = embed "../example/platforms/counts.csv"
+const platform_rollout: [u8] = embed "../example/platforms/rollout.csv"
+
+test "the report on two platforms begins as README.md says" with scenarios {
+  with_tool(() => {
+    write_file("counts", platform_counts)
+    write_file("log", platform_rollout)
+    lines = run_command("counts log").stdout.lines()[..6].map(line => "    {line}\n")
+    expect readme.contains(lines.join("").replace("    \n", "\n"))
+  })
+}
+
 test "the history decides how many releases make the band" with scenarios {
   uptakes = [0.1, 0.3, 0.3, 0.2]
   launches =
