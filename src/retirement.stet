@@ -98,6 +98,12 @@ pub proof fn plan_is_right_for_the_file(
   require days.size > 0, counts.are_read_from(days, lines, as_of)
 
   claim plan(days, allowed).is_right_for(lines, as_of)
+
+  // The plan is for the last census, which tallies its date's lines.
+  prove counts.tallies(days[days.size - 1], lines)
+
+  // This is the hardest part, and the search is much shorter if it's proved alone.
+  prove plan(days, allowed).suggests_newest_safe(lines)
 }
 
 // An export that's taken early in a day has only the keenest users, who are on newer versions.
