@@ -1,19 +1,21 @@
 # Notes
 
 ## Open questions
-1. Should a newest-first log be refused where a platform's own lines are all for one day, and two of them differ for one version? A file of just those lines doesn't run backward, so judging the platform alone would accept it and let the last line hold. But turning the whole log upside down would then change a verdict, against rule 6. For now rule 6 wins, and it's refused with its line.
+1. With `--average`, may the suggested minimum strand more than `--allow` on the last counted day? If that day is worse than the ones before it, as a Sunday may be, a version can average 0.90% and strand 1.50% that day. Going by the average alone would suggest it, and print "It strands 150 devices (1.50%), and 1% is allowed", against SPEC.md and rules 4 and 10. For now those win: it suggests the newest version that's within `--allow` both on average and on that day.
 
 ## Rules that must always hold
 1. Versions are ordered by their numeric parts, so 2.10 follows 2.9.
 2. A release is never called slow because users moved to a newer one, whether from it or from the releases that it's compared with.
 3. A release is never called slow because its rollout was paused, or was held at a low percentage, whichever day updates peak on and however the store draws each release's group.
-4. The suggested minimum version strands no more than the allowed share, and no newer one would do.
+4. The suggested minimum version strands no more than the allowed share of the last counted day, and no newer one would do. With `--average`, its average has to be within that share too, and if no version's is, it's the oldest in the table.
 5. Input that can't be understood is refused with its line, and never skipped or guessed at.
 6. Turning a log upside down, if it's in date order and has two dates or more, never changes a verdict. The verdicts are the same, or it's refused.
 7. A release that's newer than anything in the counts is never called slow.
 8. The report never says "no sign that it's slow" of a release that was slow earlier on its curve. A point that would be "interrupted" doesn't count.
 9. Each platform gets exactly the verdicts and the minimum that files of its own would give. Another platform's counts, pauses and releases never change them.
 10. The minimum for all platforms strands no more than the allowed share of any one of them, however small it is.
+11. With `--average`, counts from outside its days never change the suggested minimum.
+12. `--average` never changes a release's verdict.
 
 ## Other rules
 - A version is numbers with dots, and may begin with a v. 2.9 and 2.9.0 are one version. A suffix such as -beta is refused.
@@ -26,6 +28,7 @@
 - If the last day has under three quarters of the devices of the one before, the report and the chart warn that it may be incomplete. They also do if it has no line for versions that the day before had, and the minimum would be unsafe if it stranded their devices too.
 - If a version has several log lines on one day, the last in the file holds for the whole day. A pause line interrupts the release even so. A percentage ends a pause. A pause or resume before any percentage is refused.
 - Where lines run backward, the refusal names the first line in the file that differs from one above it for its version and day on any one platform, even if that's after `--as-of`. 20 and 20% say the same, and so do pause and paused.
+- If the whole log runs backward, two different lines for one platform, version and day are refused, even if all of that platform's lines are for that day and a file of its own would be accepted.
 - A release starts on its first day above 0%. Log lines after the last counted day have no effect, and a version that isn't in the log has no curve.
 - A release's curve ends for good when a newer one is offered to more devices, which includes any that's open while it's paused. It has no curve if a newer one was already offered as widely when it started. It's then shown as overtaken.
 - A release that's newer than anything in the counts still overtakes and interrupts lower ones, as the log says. A line on a day with no devices at all doesn't put it in the counts.
@@ -38,5 +41,5 @@
 - A release isn't held back if over a quarter of the earlier ones did better by more than the margin without being opened sooner.
 - A gap from the band only counts if it's over three times the square root of the larger number of devices.
 - An expected date is the median time that the last two to eight safe minimums took to become safe, from the same stranded share. With fewer than two, no date is given. If an older minimum's date is later, it takes that one.
-- A stranded share is rounded up, so it never looks allowed when it isn't.
+- A stranded share or an average is rounded up, so it never looks allowed when it isn't.
 - The chart never replaces an input file.
