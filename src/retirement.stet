@@ -1,5 +1,6 @@
 // What each minimum supported version would strand, and which one to suggest.
 import time
+import ./average { Average, Span }
 import ./census { Census, Devices, older_than }
 import ./counts { older_on, total_on }
 import ./input { Cells }
@@ -17,12 +18,14 @@ pub data Plan {
   allowed: Share,
   candidates: List<Candidate>,  // Oldest first.
   suggested: Size,              // A position in `candidates`.
+  average: Average?,            // The suggested one's, if it was chosen by that.
 } where total > 0, suggested < candidates.size
 
 pub fn Plan.minimum(self) -> read Version { @candidates[@suggested].version }
 
-// Makes a plan for the last of `days`.
-pub fn plan(days: [Census], allowed: Share) -> Plan {
+// Makes a plan for the last of `days`. With a span, the suggestion also goes by the average over
+// it.
+pub fn plan(days: [Census], allowed: Share, span: Span? = none) -> Plan {
   require days.size > 0, days.all(day => day.total > 0)
 
   spec counted = days[days.size - 1].counts
@@ -49,6 +52,8 @@ pub fn plan(days: [Census], allowed: Share) -> Plan {
     Candidate { version, stranded: today.stranded_by(version), outlook: outlooks[at] }
   })
 
+  suggested = suggest(days, allowed, span)
+  minimum = today.counts[suggested].version
   Plan {
     date: today.date,
     total: today.total,
@@ -56,8 +61,23 @@ pub fn plan(days: [Census], allowed: Share) -> Plan {
     unlisted: days.get(days.size - 2)?.unlisted_in(today) else 0,
     allowed,
     candidates,
-    suggested: today.minimum(allowed),
+    suggested,
+    average: span.map(length => average.of(minimum, average.days_in(length, days))),
   }
+}
+
+// Returns a position in the last day's counts. An average can only lower it, since a newer version
+// would strand too many of that day's devices.
+fn suggest(days: [Census], allowed: Share, span: Span?) -> Size {
+  require days.size > 0
+
+  today = days[days.size - 1]
+  newest_safe = today.minimum(allowed)
+  length = span else return newest_safe
+  recent = average.days_in(length, days)
+  passing =
+    today.counts.partition_point(count => average.of(count.version, recent).stranded <= allowed)
+  if passing == 0 { 0 } else { min(passing - 1, newest_safe) }
 }
 
 // The plan is right for the lines of the counts file, leaving out any after `as_of`.

@@ -53,3 +53,38 @@ test "a version that dies out is no reason for a warning, if it's within the all
   expect wording.caution(plan([before, census(1, [("2", 990)])], 10_000)) is none
   expect wording.caution(plan([before, census(1, [("1", 0), ("2", 990)])], 0)) is none
 }
+
+test "a version whose average is exactly the allowed share is suggested, and one device more isn't" {
+  (older, suggested) = each((15, "2.10"), (16, "2.9"))
+  days = [
+    census(0, [("2.9", older), ("2.10", 1_000 - older)]),
+    census(1, [("2.8", 0), ("2.9", 5), ("2.10", 995)]),
+  ]
+  expect "{plan(days, 10_000, 2).minimum()}" == suggested
+}
+
+test "one device decides, even in ninety days of a trillion" {
+  (extra, suggested) = each((0, "2"), (1, "1"))
+  days = List.filled_by(90, number => {
+    older = 500_000_000_000 + if number == 0 { extra } else { 0 }
+    census(number, [("1", older), ("2", 1_000_000_000_000 - older)])
+  })
+
+  expect "{plan(days, 500_000, 90).minimum()}" == suggested
+}
+
+test "if no average is allowed, the last day's oldest version is suggested" {
+  made = plan([census(0, [("1", 100)]), census(1, [("2", 0), ("3", 100)])], 10_000, 2)
+  expect "{made.minimum()}" == "2" and made.average?.stranded == 500_000
+}
+
+test "a good average doesn't excuse stranding too many on the last day" {
+  days = [
+    census(0, [("2.8", 10), ("2.9", 20), ("2.10", 9_970)]),
+    census(1, [("2.8", 50), ("2.9", 100), ("2.10", 9_850)]),
+  ]
+  expect average.of(fixtures.version("2.10"), days).stranded == 9_000
+  made = plan(days, 10_000, 2)
+  expect "{made.minimum()}" == "2.9" and made.average?.stranded == 3_000
+  expect wording.caution(made) is none
+}
