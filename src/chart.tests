@@ -1,3 +1,4 @@
+import ./average { Span }
 import ./counts
 import ./fixtures { day }
 import ./fleet { Fleet, after_four_usual }
@@ -93,4 +94,34 @@ test "a warning pushes the rest of the panel down, and is wrapped if it's too wi
   below = ["log.", "Share of devices on", "This release", "Each release against", ">no counts<"]
   expect below.map(words => y_of(picture, words) - drop) == [112, 138, 494, 528, 554]
   expect picture.contains(" height=\"{812 + drop}\" ")
+}
+
+// The last day is far smaller than the one before. 2.10 is safe on it, but not on average.
+fn picture_with_average(span: Span?) -> Text {
+  days = [
+    fixtures.census(0, [("2.8", 20), ("2.9", 480), ("2.10", 9_500)]),
+    fixtures.census(1, [("2.8", 2), ("2.9", 6), ("2.10", 492), ("2.11", 500)]),
+  ]
+  draw([], none, defaults, retirement.plan(days, 10_000, span))
+}
+
+test "the average is just below the suggestion, and pushes the rest of the panel down" {
+  (plain, picture) = (picture_with_average(none), picture_with_average(7))
+  expect y_of(picture, "Suggested minimum: 2.9. ") == 40
+  expect y_of(picture, ">Over 2 counted days from {day(0)}, its average is 0.20%.<") == 58
+  expect not plain.contains("average")
+
+  below = ["Out of 1,000", "Far fewer", "1% allowed", ">Minimum<", "(log scale)"]
+  expect below.map(words => y_of(plain, words)) == [58, 76, 101, 116, 242]
+  expect below.all(words => y_of(picture, words) == y_of(plain, words) + 18)
+  expect plain.contains(` height="312" `) and picture.contains(` height="330" `)
+}
+
+test "the heading and the highlight follow the average, and the colors stay with the last day" {
+  picture = picture_with_average(7)
+  expect picture.contains(">Versions before 2.9 can be retired<")
+  expect picture.contains("y='184' width='590' height='21' class='suggested'")  // 2.9's row.
+  expect picture.contains("class='strong'>2.9<") and picture.contains("class='plain'>2.10<")
+  expect picture.contains("class='ink safe'><title>2.10 would strand 8<")
+  expect picture.contains("class='ink unsafe'><title>2.11 would strand 500<")
 }

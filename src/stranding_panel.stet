@@ -6,8 +6,8 @@ import ./svg { Panel, Spot }
 import ./wording
 
 const width = 590.0
+const line_height = 18.0
 const row_height = 21.0
-const rows_top = 124.0
 const axis_left = 84.0
 const axis_right = 284.0
 const devices_right = 362.0
@@ -22,19 +22,29 @@ pub fn draw(plan: Plan) -> Panel {
     "Versions before {minimum} can be retired"
   }
 
+  // The line about the average pushes the rest of the panel down.
+  average = wording.average(plan)
+  advice_y = 40.0
+  total_y = advice_y + line_height * if average is none { 1.0 } else { 2.0 }
+  rows_top = total_y + 66.0
   bottom = rows_top + row_height * F64(plan.candidates.size)
   suggested_top = bottom - row_height * F64(plan.suggested + 1)
   var shapes: List<Html> = [
     svg.label(0.0, 16.0, "heading", heading),
-    svg.label(0.0, 40.0, "lead", wording.advice(plan)),
-    svg.label(0.0, 58.0, "lead", "Out of {plan.total.with_noun("device")} counted on {plan.date}."),
-    svg.box(0.0, suggested_top, width, row_height, "suggested"),
+    svg.label(0.0, advice_y, "lead", wording.advice(plan)),
   ]
-  if wording.caution(plan) is some(sentence) {
-    shapes.push(svg.label(0.0, 76.0, "lead ink unsafe", sentence))
+  if average is some(sentence) {
+    shapes.push(svg.label(0.0, advice_y + line_height, "lead", sentence))
   }
 
-  shapes.append(axis(plan.allowed, bottom))
+  total = "Out of {plan.total.with_noun("device")} counted on {plan.date}."
+  shapes.push(svg.label(0.0, total_y, "lead", total))
+  shapes.push(svg.box(0.0, suggested_top, width, row_height, "suggested"))
+  if wording.caution(plan) is some(sentence) {
+    shapes.push(svg.label(0.0, total_y + line_height, "lead ink unsafe", sentence))
+  }
+
+  shapes.append(axis(plan.allowed, rows_top, bottom))
   for at, candidate in plan.candidates {
     shapes.append(row(plan, candidate, at, bottom - row_height * (F64(at) + 0.5)))
   }
@@ -53,7 +63,7 @@ fn x_of(part: Share, allowed: Share) -> F64 {
   axis_right + (axis_right - axis_left) * max(powers / F64(steps(allowed)), -1.0)
 }
 
-fn axis(allowed: Share, bottom: F64) -> List<Html> {
+fn axis(allowed: Share, rows_top: F64, bottom: F64) -> List<Html> {
   titles_y = rows_top - 8.0
   limit_x = x_of(allowed, allowed)
   var shapes: List<Html> = [
@@ -85,9 +95,10 @@ fn axis(allowed: Share, bottom: F64) -> List<Html> {
 }
 
 fn row(plan: Plan, candidate: Candidate, at: Size, y: F64) -> List<Html> {
-  color = if at <= plan.suggested { "safe" } else { "unsafe" }
+  stranded = share.of(candidate.stranded, plan.total, :ceiling)
+  color = if stranded <= plan.allowed { "safe" } else { "unsafe" }
   weight = if at == plan.suggested { "strong" } else { "plain" }
-  x = x_of(share.of(candidate.stranded, plan.total, :ceiling), plan.allowed)
+  x = x_of(stranded, plan.allowed)
   devices = candidate.stranded.with_commas()
   baseline = y + 4.0
   [

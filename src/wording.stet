@@ -115,6 +115,12 @@ pub fn advice(plan: Plan) -> Text {
     + "and {share.exact(plan.allowed)} is allowed."
 }
 
+pub fn average(plan: Plan) -> Text? {
+  found = try plan.average
+  "Over {found.counted_days.with_noun("counted day")} from {found.first_day}, "
+    + "its average is {rounded_up(found.stranded, plan.allowed)}."
+}
+
 pub fn caution(plan: Plan) -> Text? {
   reason: Text = if plan.looks_incomplete() {
     "Far fewer devices were counted on {plan.date} than before"
@@ -136,9 +142,13 @@ pub fn outlook(candidate: Candidate) -> Text {
   }
 }
 
+pub fn stranded_share(plan: Plan, candidate: Candidate) -> Text {
+  rounded_up(share.of(candidate.stranded, plan.total, :ceiling), plan.allowed)
+}
+
 // This rounds up, to at least the places of the allowed share, so that what's printed is over that
 // share exactly when the devices are.
-pub fn stranded_share(plan: Plan, candidate: Candidate) -> Text {
-  places = if plan.allowed % (one_percent / 100) == 0 { 2 } else { 4 }
-  share.rounded(share.of(candidate.stranded, plan.total, :ceiling), places, :ceiling)
+fn rounded_up(stranded: Share, allowed: Share) -> Text {
+  places = if allowed % (one_percent / 100) == 0 { 2 } else { 4 }
+  share.rounded(stranded, places, :ceiling)
 }
