@@ -1,4 +1,5 @@
 // All that's found for one platform, from its own counts and rollouts.
+import ./average { Span }
 import ./census { Census, older_than }
 import ./counts { Counted }
 import ./focus { Focus }
@@ -36,13 +37,14 @@ pub fn judge(
   settings: Settings,
   wanted: Version?,
   allowed: Share,
+  span: Span?,
 ) -> Findings {
   require own.days.size > 0
   proved require census.is_earliest_first(own.days), rollout.is_oldest_first(rollouts)
 
   claim result.is_for(own, allowed)
   claim result.releases == pace.study(own.days, rollouts, settings)
-  claim result.plan == retirement.plan(own.days, allowed)
+  claim result.plan == retirement.plan(own.days, allowed, span)
 
   // It leads with the wanted release, or else as if none were wanted.
   claim if Focus.choose(result.releases, wanted, settings) is some(chosen) {
@@ -60,7 +62,7 @@ pub fn judge(
     unstarted: if focus is none { wanted } else { none },
     focus: focus else Focus.choose(releases, none, settings),
     releases,
-    plan: retirement.plan(own.days, allowed),
+    plan: retirement.plan(own.days, allowed, span),
     last_day: own.days[own.days.size - 1],
   }
 }

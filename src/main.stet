@@ -3,6 +3,7 @@ import cli
 import io
 import system
 import time
+import ./average { Span }
 import ./census
 import ./chart
 import ./counts { Counted }
@@ -23,6 +24,7 @@ data Options {
   platform: Text?,  // look at just this one of the names in the platform column
   release: Version?,  // the release to look at, in place of the newest
   allow: Percent = Percent { share: one_percent },  // the share of devices that may be stranded
+  average: Span?,  // choose the minimum from the average over this many days, from 1 to 90
   as_of: time.Date?,  // ignore everything after this day
   history: History = 8,  // how many earlier releases make the band
   window: Window = 7,  // how many days of exposure to compare
@@ -36,6 +38,7 @@ Options is cli.Cli {
   platform as "--platform NAME",
   release as "--release VERSION",
   allow as "--allow PERCENT",
+  average as "--average DAYS",
   as_of as "--as-of DATE",
   history as "--history N",
   window as "--window DAYS",
@@ -144,7 +147,9 @@ fn judge_platforms(options: Options, settings: Settings) -> List<Findings> {
     }
 
     if not is_chosen(own, options) { continue }
-    found.push(findings.judge(own, logs[at], settings, options.release, options.allow.share))
+    found.push(
+      findings.judge(own, logs[at], settings, options.release, options.allow.share, options.average)
+    )
   }
 
   if found.is_empty() and options.platform is some(name) { fail no_such_platform(name, all) }
@@ -168,12 +173,13 @@ spec fn were_found(options: Options, found: [Findings]) -> Bool {
 
 fn run(options: Options) {
   // Each platform's findings come from its own lines of the two files, and the user's options.
-  claim before findings.judge(own, rollouts, settings, wanted, allowed) {
+  claim before findings.judge(own, rollouts, settings, wanted, allowed, span) {
     (any all: List<Counted> { has_read_counts(options, all) and all.has(own) })
       and has_read_rollouts(options, own.platform, rollouts)
       and settings.margin == options.margin.share
       and wanted == options.release
       and allowed == options.allow.share
+      and span == options.average
   }
 
   // The report and the chart are made from those.

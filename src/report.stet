@@ -86,6 +86,10 @@ fn retirement_section(plan: Plan) -> Text {
     ])
   }
 
-  caution = if wording.caution(plan) is some(sentence) { "  {sentence}\n" } else { "" }
-  "{wording.advice(plan)}\n{caution}\n{unicode.format_table(rows, [:left, :right, :right])}"
+  notes = note(wording.average(plan)) + note(wording.caution(plan))
+  "{wording.advice(plan)}\n{notes}\n{unicode.format_table(rows, [:left, :right, :right])}"
+}
+
+fn note(sentence: Text?) -> Text {
+  if sentence is some(words) { "  {words}\n" } else { "" }
 }
