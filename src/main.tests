@@ -1284,3 +1284,89 @@ test "a newest-first log is refused even where a platform's lines are all for on
     expect ran.exit_code == 2 and ran.stdout == "" and ran.stderr.contains("log:3: ")
   })
 }
+
+type Percentage = Int where 0 <= it <= 100
+
+fn older_than_in(lines: [CountLine], minor: Int) -> Int {
+  lines.sum(line => if line.minor < minor { line.count() } else { 0 })
+}
+
+fn is_within(lines: [CountLine], minor: Int, allowed: Percentage) -> Bool {
+  older_than_in(lines, minor) * 100 <= allowed * lines.sum(line => line.count())
+}
+
+// One platform's lines for the calendar days that end on its last with any devices.
+fn averaged_lines(lines: [CountLine], app: App, span: Int) -> List<CountLine> {
+  own = lines.filter(line => line.app == app)
+  counted = own.filter(line => line.devices > 0).map(line => line.day)
+  last = counted.max() else panic("it has no devices")
+  own.filter(line => counted.has(line.day) and last - span < line.day)
+}
+
+test "each platform's minimum and average are those of a plain model" (
+  counted: [CountLine; 30],
+  span: Day,
+  as_of: Day,
+  allowed: Percentage,
+) with scenarios {
+  counts = usable(counted)
+  with_files(counts_text(counts, none), platform_log, () => {
+    options = "--average {span} --as-of {day(as_of)} --allow {allowed}"
+    sections = run_command("counts log {options}").stdout.split_text("\n== ").map(part => "{part}")
+    var lowest = Int.max_value()
+    for at, app in App.all {
+      recent = averaged_lines(counts.filter(line => line.day <= as_of), app, span)
+      days = Set.of(recent.map(line => line.day)).keys().sorted()
+      last = recent.filter(line => line.day == days.last())
+      listed = last.map(line => Int(line.minor)).sorted()
+      minimum = listed.last_where(
+        minor => is_within(recent, minor, allowed) and is_within(last, minor, allowed)
+      ) else listed[0]
+      lowest = min(lowest, minimum)
+
+      hundredths =
+        (older_than_in(recent, minimum) * 10_000).ceil_div(recent.sum(line => line.count()))
+      expect sections[at + 1].contains("\nSuggested minimum: 1.{minimum}. ")
+      expect sections[at + 1].contains(
+        "is allowed.\n  Over {days.size} counted {if days.size == 1 { "day" } else { "days" }} "
+          + "from {day(days[0])}, its average is {hundredths / 100}.{(hundredths % 100).zero_pad(2)}%.\n"
+      )
+    }
+
+    expect sections[0].contains("\nMinimum for all platforms: 1.{lowest}, ")
+  })
+}
+
+fn suggestions_in(printed: Str) -> List<Text> {
+  printed.lines().filter(line => line.starts_with("Suggested minimum")).map(line => "{line}")
+}
+
+test "counts from outside the average's days never change a suggested minimum" (
+  counted: [CountLine; 30],
+  span: Day,
+  allowed: Percentage,
+) with scenarios {
+  counts = usable(counted)
+  command = "counts log --average {span} --allow {allowed}"
+  with_files(counts_text(counts, none), platform_log, () => {
+    suggested = suggestions_in(run_command(command).stdout)
+    inside = App.all.flat_map(app => averaged_lines(counts, app, span))
+    write_file("counts", counts_text(inside, none))
+    expect suggested.size == 3 and suggestions_in(run_command(command).stdout) == suggested
+  })
+}
+
+test "--average changes nothing that's said or drawn of the releases" with scenarios {
+  span = each(1, 7, 90)
+  with_tool(() => {
+    write_file("counts", example_counts)
+    write_file("log", example_log)
+    found = ["counts log", "counts log --average {span}"].map(command => {
+      printed = run_command("{command} -o chart").stdout
+      picture = read_file("chart") else panic("no chart")
+      ("{printed.cut_text("Suggested minimum").0}", panels_of(picture)[0])
+    })
+
+    expect found[0] == found[1]
+  })
+}
