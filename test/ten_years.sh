@@ -40,3 +40,9 @@ grep -q '^Minimum for all platforms: 1.518, set by Android, iOS\.' both
 test "$(grep -c '^1\.520 .* paused at 100% ' both)" = 1
 sed '1,/^== iOS ==$/d' both | cmp - report
 python3 -c 'import xml.dom.minidom; xml.dom.minidom.parse("chart.svg")'
+
+# The longest average looks back over thirteen releases.
+"$PROGRAM" both.csv both_log.csv --average 90 --out chart.svg > averaged
+grep -q '^Minimum for all platforms: 1.507, set by Android, iOS\.' averaged
+test "$(grep -c '^  Over 90 counted days from 2026-09-22, ' averaged)" = 2
+python3 -c 'import xml.dom.minidom; xml.dom.minidom.parse("chart.svg")'
