@@ -43,8 +43,10 @@ pub fn judge(
   proved require census.is_earliest_first(own.days), rollout.is_oldest_first(rollouts)
 
   claim result.is_for(own, allowed)
-  claim result.releases == pace.study(own.days, rollouts, settings)
   claim result.plan == retirement.plan(own.days, allowed, span)
+
+  // The span has no part in the verdicts.
+  claim result.releases == pace.study(own.days, rollouts, settings)
 
   // It leads with the wanted release, or else as if none were wanted.
   claim if Focus.choose(result.releases, wanted, settings) is some(chosen) {

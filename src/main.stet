@@ -176,6 +176,8 @@ fn run(options: Options) {
   claim before findings.judge(own, rollouts, settings, wanted, allowed, span) {
     (any all: List<Counted> { has_read_counts(options, all) and all.has(own) })
       and has_read_rollouts(options, own.platform, rollouts)
+      and settings.history == options.history
+      and settings.window == options.window
       and settings.margin == options.margin.share
       and wanted == options.release
       and allowed == options.allow.share

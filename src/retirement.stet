@@ -27,6 +27,7 @@ pub fn Plan.minimum(self) -> read Version { @candidates[@suggested].version }
 // it.
 pub fn plan(days: [Census], allowed: Share, span: Span? = none) -> Plan {
   require days.size > 0, days.all(day => day.total > 0)
+  proved require census.is_earliest_first(days)
 
   spec counted = days[days.size - 1].counts
 
@@ -40,9 +41,22 @@ pub fn plan(days: [Census], allowed: Share, span: Span? = none) -> Plan {
       and candidate.stranded == older_than(counted, candidate.version)
   }
 
-  // The suggested one is the newest that strands no more than the allowed share.
+  // The suggested one strands no more than the allowed share, whatever its average is.
+  claim result.candidates[result.suggested].stranded * whole <= allowed * result.total
+
+  // It's the newest that doesn't and whose average is allowed too, or else it's the oldest.
   claim every at, candidate in result.candidates {
-    (at <= result.suggested) == (candidate.stranded * whole <= allowed * result.total)
+    (at <= result.suggested)
+      == (candidate.stranded * whole <= allowed * result.total
+        and (at == 0
+          or span is not some(length)
+          or average.is_within(candidate.version, average.days_in(length, days), allowed)))
+  }
+
+  claim if span is some(length) {
+    result.average == average.of(result.minimum(), average.days_in(length, days))
+  } else {
+    result.average is none
   }
 
   today = days[days.size - 1]
@@ -52,8 +66,14 @@ pub fn plan(days: [Census], allowed: Share, span: Span? = none) -> Plan {
     Candidate { version, stranded: today.stranded_by(version), outlook: outlooks[at] }
   })
 
-  suggested = suggest(days, allowed, span)
-  minimum = today.counts[suggested].version
+  var suggested = today.minimum(allowed), averaged: Average? = none
+  if span is some(length) {
+    // An average can only lower it, since a newer version would strand too many on the last day.
+    recent = average.days_in(length, days)
+    suggested = min(suggested, average.newest_within(today, recent, allowed))
+    averaged = average.of(today.counts[suggested].version, recent)
+  }
+
   Plan {
     date: today.date,
     total: today.total,
@@ -62,22 +82,8 @@ pub fn plan(days: [Census], allowed: Share, span: Span? = none) -> Plan {
     allowed,
     candidates,
     suggested,
-    average: span.map(length => average.of(minimum, average.days_in(length, days))),
+    average: averaged,
   }
-}
-
-// Returns a position in the last day's counts. An average can only lower it, since a newer version
-// would strand too many of that day's devices.
-fn suggest(days: [Census], allowed: Share, span: Span?) -> Size {
-  require days.size > 0
-
-  today = days[days.size - 1]
-  newest_safe = today.minimum(allowed)
-  length = span else return newest_safe
-  recent = average.days_in(length, days)
-  passing =
-    today.counts.partition_point(count => average.of(count.version, recent).stranded <= allowed)
-  if passing == 0 { 0 } else { min(passing - 1, newest_safe) }
 }
 
 // The plan is right for the lines of the counts file, leaving out any after `as_of`.
@@ -91,7 +97,8 @@ pub spec fn Plan.is_right_for(self, lines: [Cells], as_of: time.Date?) -> Bool {
     and (every candidate in @candidates {
       candidate.stranded == older_on(lines, @date, candidate.version)
     })
-    and @suggests_newest_safe(lines)
+    and older_on(lines, @date, @candidates[@suggested].version) * whole <= @allowed * @total
+    and (@average is not none or @suggests_newest_safe(lines))
 }
 
 // The suggested version strands no more than is allowed, and each newer one in that date's lines
@@ -112,18 +119,35 @@ pub spec fn Plan.suggests_newest_safe(self, lines: [Cells]) -> Bool {
 pub proof fn plan_is_right_for_the_file(
   days: [Census],
   allowed: Share,
+  span: Span?,
   lines: [Cells],
   as_of: time.Date?,
 ) {
   require days.size > 0, counts.are_read_from(days, lines, as_of)
 
-  claim plan(days, allowed).is_right_for(lines, as_of)
+  claim if plan(days, allowed, span) returns made { made.is_right_for(lines, as_of) }
 
   // The plan is for the last census, which tallies its date's lines.
   prove counts.tallies(days[days.size - 1], lines)
 
   // This is the hardest part, and the search is much shorter if it's proved alone.
-  prove plan(days, allowed).suggests_newest_safe(lines)
+  prove if plan(days, allowed, span) returns made {
+    made.average is not none or made.suggests_newest_safe(lines)
+  }
+}
+
+// Counts from outside the span never change the suggested minimum.
+pub proof fn only_the_span_matters(days: [Census], others: [Census], allowed: Share, span: Span) {
+  require days.size > 0, days.all(day => day.total > 0), census.is_earliest_first(days)
+  require others.size > 0, others.all(day => day.total > 0), census.is_earliest_first(others)
+  require average.days_in(span, days) == average.days_in(span, others)
+
+  claim if plan(days, allowed, span) returns made {
+    if plan(others, allowed, span) returns other { made.minimum() == other.minimum() }
+  }
+
+  prove days[days.size - 1] == average.days_in(span, days).last()
+  prove days[days.size - 1] == others[others.size - 1]
 }
 
 // An export that's taken early in a day has only the keenest users, who are on newer versions.

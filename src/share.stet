@@ -14,6 +14,11 @@ pub fn parse(text: Str) -> Share? { Share.of((try Percentage.read(text.trim_suff
 pub fn of(part: Int, total: Int, rounding: Round = :floor) -> Share {
   require 0 <= part <= total, total >= 1
 
+  // Rounded up, it's within a limit exactly if the part is.
+  claim if rounding is :ceiling {
+    every limit: Share { (result <= limit) == (part * whole <= limit * total) }
+  }
+
   whole.mul_div(part, total, rounding) else panic("a part is within the whole")
 }
 
