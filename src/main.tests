@@ -77,6 +77,19 @@ test "the example's report begins as README.md says, and has its one slow releas
   })
 }
 
+test "the example's average is as README.md says" with scenarios {
+  with_tool(() => {
+    write_file("counts", example_counts)
+    write_file("log", example_log)
+    command = "counts log --as-of 2027-01-04"
+    expect run_command(command).stdout.contains("Suggested minimum: 2.16. ")
+    printed = run_command("{command} --average 7").stdout
+    advice = printed.split_text("\n\n").get(2) else panic("no advice")
+    expect advice.starts_with("Suggested minimum: 2.15. ")
+    expect readme.contains(advice.lines().map(line => "    {line}\n").join(""))
+  })
+}
+
 const platform_counts: [u8] = embed "../example/platforms/counts.csv"
 const platform_rollout: [u8] = embed "../example/platforms/rollout.csv"
 
