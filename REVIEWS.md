@@ -71,3 +71,67 @@ README.md or NOTES.md names each of these, so they look deliberate. Each was tri
 6. **So can a change within one day.** A release with a poor first day, logged as 100, pause, 100, reads "interrupted". Logged as 100, 0, 100, or as 10 and then 100, it reads "slow". It's also slow if a hotfix replaced it that day, whether that's left out of the log, or logged as opened and then paused.
 7. **A beta in the log changes verdicts.** With 3.0 at 0.1% from 2026-10-01, the example's slow 2.21 reads "unclear", and 2.24 reads "on pace" from a point that's a week old. The report does warn of the beta. Devices that get a release outside its rollout bring no warning: at a 1% rollout, 0.3% reads "slow" if testers lifted the earlier releases to 0.9%.
 8. **A platform that's left out isn't mentioned.** If TV's counts, all on 1.0, begin the day after `--as-of`, the report says "Minimum for all platforms: 2.0", and that it strands 0 devices.
+
+## 2027-01-07, a second review, at 23eb444
+Two more bugs were found, both in the verdicts. The code hasn't changed since the review above, so its three are still open.
+
+### Tried
+- 1,500 simulated fleets of mixed paces, with holds, pauses, rollbacks and uncounted days, under several values of `--window`, `--history` and `--margin`. `--as-of` gave the same report and chart as files cut at that day. Restating the log every day changed no report, and turning it upside down changed none that was accepted. Nothing panicked.
+- Slow releases on seven-day ramps, on ramps that stop at 99%, and with weekly counts. Each read slow in its first week.
+- Fleets of 100 to 2,000 devices that update by chance, at one pace. None of 1,260 reports led with a slow release.
+- Odd numbers and dates, blank lines, CR line ends, and `--out` as a hard link to an input, or as the file behind /dev/stdin. No input was replaced.
+- Nine charts, measured in Chromium, with warnings, half a billion devices, `--allow` of 0 and 100, and Hebrew and Chinese platforms. No text was cut off, or ran into other text or a dot.
+- Five years of daily releases, a log of 950,000 lines, and `--history 1000`. Each took under 4 s, with a chart.
+
+### Bugs, worst first
+**4. A slow release is called "ahead of earlier releases" because it's held at a low percentage.**
+
+    date,version,devices        date,version,rollout
+    2027-01-01,1.0,9000         2027-01-01,1.1,100
+    2027-01-01,1.1,1000         2027-01-04,1.2,100
+    2027-01-03,1.0,2000         2027-01-07,1.3,20
+    2027-01-03,1.1,8000
+    2027-01-04,1.1,9000
+    2027-01-04,1.2,1000
+    2027-01-06,1.1,2000
+    2027-01-06,1.2,8000
+    2027-01-09,1.2,9200
+    2027-01-09,1.3,800
+
+*Right answer:* slow, or at least neither ahead nor on pace. In three days, 1.1 and 1.2 each reached 80% of the devices that were offered them, and 1.3 reached 40%. SPEC.md's purpose is to tell a slow release from a held one. The answer does follow README.md's table, where "ahead" only means above the band, but it tells a crew that a release at half the usual pace is doing well.
+
+*What it did,* in the report and the chart:
+
+    1.3 is ahead of earlier releases.
+      On 2027-01-09, 8.0% of devices were on it or newer, after 0.60 days of exposure.
+
+With 500 devices on 1.3 and 9,500 on 1.2, it says "spreading slowly", and "sure to reach 16.0%". So the 8% that's "ahead" is half of the program's own sure share. The same pace with no hold, 4,000 of 10,000 devices at 100%, reads slow too. In a simulated weekly fleet whose updates peak on the second day, a release at half the pace, held at 10%, read "ahead" on days 2, 3, 5, 7 and 10.
+
+**5. If the log closes each release when the next one starts, the verdict sticks at an old day.** A release that has reached 99% "is spreading slowly", and one that has stopped dead "is on pace".
+
+    date,version,devices        date,version,rollout
+    2027-01-01,1.0,5000         2027-01-01,1.1,100
+    2027-01-01,1.1,5000         2027-01-02,1.1,0
+    2027-01-02,1.1,5000         2027-01-02,1.2,100
+    2027-01-02,1.2,5000         2027-01-03,1.2,0
+    2027-01-03,1.2,7000         2027-01-03,1.3,100
+    2027-01-03,1.3,3000
+    2027-01-07,1.2,100
+    2027-01-07,1.3,9900
+
+*Right answer:* "no band". README.md says that a release is "judged at its latest point in the first seven days of exposure", and has no band if "fewer than two earlier releases cover its exposure". 1.3's latest point is 99% at 5 days, which neither covers. It hasn't been paused or overtaken. Without the two lines of 0, it's on pace.
+
+*What it did:* it judged the first day. The report gives that date, but doesn't say that it passed over a later count, or why.
+
+    1.3 is spreading slowly.
+      On 2027-01-03, 30.0% of devices were on it or newer, after 1.00 days of exposure.
+
+The other way round is worse. Simulated weekly releases went through 1, 2, 5, 10, 20, 50 and 100%, and the last stopped at 45% of devices for five days. With each one logged as 0 when the next began, it read "on pace for its rollout". Without those lines, it read slow, against a band of 91.6%.
+
+### For the owner to decide
+Each follows from a rule or a limit in README.md or NOTES.md. Each was tried, and could hurt a user.
+
+9. **If the counts have build numbers and the log doesn't, no release can be slow, and nothing warns of it.** Write the example's counts as 2.21.0.512 and so on, and leave its log alone. The curves and bands look right, but the slow 2.21 is "outside the band, for no clear reason", and was "sure to reach 0.00%".
+10. **Devices that can't update make a minimum "expected" tomorrow, for ever.** In a simulated weekly fleet, 20,000 devices stayed on 1.8, as when an old OS is dropped. 1.9 stranded the same 1.97% on three days, four weeks apart, and each time it was "expected about" the next day.
+11. **A counts file that has lost its last line can make a release slow, with no warning.** Take the example up to 2026-11-10, and drop the last line, which is 2.17's. With `--allow 5`, 2.17 goes from "on pace" to "spreading slowly", at 0.00%. The warning about missing lines shows at `--allow 1`, since it only asks whether the minimum is at risk.
+12. **Devices that go on installing during a pause make a later release slow.** Five simulated releases spread at the very same pace by the calendar, and the first four were logged as paused on their second and third days. The fifth, never paused, read "spreading slowly" on its days 2 to 4. Nothing warns that the earlier ones grew while paused.
