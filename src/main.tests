@@ -1383,3 +1383,111 @@ test "--average changes nothing that's said or drawn of the releases" with scena
     expect found[0] == found[1]
   })
 }
+
+// In three days, 1.1 and 1.2 reach 80% of the devices that are offered them, and 1.3 reaches 40%.
+const held_counts = """
+  date,version,devices
+  2027-01-01,1.0,9000
+  2027-01-01,1.1,1000
+  2027-01-03,1.0,2000
+  2027-01-03,1.1,8000
+  2027-01-04,1.1,9000
+  2027-01-04,1.2,1000
+  2027-01-06,1.1,2000
+  2027-01-06,1.2,8000
+  2027-01-09,1.2,9200
+  2027-01-09,1.3,800
+  """
+
+const held_log = """
+  date,version,rollout
+  2027-01-01,1.1,100
+  2027-01-04,1.2,100
+  2027-01-07,1.3,20
+  """
+
+test "a held release at half of its sure share is slow, though it's above its band" with scenarios {
+  expected = """
+    1.3 is spreading slowly.
+      On 2027-01-09, 8.0% of devices were on it or newer, after 0.60 days of exposure.
+      Earlier releases had 6.0% to 6.0% at that exposure.
+      At their pace, its own rollout was sure to reach 16.0%.
+      Its rollout has been at 20% since 2027-01-07.
+
+    Release  Verdict  Rollout  As of       Exposure  On it or newer  Band
+    1.3      slow     at 20%   2027-01-09      0.60            8.0%  6.0% to 6.0%
+    1.2      no band  at 100%  2027-01-09      6.00          100.0%
+    1.1      no band  at 100%  2027-01-06      6.00          100.0%
+
+    Suggested minimum: 1.2. It strands 0 devices (0.00%), and 1% is allowed.
+      2027-01-09 has no lines for versions that had 2,000 devices. If it's incomplete, use --as-of.
+
+    Minimum  Strands   Share  Safe
+    1.3        9,200  92.00%  not yet
+    1.2            0   0.00%  since 2027-01-09  suggested
+
+    """
+  with_files(held_counts, held_log, () => {
+    expect run_command("counts log") == CommandResult { stdout: expected }
+    expect_closing_lines("", [
+      "At their pace, its own rollout was sure to reach 16.0%.",
+      "Its rollout has been at 20% since 2027-01-07.",
+    ])
+  })
+}
+
+test "a release that's just the margin below its sure share is judged by its band" with scenarios {
+  expected = """
+    1.3 is ahead of earlier releases.
+      On 2027-01-09, 14.4% of devices were on it or newer, after 0.60 days of exposure.
+      Earlier releases had 6.0% to 6.0% at that exposure.
+      Its rollout has been at 20% since 2027-01-07.
+
+    Release  Verdict  Rollout  As of       Exposure  On it or newer  Band
+    1.3      ahead    at 20%   2027-01-09      0.60           14.4%  6.0% to 6.0%
+    1.2      no band  at 100%  2027-01-09      6.00          100.0%
+    1.1      no band  at 100%  2027-01-06      6.00          100.0%
+
+    Suggested minimum: 1.2. It strands 0 devices (0.00%), and 1% is allowed.
+      2027-01-09 has no lines for versions that had 2,000 devices. If it's incomplete, use --as-of.
+
+    Minimum  Strands   Share  Safe
+    1.3        8,560  85.60%  not yet
+    1.2            0   0.00%  since 2027-01-09  suggested
+
+    """
+  counts = held_counts.replace("1.2,9200", "1.2,8560").replace("1.3,800", "1.3,1440")
+  with_files(counts, held_log, () => {
+    expect run_command("counts log") == CommandResult { stdout: expected }
+  })
+}
+
+test "an interrupted release that isn't below its band is said to be below its sure share"
+    with scenarios {
+  expected = """
+    1.3 is below its sure share, but a pause or a newer release may be why.
+      On 2027-01-09, 8.0% of devices were on it or newer, after 0.60 days of exposure.
+      Earlier releases had 6.0% to 6.0% at that exposure.
+      At their pace, its own rollout was sure to reach 16.0%.
+      Its rollout has been at 20% since 2027-01-08.
+      It wasn't found slow before 2027-01-08, when it was paused or a newer one was on offer.
+
+    Release  Verdict      Rollout  As of       Exposure  On it or newer  Band
+    1.3      interrupted  at 20%   2027-01-09      0.60            8.0%  6.0% to 6.0%
+    1.2      no band      at 100%  2027-01-09      6.00          100.0%
+    1.1      no band      at 100%  2027-01-06      6.00          100.0%
+
+    Suggested minimum: 1.2. It strands 0 devices (0.00%), and 1% is allowed.
+      2027-01-09 has no lines for versions that had 2,000 devices. If it's incomplete, use --as-of.
+
+    Minimum  Strands   Share  Safe
+    1.3        9,200  92.00%  not yet
+    1.2            0   0.00%  since 2027-01-09  suggested
+
+    """
+  with_files(held_counts, "{held_log}\n2027-01-08,1.3,pause\n2027-01-08,1.3,resume\n", () => {
+    expect run_command("counts log") == CommandResult { stdout: expected }
+    expect run_command("counts log -o -").stdout
+      .contains(">1.3 is below its sure share, but a pause or a newer release may be why<")
+  })
+}
