@@ -37,6 +37,14 @@ spec fn is_ahead_on_same_offers(peer: Curve, curve: Curve, point: Point, margin:
     and point.reading.share * whole < theirs * (whole - margin)
 }
 
+// It's below its sure share by more than the margin, and by over three times the root of that
+// share's devices.
+spec fn Comparison.misses_sure_share(self, margin: Share) -> Bool {
+  seen = @point.reading
+  gap = @floor - seen.share
+  gap * whole > @floor * margin and gap * gap * seen.total > 9 * @floor * whole
+}
+
 // Judges the release at its latest point. An interruption may be why it fell behind, so it's only
 // called slow if it was already slow before that.
 pub fn assess(
@@ -46,6 +54,12 @@ pub fn assess(
   margin: Share,
   interrupted: time.Date?,
 ) -> Comparison? {
+  // Wherever its band lies, the sure share decides. So one that misses it is never on pace or
+  // ahead.
+  claim if result is some(found) {
+    (found.verdict is :slow | :interrupted) == found.misses_sure_share(margin)
+  }
+
   // A release that's slow both then and now is never let off.
   claim (result?.verdict == :slow)
     == (compare(curve, earlier, window, margin)?.verdict == :slow

@@ -58,3 +58,17 @@ test "the floor is the low edge of the earlier releases' sure shares, leaving ou
   expect floor_at(own, own.points[0], earlier) == 100_000
   expect floor_at(own, own.points[0], earlier[..2]) == 50_000
 }
+
+type Gain = Int where 1 <= it <= 20
+type Tenths = Int where 1 <= it <= 10
+type Age = Int where 1 <= it <= 5
+
+test "a release at half the usual pace is slow, however it's held and whenever updates peak" (
+  gains: [Gain; 5],
+  hold: Tenths,
+  age: Age,
+) {
+  usual = List.filled_by(5, at => gains[..at + 1].sum(gain => Int(gain)))
+  own = traced(usual[..age].map(reached => (10 * hold, reached * hold / 20)))
+  expect beside_two(own, usual.map(reached => (100, reached))) == :slow
+}
