@@ -16,6 +16,7 @@
 10. The minimum for all platforms strands no more than the allowed share of any one of them, however small it is.
 11. With `--average`, counts from outside its days never change the suggested minimum.
 12. `--average` never changes a release's verdict.
+13. A release that's below its sure share by more than the margin and chance is never on pace or ahead.
 
 ## Other rules
 - A version is numbers with dots, and may begin with a v. 2.9 and 2.9.0 are one version. A suffix such as -beta is refused.
@@ -39,7 +40,9 @@
 - A paused release keeps the verdict of its last unpaused day, even if that's slow, and the pause is shown beside it.
 - A release that only fell behind after a pause, or after a newer one was out, reads "interrupted" and never "slow", however far it falls.
 - A release isn't held back if over a quarter of the earlier ones did better by more than the margin without being opened sooner.
-- A gap from the band only counts if it's over three times the square root of the larger number of devices.
+- An interrupted release is "below the band" if it's under the band's low edge at all, even within the margin.
+- The chart draws the sure share whenever the first paragraph gives it.
+- A gap from the band or the sure share only counts if it's over three times the square root of the larger number of devices.
 - An expected date is the median time that the last two to eight safe minimums took to become safe, from the same stranded share. With fewer than two, no date is given. If an older minimum's date is later, it takes that one.
 - A stranded share or an average is rounded up, so it never looks allowed when it isn't.
 - The chart never replaces an input file.

@@ -42,6 +42,19 @@ test "a held release has a line for the share that it was sure to reach" {
   expect picture_of(after_four_usual([20], 12)).count("class='floor'") == 1 + 1
 }
 
+test "a slow release's sure share is drawn inside the plot, even if it's far above every curve" {
+  var fleet = Fleet { ..after_four_usual([20], 2, 0.2), weights: [0.05, 1.0] }
+  for edit launch in fleet.launches[..4] {
+    launch.percentages = [100]
+    launch.daily_uptake = 0.9
+  }
+
+  // The plot's top is at 152, and shows 20%. No curve has reached 5%, and the sure share is 18.1%.
+  picture = picture_of(fleet)
+  expect picture.contains(">1.5 is spreading slowly<") and picture.contains(">20%<")
+  expect picture.contains(" 325.6,178.7' class='floor'")
+}
+
 type Day = Int where 0 <= it <= 11
 type Minor = Int where 0 <= it <= 4
 type Days = Int where 1 <= it <= 3

@@ -35,10 +35,15 @@ pub fn draw(releases: [Release], focus: Focus, settings: Settings, today: time.D
   plot_top = 62.0 + line_height * F64(max(lines.size, usual_lines))
   legend_y = plot_top + plot_height + 58.0
   tiles_top = legend_y + 50.0
-  frame = zoomed_frame(chosen, settings, plot_top)
+  floors = floors_of(chosen)
+  frame = zoomed_frame(chosen, floors, settings, plot_top)
   shapes.append(axes(frame, chosen))
   shapes.append(frame.band(chosen.earlier))
   for traced in chosen.earlier { shapes.push(frame.curve(traced, "earlier")) }
+  if not floors.is_empty() {
+    shapes.push(svg.line(floors.map(floor => frame.spot(floor.exposure, floor.share)), "floor"))
+  }
+
   shapes.append(focus_marks(frame, chosen, today))
   shapes.append(legend(chosen, legend_y))
 
@@ -61,10 +66,11 @@ pub fn draw(releases: [Release], focus: Focus, settings: Settings, today: time.D
 fn color_of(release: Release) -> Str { (release.comparison else return "unclear").verdict.name }
 
 // A young release would be a speck in the whole window, so this shows about twice its exposure.
-fn zoomed_frame(focus: Release, settings: Settings, top: F64) -> Frame {
+fn zoomed_frame(focus: Release, floors: [Floor], settings: Settings, top: F64) -> Frame {
   reached = focus.last_point(settings)?.exposure else settings.max_exposure()
   max_exposure = min((2 * reached).round_up(full_day), settings.max_exposure())
   var highest: Share = 0
+  for floor in floors { highest = max(highest, floor.share) }
   for traced in focus.earlier + [focus.curve] {
     highest = max(highest, traced.share_at(max_exposure) else 0)
     for point in traced.points {
@@ -137,10 +143,6 @@ fn focus_marks(frame: Frame, focus: Release, today: time.Date) -> List<Html> {
     shapes.append(pause_mark(spot.x, spot.y - 16.0))
   }
 
-  if focus.comparison is some(comparison) and comparison.is_below_band() {
-    shapes.insert(0, floor_line(frame, focus, comparison.point))
-  }
-
   shapes
 }
 
@@ -159,15 +161,22 @@ fn pause_mark(x: F64, y: F64) -> List<Html> {
   [svg.box(x - 4.0, y - 5.0, 3.0, 10.0, "pause"), svg.box(x + 1.0, y - 5.0, 3.0, 10.0, "pause")]
 }
 
-// A floor is costly to work out, so a very long hold gets one for only some of its days.
-fn floor_line(frame: Frame, focus: Release, judged: Point) -> Html {
-  before = focus.curve.points.filter(point => point.exposure < judged.exposure)
-  sampled = before.chunks(before.size / 30 + 1).map(chunk => chunk[0]) + [judged]
-  spots = sampled.filter_map(point => {
-    frame.spot(point.exposure, try verdict.floor_at(focus.curve, point, focus.earlier))
-  })
+data Floor { exposure: Exposure, share: Share }
 
-  svg.line(spots, "floor")
+// Returns the sure shares up to the point that was judged, if its verdict rests on one. A floor is
+// costly to work out, so a very long hold gets one for only some of its days.
+fn floors_of(focus: Release) -> List<Floor> {
+  judged = focus.comparison else return []
+  if not judged.rests_on_floor() { return [] }
+
+  before = focus.curve.points.filter(point => point.exposure < judged.point.exposure)
+  sampled = before.chunks(before.size / 30 + 1).map(chunk => chunk[0]) + [judged.point]
+  sampled.filter_map(point => {
+    Floor {
+      exposure: point.exposure,
+      share: try verdict.floor_at(focus.curve, point, focus.earlier),
+    }
+  })
 }
 
 fn legend(focus: Release, y: F64) -> List<Html> {

@@ -21,6 +21,10 @@ pub data Comparison { point: Point, band: Band, floor: Share, verdict: Verdict }
 
 pub fn Comparison.is_below_band(self) -> Bool { @point.reading.share < @band.low }
 
+pub fn Comparison.rests_on_floor(self) -> Bool {
+  @is_below_band() or @verdict is :slow | :interrupted
+}
+
 // The floor is within what the rollout was offered to, and the rollout reaches it with any uptake
 // that explains the earlier releases.
 pub spec fn is_sure(floor: Share, offers: [Share], earlier: [Curve]) -> Bool {
@@ -94,21 +98,10 @@ pub fn compare(
       and compare_at(curve, found.point, earlier, margin) == found
   }
 
-  claim if result is some(found) and found.verdict is :slow {
-    found.point.reading.share * whole < min(found.band.low, found.floor) * (whole - margin)
-  }
+  claim if result is some(found) { (found.verdict is :slow) == found.misses_sure_share(margin) }
 
-  // A release that's clearly that far below both is never let off.
-  claim if result is some(found) {
-    bar = min(found.band.low, found.floor)
-    if found.point.reading.share * whole < bar * (whole - margin)
-        and is_more_than_chance(found.point.reading.share, bar, found.point.reading.total) {
-      found.verdict is :slow
-    }
-  }
-
-  // It's on pace exactly if it's within the margin of the band, on either side.
-  claim if result is some(found) {
+  // Otherwise it's on pace exactly if it's within the margin of the band, on either side.
+  claim if result is some(found) and found.verdict is not :slow {
     (found.verdict is :on_pace)
       == (found.band.low * (whole - margin)
         <= found.point.reading.share * whole
@@ -249,13 +242,11 @@ fn is_held_back(curve: Curve, point: Point, earlier: [Curve], margin: Share) -> 
 
 fn judge(reading: Reading, usual: Band, floor: Share, was_held: Bool, margin: Share) -> Verdict {
   seen = reading.share
-  if falls_short(seen, usual.low, margin) {
-    bar = min(usual.low, floor)
-    if not falls_short(seen, bar, margin) {
-      return if was_held { :held_back } else { :unclear }
-    }
-
-    if is_more_than_chance(seen, bar, reading.total) { :slow } else { :unclear }
+  if falls_short(seen, floor, margin) and is_more_than_chance(seen, floor, reading.total) {
+    // The band can't clear it. A hold's many days are set against the others' first few hours.
+    :slow
+  } else if falls_short(seen, usual.low, margin) {
+    if was_held and not falls_short(seen, floor, margin) { :held_back } else { :unclear }
   } else if seen * whole > usual.high * (whole + margin) {
     if is_more_than_chance(usual.high, seen, reading.total) { :ahead } else { :unclear }
   } else {

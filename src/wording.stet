@@ -25,7 +25,10 @@ pub fn headline(focus: Focus, settings: Settings) -> Text {
     :slow => "{version} is spreading slowly"
     :held_back if focus.last_slow is not none => "{version} was held back"
     :held_back => "{version} was held back, with no sign that it's slow"
-    :interrupted => "{version} is below the band, but a pause or a newer release may be why"
+    :interrupted => {
+      mark = if comparison.is_below_band() { "the band" } else { "its sure share" }
+      "{version} is below {mark}, but a pause or a newer release may be why"
+    }
     :unclear => "{version} is outside the band, for no clear reason"
     :on_pace => "{version} is on pace for its rollout"
     :ahead => "{version} is ahead of earlier releases"
@@ -63,7 +66,7 @@ pub fn evidence(release: Release, settings: Settings) -> List<Text> {
 
   if release.comparison is some(comparison) {
     sentences.push("Earlier releases had {band_range(comparison)} at that exposure.")
-    if comparison.is_below_band() {
+    if comparison.rests_on_floor() {
       sentences.push(
         "At their pace, its own rollout was sure to reach {percent(comparison.floor)}."
       )
