@@ -118,3 +118,35 @@ test "an unclear release keeps its headline, and says when it was last slow" {
   expect lines[0] == "1.5 is outside the band, for no clear reason."
   expect lines.last() == "  It was last found slow on {fixtures.day(28 + 7)}."
 }
+
+table Word | text: Str {
+  few      | "20"
+  all      | "100"
+  pause    | "pause"
+  resume   | "resume"
+}
+
+test "a rollout has been as it is since it last changed, or a pause last ended" (
+  lines: List<(Length, Word)>,
+  last_day: Day,
+) {
+  var percentage = 20, is_paused = false, since = 0
+  for today in 1..=last_day {
+    before = (percentage, is_paused)
+    for (number, word) in lines {
+      if number != today { continue }
+      percentage = word.text.to_int() else percentage
+      is_paused = word is :pause
+    }
+
+    if (percentage, is_paused) != before or not is_paused and lines.has((today, :pause)) {
+      since = today
+    }
+  }
+
+  log = fixtures.log([(0, "1", "20")] + lines.map(line => (Int(line.0), "1", line.1.text)))
+  release = pace.study([fixtures.census(last_day, [("1", 1)])], log, defaults)[0]
+  expect wording.evidence(release, defaults)
+    .join(" ")
+    .ends_with(" at {percentage}% since {fixtures.day(since)}.")
+}
