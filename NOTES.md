@@ -2,6 +2,7 @@
 
 ## Open questions
 1. With `--average`, may the suggested minimum strand more than `--allow` on the last counted day? If that day is worse than the ones before it, as a Sunday may be, a version can average 0.90% and strand 1.50% that day. Going by the average alone would suggest it, and print "It strands 150 devices (1.50%), and 1% is allowed", against SPEC.md and rules 4 and 10. For now those win: it suggests the newest version that's within `--allow` both on average and on that day.
+2. Should any change that's undone on its own day restart the date in "Its rollout has been at 20% since"? A pause does, as one of the owner's cases shows, though no rule says so. Going to 0% or 50% and back within a day doesn't.
 
 ## Rules that must always hold
 1. Versions are ordered by their numeric parts, so 2.10 follows 2.9.

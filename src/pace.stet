@@ -23,6 +23,7 @@ pub fn Settings.max_exposure(self) -> Exposure { @window * full_day }
 pub data Release {
   rollout: Rollout,
   step: Step,        // The state of the rollout on the last counted day.
+  since: time.Date,  // When it came to be in that state.
   is_counted: Bool,  // The counts have a line for it, or for a newer version.
   is_overtaken: Bool,
   interrupted: time.Date?,  // When it was first stopped, or a newer release was on offer.
@@ -157,6 +158,7 @@ pub fn study(days: [Census], rollouts: [Rollout], settings: Settings) -> List<Re
     release = Release {
       rollout,
       step,
+      since: rollout.unchanged_since(step, today),
       is_counted,
       is_overtaken: overtaken is some(date) and date <= today,
       interrupted,

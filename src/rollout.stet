@@ -23,6 +23,13 @@ pub fn Rollout.step_on(self, date: time.Date) -> Step? {
   @steps.last_where(step => step.date <= date)
 }
 
+// Returns when the rollout came to be as it is on this date, whose step this is. A pause that ends
+// on its own day makes no step, but the rollout has only been open since then.
+pub fn Rollout.unchanged_since(self, step: Step, date: time.Date) -> time.Date {
+  if step.is_paused { return step.date }
+  @pauses.filter(paused => step.date < paused <= date).max() else step.date
+}
+
 // Returns the share of devices that could update to the release that day.
 pub fn Rollout.offer_on(self, date: time.Date) -> Share {
   claim if @step_on(date) is some(step) and step.is_paused { result == 0 }

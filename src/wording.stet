@@ -73,7 +73,7 @@ pub fn evidence(release: Release, settings: Settings) -> List<Text> {
     }
   }
 
-  sentences.push("Its rollout has been {rollout_state(release)} since {release.step.date}.")
+  sentences.push("Its rollout has been {rollout_state(release)} since {release.since}.")
   if release.comparison?.verdict == :interrupted and release.interrupted is some(date) {
     sentences.push(
       "It wasn't found slow before {date}, when it was paused or a newer one was on offer."
