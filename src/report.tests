@@ -1,7 +1,7 @@
 import time
 import ./curve { Curve }
 import ./fixtures
-import ./fleet { Fleet, after_four_usual }
+import ./fleet { Fleet, Launch, after_four_usual }
 import ./verdict
 
 const defaults = Settings { history: 8, window: 7, margin: 100_000 }
@@ -149,4 +149,56 @@ test "a rollout has been as it is since it last changed, or a pause last ended" 
   expect wording.evidence(release, defaults)
     .join(" ")
     .ends_with(" at {percentage}% since {fixtures.day(since)}.")
+}
+
+type Tenths = Int where 0 <= it <= 7
+data Tally { reached: Tenths, is_tiny: Bool }
+
+// 1.1 and 1.2 go straight to 100%. From day 14, 1.3 is at 50%, and has one of these on each day.
+fn third_release(tallies: [Tally], more_log: [(Int, Str, Str)]) -> Focus {
+  launches = List.filled_by(2, week => Launch { start: week * 7, percentages: [100] })
+  var days = Fleet { launches, days: 14 }.censuses()
+  for at, tally in tallies {
+    scale = if tally.is_tiny { 1 } else { 1_000 }
+    days.push(fixtures.census(14 + at, [
+      ("1.2", (10 - tally.reached) * scale),
+      ("1.3", tally.reached * scale),
+    ]))
+  }
+
+  log = fixtures.log([(0, "1.1", "100"), (7, "1.2", "100"), (14, "1.3", "50")] + more_log)
+  Focus.choose(pace.study(days, log, defaults), fixtures.version("1.3"), defaults)
+    else panic("no release")
+}
+
+test "an interruption only excuses a release that no earlier day's report had left as slow" (
+  tallies: [Tally; 7],
+  calm_days: Day,
+  is_pause: Bool,
+) {
+  date = 14 + calm_days
+  interruption: List<(Int, Str, Str)> = if is_pause {
+    [(date, "1.3", "pause"), (date, "1.3", "resume")]
+  } else {
+    [(date, "1.4", "1")]
+  }
+
+  var excuse: Str? = "It wasn't found slow", last_slow: time.Date? = none
+  for at in 0..tallies.size {
+    plain = third_release(tallies[..at + 1], []).release.comparison?.verdict else panic("no band")
+    if at < calm_days and plain is :slow { excuse = none }
+    if at < calm_days and plain is :on_pace | :ahead and excuse is none {
+      excuse = "It had caught up"
+    }
+
+    focus = third_release(tallies[..at + 1], interruption)
+    if plain is :slow and excuse is some(words) {
+      expect focus.release.comparison?.verdict == :interrupted
+      expect summary(focus, defaults).contains("\n  {words} before {fixtures.day(date)}, when ")
+    } else {
+      if plain is :slow { last_slow = fixtures.day(14 + at) }
+      expect focus.release.comparison?.verdict == plain
+      expect focus.last_slow == if plain is :held_back | :unclear { last_slow } else { none }
+    }
+  }
 }

@@ -64,10 +64,12 @@ pub fn assess(
     (found.verdict is :slow | :interrupted) == found.misses_sure_share(margin)
   }
 
-  // A release that's slow both then and now is never let off.
+  // After an interruption, a slow point stays slow exactly if the release was still slow before it.
   claim (result?.verdict == :slow)
-    == (compare(curve, earlier, window, margin)?.verdict == :slow
-      and compare(curve, earlier, window, margin, interrupted)?.verdict == :slow)
+    == (compare(curve, earlier, window, margin) is some(found)
+      and found.verdict is :slow
+      and (is_before(found.point.reading.date, interrupted)
+        or was_still_slow(curve, earlier, window, margin, interrupted)))
 
   // It changes nothing but a verdict of slow.
   claim result == compare(curve, earlier, window, margin)
@@ -167,6 +169,26 @@ pub spec fn was_ever_slow(
     point.exposure <= window
       and is_before(point.reading.date, interrupted)
       and compare_at(curve, point, earlier, margin)?.verdict == :slow
+  }
+}
+
+// It was slow at such a point, and wasn't on pace or ahead between that and the interruption.
+pub spec fn was_still_slow(
+  curve: Curve,
+  earlier: [Curve],
+  window: Exposure,
+  margin: Share,
+  interrupted: time.Date?,
+) -> Bool {
+  any at, point in curve.points {
+    point.exposure <= window
+      and is_before(point.reading.date, interrupted)
+      and compare_at(curve, point, earlier, margin)?.verdict == :slow
+      and every later in curve.points[at + 1..] {
+        if later.exposure <= window and is_before(later.reading.date, interrupted) {
+          compare_at(curve, later, earlier, margin)?.verdict is not some(:on_pace | :ahead)
+        }
+      }
   }
 }
 
