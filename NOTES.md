@@ -39,7 +39,7 @@
 - The share that a release was sure to reach comes only from the devices on each earlier release itself. It uses the days from its start until a newer release was on offer while that one was short of 100%, and none on which it had more devices than it was offered to.
 - It's better to miss a slow release than to blame one unfairly. The sure share stops growing soon after an earlier release's successor is out, so a mildly slow release can read "slow" in its first week and "unclear" after it.
 - A paused release keeps the verdict of its last unpaused day, even if that's slow, and the pause is shown beside it.
-- A release that only fell behind after a pause, or after a newer one was out, reads "interrupted" and never "slow", however far it falls.
+- A release that only fell behind after a pause, or after a newer one was out, reads "interrupted" and never "slow", however far it falls. Only the first interruption counts, so catching up after it doesn't excuse a later slow point.
 - A release isn't held back if over a quarter of the earlier ones did better by more than the margin without being opened sooner.
 - An interrupted release is "below the band" if it's under the band's low edge at all, even within the margin.
 - The chart draws the sure share whenever the first paragraph gives it.

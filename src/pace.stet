@@ -167,14 +167,7 @@ pub fn study(days: [Census], rollouts: [Rollout], settings: Settings) -> List<Re
       comparison,
     }
 
-    spec before = verdict.compare(
-      release.curve,
-      release.earlier,
-      settings.max_exposure(),
-      settings.margin,
-      interrupted,
-    )
-    proof slow_is_truly_slow(release, before, releases, rollouts, days, settings.margin)
+    proof slow_is_truly_slow(release, releases, rollouts, days, settings.margin)
     releases.push(release)
   }
 
@@ -183,7 +176,6 @@ pub fn study(days: [Census], rollouts: [Rollout], settings: Settings) -> List<Re
 
 proof fn slow_is_truly_slow(
   release: Release,
-  before: Comparison?,
   older: [Release],
   rollouts: [Rollout],
   days: [Census],
@@ -195,16 +187,12 @@ proof fn slow_is_truly_slow(
     rollouts.has(each.rollout) and each.curve.follows(each.rollout, days)
   }
 
+  require every date: time.Date {
+    if is_before(date, release.interrupted) { release.rollout.is_uninterrupted(rollouts, date) }
+  }
+
   require if release.is_slow() {
-    before is some(found)
-      and release.curve.points.has(found.point)
-      and release.rollout.is_uninterrupted(rollouts, found.point.reading.date)
-      and found.point.reading.share * whole < found.floor * (whole - margin)
-      and verdict.is_sure(
-        found.floor,
-        release.curve.offers[..found.point.open_days],
-        release.earlier,
-      )
+    verdict.fell_short_before(release.interrupted, release.curve, release.earlier, margin)
   }
 
   claim if release.is_slow() { is_truly_slow(release.rollout, rollouts, days, margin) }

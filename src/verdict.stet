@@ -17,7 +17,13 @@ pub table Verdict | label: Str {
   ahead           | "ahead"
 }
 
-pub data Comparison { point: Point, band: Band, floor: Share, verdict: Verdict }
+pub data Comparison {
+  point: Point,
+  band: Band,
+  floor: Share,
+  verdict: Verdict,
+  had_caught_up: Bool = false,  // It's interrupted, and before that it was slow and caught up.
+}
 
 pub fn Comparison.is_below_band(self) -> Bool { @point.reading.share < @band.low }
 
@@ -30,6 +36,21 @@ pub fn Comparison.rests_on_floor(self) -> Bool {
 pub spec fn is_sure(floor: Share, offers: [Share], earlier: [Curve]) -> Bool {
   (floor == 0 or offers.any(offer => floor <= offer)) and every uptake: Uptake {
     if every peer in earlier { holdback.explains(uptake, peer) } { floor <= reach(uptake, offers) }
+  }
+}
+
+// At some point before `end`, it was more than the margin below a share that it was sure to reach.
+pub spec fn fell_short_before(
+  end: time.Date?,
+  curve: Curve,
+  earlier: [Curve],
+  margin: Share,
+) -> Bool {
+  any point in curve.points {
+    is_before(point.reading.date, end)
+      and floor_at(curve, point, earlier) is some(floor)
+      and is_sure(floor, curve.offers[..point.open_days], earlier)
+      and point.reading.share * whole < floor * (whole - margin)
   }
 }
 
@@ -50,7 +71,7 @@ spec fn Comparison.misses_sure_share(self, margin: Share) -> Bool {
 }
 
 // Judges the release at its latest point. An interruption may be why it fell behind, so it's only
-// called slow if it was already slow before that.
+// called slow if it was still slow before that.
 pub fn assess(
   curve: Curve,
   earlier: [Curve],
@@ -71,33 +92,34 @@ pub fn assess(
       and (is_before(found.point.reading.date, interrupted)
         or was_still_slow(curve, earlier, window, margin, interrupted)))
 
-  // It changes nothing but a verdict of slow.
+  claim if result?.verdict == :slow { fell_short_before(interrupted, curve, earlier, margin) }
+
+  // It changes nothing but a verdict of slow, and doesn't hide that the release was slow before.
   claim result == compare(curve, earlier, window, margin)
     or result is some(found)
       and found.verdict is :interrupted
-      and compare(curve, earlier, window, margin) == Comparison { ..found, verdict: :slow }
+      and found.had_caught_up == was_ever_slow(curve, earlier, window, margin, interrupted)
+      and compare(curve, earlier, window, margin)
+        == Comparison { ..found, verdict: :slow, had_caught_up: false }
 
   latest = try compare(curve, earlier, window, margin)
-  if latest.verdict is :slow
-      and compare(curve, earlier, window, margin, interrupted)?.verdict != :slow {
-    return Comparison { ..latest, verdict: :interrupted }
+  if latest.verdict is not :slow or is_before(latest.point.reading.date, interrupted) {
+    return latest
+  }
+
+  slow = find_last_slow(curve, earlier, window, margin, interrupted)
+    else return Comparison { ..latest, verdict: :interrupted }
+  if caught_up_after(slow, curve, earlier, window, margin, interrupted) {
+    return Comparison { ..latest, verdict: :interrupted, had_caught_up: true }
   }
 
   latest
 }
 
-// Compares the release at its latest point that's within `window`, is before `end` and has a band.
-pub fn compare(
-  curve: Curve,
-  earlier: [Curve],
-  window: Exposure,
-  margin: Share,
-  end: time.Date? = none,
-) -> Comparison? {
+// Compares the release at its latest point that's within `window` and has a band.
+pub fn compare(curve: Curve, earlier: [Curve], window: Exposure, margin: Share) -> Comparison? {
   claim if result is some(found) {
-    curve.points.has(found.point)
-      and is_before(found.point.reading.date, end)
-      and compare_at(curve, found.point, earlier, margin) == found
+    curve.points.has(found.point) and compare_at(curve, found.point, earlier, margin) == found
   }
 
   claim if result is some(found) { (found.verdict is :slow) == found.misses_sure_share(margin) }
@@ -119,9 +141,7 @@ pub fn compare(
 
   // No later point in the window has a band, and if there's no verdict, none has.
   claim every at, point in curve.points {
-    if point.exposure <= window
-        and is_before(point.reading.date, end)
-        and band.at_exposure(earlier, point.exposure) is not none {
+    if point.exposure <= window and band.at_exposure(earlier, point.exposure) is not none {
       result is some(found) and curve.points[at..].has(found.point)
     }
   }
@@ -134,7 +154,7 @@ pub fn compare(
   }
 
   for point in reverse curve.points {
-    if point.exposure > window or not is_before(point.reading.date, end) { continue }
+    if point.exposure > window { continue }
     if compare_at(curve, point, earlier, margin) is some(found) { return found }
   }
 
@@ -173,7 +193,7 @@ pub spec fn was_ever_slow(
 }
 
 // It was slow at such a point, and wasn't on pace or ahead between that and the interruption.
-pub spec fn was_still_slow(
+spec fn was_still_slow(
   curve: Curve,
   earlier: [Curve],
   window: Exposure,
@@ -206,24 +226,72 @@ pub fn last_slow_point(
     curve.points.has(point) and compare_at(curve, point, earlier, margin)?.verdict == :slow
   }
 
-  was_already_slow = compare(curve, earlier, window, margin, interrupted)?.verdict == :slow
-  end = if was_already_slow { none } else { interrupted }
-  for at, point in reverse curve.points {
-    invariant every later in curve.points[at..] {
-      if later.exposure <= window and is_before(later.reading.date, end) {
-        compare_at(curve, later, earlier, margin)?.verdict != :slow
-      }
-    }
-
-    if point.exposure > window or not is_before(point.reading.date, end) { continue }
-
-    // A floor is costly, and never above the widest offer. This saves most of a long hold's.
-    offers = curve.offers[..point.open_days]
-    if not offers.any(offer => falls_short(point.reading.share, offer, margin)) { continue }
-    if compare_at(curve, point, earlier, margin)?.verdict == :slow { return point }
+  slow = try find_last_slow(curve, earlier, window, margin, interrupted)
+  if caught_up_after(slow, curve, earlier, window, margin, interrupted) {
+    return curve.points[slow]
   }
 
-  none
+  later = curve.points.last_where(point => {
+    point.exposure <= window
+      and not is_before(point.reading.date, interrupted)
+      and is_slow_at(curve, point, earlier, margin)
+  })
+
+  later else curve.points[slow]
+}
+
+// Returns the position of the latest slow point in the window, before the interruption.
+fn find_last_slow(
+  curve: Curve,
+  earlier: [Curve],
+  window: Exposure,
+  margin: Share,
+  interrupted: time.Date?,
+) -> Size? {
+  curve.points.find_last_where(point => {
+    point.exposure <= window
+      and is_before(point.reading.date, interrupted)
+      and is_slow_at(curve, point, earlier, margin)
+  })
+}
+
+// Returns whether it was on pace or ahead between the point at this position and the interruption.
+fn caught_up_after(
+  at: Size,
+  curve: Curve,
+  earlier: [Curve],
+  window: Exposure,
+  margin: Share,
+  interrupted: time.Date?,
+) -> Bool {
+  require at < curve.points.size
+
+  curve.points[at + 1..].any(point => {
+    point.exposure <= window
+      and is_before(point.reading.date, interrupted)
+      and keeps_pace_at(curve, point, earlier, margin)
+  })
+}
+
+fn is_slow_at(curve: Curve, point: Point, earlier: [Curve], margin: Share) -> Bool {
+  proved require curve.points.has(point)
+
+  claim result == (compare_at(curve, point, earlier, margin)?.verdict == :slow)
+
+  // A floor is costly, and never above the widest offer. This saves most of a long hold's.
+  curve.offers[..point.open_days].any(offer => falls_short(point.reading.share, offer, margin))
+    and compare_at(curve, point, earlier, margin)?.verdict == :slow
+}
+
+fn keeps_pace_at(curve: Curve, point: Point, earlier: [Curve], margin: Share) -> Bool {
+  proved require curve.points.has(point)
+
+  claim result == (compare_at(curve, point, earlier, margin)?.verdict is some(:on_pace | :ahead))
+
+  // Here it's the band that saves most of a long hold's floors.
+  band.at_exposure(earlier, point.exposure) is some(usual)
+    and not falls_short(point.reading.share, usual.low, margin)
+    and compare_at(curve, point, earlier, margin)?.verdict is some(:on_pace | :ahead)
 }
 
 // Returns the low edge of a second band, of the shares that this rollout was sure to reach at each

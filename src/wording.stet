@@ -74,10 +74,11 @@ pub fn evidence(release: Release, settings: Settings) -> List<Text> {
   }
 
   sentences.push("Its rollout has been {rollout_state(release)} since {release.since}.")
-  if release.comparison?.verdict == :interrupted and release.interrupted is some(date) {
-    sentences.push(
-      "It wasn't found slow before {date}, when it was paused or a newer one was on offer."
-    )
+  if release.comparison is some(found)
+      and found.verdict is :interrupted
+      and release.interrupted is some(date) {
+    standing = if found.had_caught_up { "had caught up" } else { "wasn't found slow" }
+    sentences.push("It {standing} before {date}, when it was paused or a newer one was on offer.")
   } else if release.is_overtaken {
     sentences.push("A newer release has overtaken it.")
   }
