@@ -336,7 +336,8 @@ test "a release whose only line has 0 devices can still be slow" with scenarios 
 fn expect_closing_lines(options: Str, lines: [Str]) {
   printed = run_command("counts log -o chart.svg {options}").stdout
   expect printed.cut_text("\n\n").0.ends_with(lines.map(line => "\n  {line}").join(""))
-  picture = (read_file("chart.svg") else panic("no chart")).replace("&#39;", "'")
+  picture =
+    (read_file("chart.svg") else panic("no chart")).replace("&#39;", "'").replace("&quot;", `"`)
   for line in lines { expect picture.contains(">{line}</text>") }
 }
 
@@ -1597,5 +1598,49 @@ test "a pause may excuse a release that was slow, if it had caught up" with scen
     expect_closing_lines("", [
       "It had caught up before 2027-01-09, when it was paused or a newer one was on offer.",
     ])
+  })
+}
+
+test "a release whose latest point has no band doesn't keep an old verdict" with scenarios {
+  counts = """
+    date,version,devices
+    2027-01-01,1.0,5000
+    2027-01-01,1.1,5000
+    2027-01-02,1.1,5000
+    2027-01-02,1.2,5000
+    2027-01-03,1.2,7000
+    2027-01-03,1.3,3000
+    2027-01-07,1.2,100
+    2027-01-07,1.3,9900
+    """
+  log = """
+    date,version,rollout
+    2027-01-01,1.1,100
+    2027-01-02,1.1,0
+    2027-01-02,1.2,100
+    2027-01-03,1.2,0
+    2027-01-03,1.3,100
+    """
+  expected = """
+    1.3 has too few earlier releases to compare with.
+      On 2027-01-07, 99.0% of devices were on it or newer, after 5.00 days of exposure.
+      Its rollout has been at 100% since 2027-01-03.
+      It was last judged on 2027-01-03, as "slow".
+
+    Release  Verdict  Rollout           As of       Exposure  On it or newer  Band
+    1.3      no band  at 100%           2027-01-07      5.00           99.0%
+    1.2      no band  at 0%, overtaken  2027-01-02      1.00           50.0%
+    1.1      no band  at 0%, overtaken  2027-01-01      1.00           50.0%
+
+    Suggested minimum: 1.3. It strands 100 devices (1.00%), and 1% is allowed.
+
+    Minimum  Strands  Share  Safe
+    1.3          100  1.00%  since 2027-01-07  suggested
+    1.2            0  0.00%  since 2027-01-03
+
+    """
+  with_files(counts, log, () => {
+    expect run_command("counts log") == CommandResult { stdout: expected }
+    expect_closing_lines("", [`It was last judged on 2027-01-03, as "slow".`])
   })
 }
