@@ -108,6 +108,15 @@ pub fn study(days: [Census], rollouts: [Rollout], settings: Settings) -> List<Re
       )
   }
 
+  // No verdict is out of date.
+  claim every release in result {
+    every point in release.curve.points {
+      if release.comparison is some(found) and point.exposure <= settings.max_exposure() {
+        point.reading.date <= found.point.reading.date
+      }
+    }
+  }
+
   // So a slow release was slow before any pause or newer release, even if no uptake fits the fleet.
   claim every release in result {
     every date: time.Date {
