@@ -18,6 +18,7 @@
 11. With `--average`, counts from outside its days never change the suggested minimum.
 12. `--average` never changes a release's verdict.
 13. A release that's below its sure share by more than the margin and chance is never on pace or ahead.
+14. A verdict is always about the release's latest point in the window.
 
 ## Other rules
 - A version is numbers with dots, and may begin with a v. 2.9 and 2.9.0 are one version. A suffix such as -beta is refused.

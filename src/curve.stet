@@ -61,6 +61,22 @@ pub fn Curve.add_day(edit self, offer: Share, reading: Reading?, sighted: Share?
   }
 }
 
+pub spec fn Curve.is_in_date_order(self) -> Bool {
+  every i in 0..@points.size {
+    every j in i + 1..@points.size { @points[i].reading.date < @points[j].reading.date }
+  }
+}
+
+pub fn Curve.last_within(self, window: Exposure) -> Point? {
+  claim every point in @points {
+    if @is_in_date_order() and point.exposure <= window {
+      result is some(last) and point.reading.date <= last.reading.date
+    }
+  }
+
+  @points.last_where(point => point.exposure <= window)
+}
+
 // Each point and sighting is a counted day's share, after just the offers that were made up to it.
 pub spec fn Curve.follows(self, rollout: Rollout, days: [Census]) -> Bool {
   (every point in @points {
@@ -96,6 +112,7 @@ pub fn trace(
 
   // No point is from a paused day, and each has the share on the release or a newer one.
   claim result.follows(rollout, days)
+  claim result.is_in_date_order()
 
   // It leaves out no counted day on which the release was on offer, until one of those ends.
   claim every census in days {
@@ -111,6 +128,7 @@ pub fn trace(
   var curve = Curve.new(), date = rollout.start()
   while date <= days[days.size - 1].date and overtaken != date and curve.exposure < enough {
     invariant curve.follows(rollout, days)
+    invariant curve.is_in_date_order() and curve.points.all(point => point.reading.date < date)
     invariant every census in days {
       if rollout.start() <= census.date < date and rollout.offer_on(census.date) > 0 {
         curve.points.any(point => point.reading.date == census.date)

@@ -1,14 +1,16 @@
 // The release that the report and the chart lead with, and what they point out beside it.
 import time
+import ./band
 import ./pace { Release, Settings }
 import ./rollout { Rollout }
-import ./verdict
+import ./verdict { Comparison }
 import ./version { Version }
 
 pub data Focus {
   release: Release,
-  last_slow: time.Date?,  // When it would last have been slow, if it's now held back or unclear.
-  uncounted: Rollout?,    // The highest release that's newer than anything in the counts.
+  last_slow: time.Date?,     // When it would last have been slow, if it's now held back or unclear.
+  last_judged: Comparison?,  // Its latest verdict, if it now has no band.
+  uncounted: Rollout?,       // The highest release that's newer than anything in the counts.
   overlap: Overlap?,
 }
 
@@ -42,6 +44,7 @@ pub fn Focus.choose(releases: [Release], wanted: Version?, settings: Settings) -
   Focus {
     release: chosen,
     last_slow: last_slow_day(chosen, settings),
+    last_judged: last_judged(chosen, settings),
     uncounted: releases.last_where(release => not release.is_counted)?.rollout,
     overlap: overlap_at_start(watched, releases),
   }
@@ -57,6 +60,19 @@ fn last_slow_day(release: Release, settings: Settings) -> time.Date? {
     release.interrupted,
   )
   point.reading.date
+}
+
+fn last_judged(release: Release, settings: Settings) -> Comparison? {
+  if release.comparison is not none { return none }
+  last = try release.curve.points.last_where(point => {
+    point.exposure <= settings.max_exposure()
+      and band.at_exposure(release.earlier, point.exposure) is not none
+  })
+
+  // This is the verdict with a window that ends at that point.
+  verdict.assess(
+    release.curve, release.earlier, last.exposure, settings.margin, release.interrupted,
+  )
 }
 
 fn last_started(releases: [Release]) -> Rollout {

@@ -1641,6 +1641,14 @@ test "a release whose latest point has no band doesn't keep an old verdict" with
     """
   with_files(counts, log, () => {
     expect run_command("counts log") == CommandResult { stdout: expected }
-    expect_closing_lines("", [`It was last judged on 2027-01-03, as "slow".`])
+    last_judged = `It was last judged on 2027-01-03, as "slow".`
+    expect_closing_lines("", [last_judged])
+
+    // It comes before any warning.
+    write_file("log", "{log}\n2027-01-07,1.30,1\n")
+    expect_closing_lines("--release 1.3", [
+      last_judged,
+      "The counts have nothing as new as 1.30. Check line 7 of the log.",
+    ])
   })
 }

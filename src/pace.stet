@@ -229,12 +229,7 @@ pub proof fn one_pace_is_never_slow(
 
 // The latest point within the window.
 pub fn Release.last_point(self, settings: Settings) -> Point? {
-  @curve.points.last_where(point => point.exposure <= settings.max_exposure())
-}
-
-// The point that it was judged at, or else its latest.
-pub fn Release.shown_point(self, settings: Settings) -> Point? {
-  @comparison?.point else @last_point(settings)
+  @curve.last_within(settings.max_exposure())
 }
 
 pub spec fn are_before(curves: [Curve], older: [Release], start: time.Date) -> Bool {

@@ -219,7 +219,7 @@ fn tile(release: Release, at: Size, tiles_top: F64, settings: Settings) -> List<
   ]
   shapes.append(frame.band(release.earlier))
   shapes.push(frame.curve(release.curve, "curve small {color}"))
-  if release.shown_point(settings) is some(point) {
+  if release.last_point(settings) is some(point) {
     tooltip = wording.evidence(release, settings).join(" ")
     shapes.push(svg.dot(frame.spot_of(point), 3.0, "ink {color}", tooltip))
   }

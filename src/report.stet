@@ -61,7 +61,7 @@ fn release_table(releases: [Release], settings: Settings) -> Text {
       wording.verdict_label(release, settings),
       wording.rollout_state(release) + if release.is_overtaken { ", overtaken" } else { "" },
     ]
-    if release.shown_point(settings) is some(point) {
+    if release.last_point(settings) is some(point) {
       row.push("{point.reading.date}")
       row.push(wording.exposure(point.exposure))
       row.push(wording.percent(point.reading.share))

@@ -202,3 +202,31 @@ test "an interruption only excuses a release that no earlier day's report had le
     }
   }
 }
+
+type Covered = Int where 1 <= it <= 3
+
+test "once its band runs out, a release has no verdict, and its last one is given with its date" (
+  tallies: [Tally; 7],
+  covered: Covered,
+  calm_days: Day,
+) {
+  // 1.1 is closed after `covered` days of exposure, which take 1.3 twice as long.
+  log = [
+    (Int(covered), "1.1", "0"),
+    (14 + calm_days, "1.3", "pause"),
+    (14 + calm_days, "1.3", "resume"),
+  ]
+  var sentence = ""
+  for at in 0..tallies.size {
+    focus = third_release(tallies[..at + 1], log)
+    label = wording.verdict_label(focus.release, defaults)
+    printed = summary(focus, defaults)
+    expect printed.contains("\n  On {fixtures.day(14 + at)}, ")
+    if at < 2 * covered {
+      expect label != "no band" and not printed.contains("last judged")
+      sentence = "\n  It was last judged on {fixtures.day(14 + at)}, as \"{label}\".\n"
+    } else {
+      expect label == "no band" and printed.ends_with(sentence)
+    }
+  }
+}

@@ -116,7 +116,7 @@ pub fn assess(
   latest
 }
 
-// Compares the release at its latest point that's within `window` and has a band.
+// Compares the release at its latest point within `window`, if that has a band.
 pub fn compare(curve: Curve, earlier: [Curve], window: Exposure, margin: Share) -> Comparison? {
   claim if result is some(found) {
     curve.points.has(found.point) and compare_at(curve, found.point, earlier, margin) == found
@@ -139,11 +139,12 @@ pub fn compare(curve: Curve, earlier: [Curve], window: Exposure, margin: Share) 
       <= earlier.size / 4
   }
 
-  // No later point in the window has a band, and if there's no verdict, none has.
-  claim every at, point in curve.points {
-    if point.exposure <= window and band.at_exposure(earlier, point.exposure) is not none {
-      result is some(found) and curve.points[at..].has(found.point)
-    }
+  // It's about the last point in the window, and only a missing band leaves that with no verdict.
+  claim if curve.last_within(window) is some(last)
+      and band.at_exposure(earlier, last.exposure) is not none {
+    result?.point == last
+  } else {
+    result is none
   }
 
   // The band and the floor are those of the earlier releases, at that point.
@@ -153,12 +154,7 @@ pub fn compare(curve: Curve, earlier: [Curve], window: Exposure, margin: Share) 
       and is_sure(found.floor, curve.offers[..found.point.open_days], earlier)
   }
 
-  for point in reverse curve.points {
-    if point.exposure > window { continue }
-    if compare_at(curve, point, earlier, margin) is some(found) { return found }
-  }
-
-  none
+  compare_at(curve, try curve.last_within(window), earlier, margin)
 }
 
 // Compares the release at one of its points, if that has a band.

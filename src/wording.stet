@@ -39,6 +39,10 @@ pub fn headline(focus: Focus, settings: Settings) -> Text {
 pub fn details(focus: Focus, settings: Settings) -> List<Text> {
   var lines = evidence(focus.release, settings)
   if focus.last_slow is some(date) { lines.push("It was last found slow on {date}.") }
+  if focus.last_judged is some(found) {
+    lines.push("It was last judged on {found.point.reading.date}, as \"{found.verdict.label}\".")
+  }
+
   if focus.uncounted is some(rollout) {
     lines.push(
       "The counts have nothing as new as {rollout.version}. "
@@ -57,7 +61,7 @@ pub fn details(focus: Focus, settings: Settings) -> List<Text> {
 // Returns the sentences that back up a release's verdict.
 pub fn evidence(release: Release, settings: Settings) -> List<Text> {
   var sentences = List<Text>()
-  if release.shown_point(settings) is some(point) {
+  if release.last_point(settings) is some(point) {
     sentences.push(
       "On {point.reading.date}, {percent(point.reading.share)} of devices were on it or newer, "
         + "after {exposure(point.exposure)} days of exposure."
