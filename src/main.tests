@@ -1652,3 +1652,60 @@ test "a release whose latest point has no band doesn't keep an old verdict" with
     ])
   })
 }
+
+test "the Safe column skips a day that looks incomplete, and the report names it" with scenarios {
+  counts = """
+    date,version,devices
+    2027-01-01,1.0,400
+    2027-01-01,1.1,400
+    2027-01-01,1.2,9200
+    2027-01-02,1.0,200
+    2027-01-02,1.1,200
+    2027-01-02,1.2,9600
+    2027-01-03,1.0,100
+    2027-01-03,1.1,100
+    2027-01-03,1.2,9800
+    2027-01-04,1.0,50
+    2027-01-04,1.1,50
+    2027-01-04,1.2,4900
+    2027-01-04,1.3,5000
+    2027-01-05,1.0,20
+    2027-01-05,1.1,20
+    2027-01-06,1.0,10
+    2027-01-06,1.1,10
+    2027-01-06,1.2,380
+    2027-01-06,1.3,9600
+    """
+  expected = """
+    1.3 has too few earlier releases to compare with.
+      On 2027-01-06, 96.0% of devices were on it or newer, after 3.00 days of exposure.
+      Its rollout has been at 100% since 2027-01-04.
+
+    Release  Verdict  Rollout  As of       Exposure  On it or newer  Band
+    1.3      no band  at 100%  2027-01-06      3.00           96.0%
+
+    Suggested minimum: 1.2. It strands 20 devices (0.20%), and 1% is allowed.
+      The Safe column skips days that look incomplete, such as 2027-01-05.
+
+    Minimum  Strands  Share  Safe
+    1.3          400  4.00%  expected about 2027-01-08
+    1.2           20  0.20%  since 2027-01-04           suggested
+    1.1           10  0.10%  since 2027-01-03
+    1.0            0  0.00%  on every counted day
+
+    """
+  with_files(counts, "date,version,rollout\n2027-01-04,1.3,100\n", () => {
+    expect run_command("counts log") == CommandResult { stdout: expected }
+  })
+}
+
+test "one cut-short day in the example doesn't bring a distant minimum forward" with scenarios {
+  lines = example_counts.utf8_lossy().lines().map(line => "{line}\n")
+  kept = lines.filter(
+    line => not [20, 21, 22, 23, 24].any(minor => line.starts_with("2026-12-30,2.{minor},"))
+  )
+  with_files(kept.join(""), example_log.utf8_lossy(), () => {
+    expect run_command("counts log").stdout
+      .contains("\n2.23      42,921   8.21%  expected about 2027-02-19\n")
+  })
+}
