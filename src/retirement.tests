@@ -1,4 +1,5 @@
 import ./fixtures { census }
+import ./fleet { Fleet, Launch }
 import ./wording
 
 test "a version that strands exactly the allowed share is suggested, and one device more isn't" {
@@ -87,4 +88,31 @@ test "a good average doesn't excuse stranding too many on the last day" {
   made = plan(days, 10_000, 2)
   expect "{made.minimum()}" == "2.9" and made.average?.stranded == 3_000
   expect wording.caution(made) is none
+}
+
+data Cut { is_made: Bool, lost: [Bool; 7] }
+
+test "whichever lines some cut-short days lose, the outlooks are as if they weren't counted" (
+  cuts: [Cut; 11],
+) {
+  launches = List.filled_by(6, at => Launch { start: at * 4, percentages: [100] })
+  var with_cuts = List<Census>(), without = List<Census>()
+  for at, day in Fleet { launches, days: 23 }.censuses() {
+    // Only every other day can be cut, so that each has whole ones on both sides.
+    var short = Census.new(day.date)
+    if at % 2 == 1 and cuts[at / 2].is_made {
+      for line, count in day.counts {
+        if not cuts[at / 2].lost[line] { short.add(count) }
+      }
+    }
+
+    if 0 < short.total < 750_000 {
+      with_cuts.push(short)
+    } else {
+      with_cuts.push(day)
+      without.push(day)
+    }
+  }
+
+  expect plan(with_cuts, 10_000).candidates == plan(without, 10_000).candidates
 }
