@@ -29,6 +29,9 @@ pub spec fn is_earliest_first(days: [Census]) -> Bool {
   }
 }
 
+// A day that has under three quarters of the usual devices may have been cut short.
+pub fn is_far_fewer(devices: Devices, usual: Devices) -> Bool { devices * 4 < usual * 3 }
+
 pub type Refusal = counted_twice | too_many_devices
 
 pub fn Census.new(date: time.Date) -> Census { Census { date, counts: [], total: 0 } }

@@ -138,3 +138,12 @@ test "the heading and the highlight follow the average, and the colors stay with
   expect picture.contains("class='ink safe'><title>2.10 would strand 8<")
   expect picture.contains("class='ink unsafe'><title>2.11 would strand 500<")
 }
+
+test "the skipped day is named below any average and warning, and the rows keep clear of it" {
+  (last_total, span, y) = each<(Int, Span?, Int)>((100, none, 76), (70, none, 94), (70, 7, 112))
+  totals = [100, 10, 100, last_total]
+  days = List.filled_by(4, at => fixtures.census(at, [("1", totals[at])]))
+  picture = draw([], none, defaults, retirement.plan(days, 10_000, span))
+  expect y_of(picture, ">The Safe column skips days that look incomplete, such as {day(1)}.<") == y
+  expect y_of(picture, "1% allowed") == y + 25
+}

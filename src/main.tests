@@ -1709,3 +1709,28 @@ test "one cut-short day in the example doesn't bring a distant minimum forward" 
       .contains("\n2.23      42,921   8.21%  expected about 2027-02-19\n")
   })
 }
+
+test "a skipped day is named last, for its platform alone, and still counts in the average"
+    with scenarios {
+  counts = """
+    date,platform,version,devices
+    2027-01-01,Android,1.0,100
+    2027-01-02,Android,1.0,10
+    2027-01-03,Android,1.0,100
+    2027-01-04,Android,1.0,70
+    2027-01-02,iOS,1.0,1000
+    2027-01-03,iOS,1.0,1000
+    """
+  notes = """
+    Suggested minimum: 1.0. It strands 0 devices (0.00%), and 1% is allowed.
+      Over 4 counted days from 2027-01-01, its average is 0.00%.
+      Far fewer devices were counted on 2027-01-04 than before. If it's incomplete, use --as-of.
+      The Safe column skips days that look incomplete, such as 2027-01-02.
+    """
+  with_files(counts, platform_log, () => {
+    expect run_command("counts log --average 7").stdout.contains("{notes}\n\n")
+    printed = run_command("counts log --as-of 2027-01-03").stdout
+    expect printed.count("incomplete") == 1 and printed.contains(" in all.\n\n== Android ==")
+    expect not run_command("counts log --as-of 2027-01-02").stdout.contains("skips")
+  })
+}

@@ -10,15 +10,21 @@ pub type Outlook = safe_throughout | safe_since(time.Date) | expected(time.Date)
 const min_precedents = 2
 const max_precedents = 8
 
-// Returns an outlook for each version that's counted on the last of `days`, oldest first.
-pub fn for_each_version(days: [Census], allowed: Share) -> List<Outlook> {
-  require days.size > 0
+// Returns an outlook for each version that's counted on the last day, oldest first. It skips the
+// days that look incomplete, whose shares could be anything.
+pub fn for_each_version(counted: [Census], allowed: Share) -> List<Outlook> {
+  require counted.size > 0
 
   // A newer minimum strands all that an older one does, so it can't be safe any sooner.
   claim every at, newer in result {
     every older in result[..at] {
       if older is :expected(first) and newer is :expected(second) { first <= second }
     }
+  }
+
+  var days = List<read Census>()
+  for at, day in counted {
+    if not looks_incomplete(counted, at) { days.push(day) }
   }
 
   var outlooks = List<Outlook>(), precedents = List<Precedent>()
@@ -45,10 +51,24 @@ pub fn for_each_version(days: [Census], allowed: Share) -> List<Outlook> {
   outlooks
 }
 
+// Returns the latest day that the outlooks skip.
+pub fn last_skipped(days: [Census]) -> time.Date? {
+  for at, day in reverse days {
+    if looks_incomplete(days, at) { return day.date }
+  }
+
+  none
+}
+
+fn looks_incomplete(days: [Census], at: Size) -> Bool {
+  0 < at < days.size - 1
+    and census.is_far_fewer(days[at].total, min(days[at - 1].total, days[at + 1].total))
+}
+
 data Precedent { version: Version, first_safe_day: Size }
 
 // Returns where the last unbroken run of safe days begins, or `days.size` if the last isn't safe.
-fn first_safe_day(days: [Census], minimum: Version, allowed: Share) -> Size {
+fn first_safe_day(days: [read Census], minimum: Version, allowed: Share) -> Size {
   claim result <= days.size
   claim every day in days[result..] {
     older_than(day.counts, minimum) * whole <= allowed * day.total
@@ -65,7 +85,7 @@ fn first_safe_day(days: [Census], minimum: Version, allowed: Share) -> Size {
 // The last devices leave a version far more slowly than the first, so a trend would promise too
 // much. This asks how long older versions took to become safe, from the share that this strands
 // now.
-fn forecast(days: [Census], version: Version, precedents: [Precedent]) -> time.Date? {
+fn forecast(days: [read Census], version: Version, precedents: [Precedent]) -> time.Date? {
   today = days[days.size - 1]
   now = today.adoption_of(version)
   waits = precedents.filter_map(precedent => {

@@ -47,3 +47,18 @@ test "a minimum isn't expected to be safe before an older one is" {
   ]
   expect for_each_version(counted, 0)[4..] == [:expected(day(40)), :expected(day(40))]
 }
+
+test "a day is skipped if it has under three quarters of the devices of each counted neighbor" {
+  (totals, skipped) = each<(List<Int>, Int?)>(
+    ([1_000, 749, 2_000], 1),
+    ([1_000, 750, 2_000], none),
+    ([2_000, 750, 1_000], none),
+    ([1], none),
+    ([1, 1_000, 1], none),
+    ([1_000, 10, 10, 1_000], none),
+    ([1_000, 10, 100, 1_000], 1),  // A skipped day is still the next one's neighbor.
+    ([1_000, 10, 1_000, 10, 1_000], 3),
+  )
+  counted = List.filled_by(totals.size, at => census(7 * at, [("1", totals[at])]))
+  expect last_skipped(counted) == skipped.map(at => day(7 * at))
+}

@@ -86,7 +86,8 @@ fn retirement_section(plan: Plan) -> Text {
     ])
   }
 
-  notes = note(wording.average(plan)) + note(wording.caution(plan))
+  notes =
+    note(wording.average(plan)) + note(wording.caution(plan)) + note(wording.skipped_days(plan))
   "{wording.advice(plan)}\n{notes}\n{unicode.format_table(rows, [:left, :right, :right])}"
 }
 

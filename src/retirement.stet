@@ -15,6 +15,7 @@ pub data Plan {
   total: Devices,
   previous_total: Devices?,
   unlisted: Devices,  // What the versions with no line on `date` had on the counted day before.
+  last_skipped: time.Date?,  // The latest day that the outlooks skip.
   allowed: Share,
   candidates: List<Candidate>,  // Oldest first.
   suggested: Size,              // A position in `candidates`.
@@ -79,6 +80,7 @@ pub fn plan(days: [Census], allowed: Share, span: Span? = none) -> Plan {
     total: today.total,
     previous_total: days.get(days.size - 2)?.total,
     unlisted: days.get(days.size - 2)?.unlisted_in(today) else 0,
+    last_skipped: outlook.last_skipped(days),
     allowed,
     candidates,
     suggested,
@@ -152,7 +154,7 @@ pub proof fn only_the_span_matters(days: [Census], others: [Census], allowed: Sh
 
 // An export that's taken early in a day has only the keenest users, who are on newer versions.
 pub fn Plan.looks_incomplete(self) -> Bool {
-  @previous_total is some(previous) and @total * 4 < previous * 3
+  @previous_total is some(previous) and census.is_far_fewer(@total, previous)
 }
 
 // An export that's cut short can lose whole versions, and far fewer devices than would show in the

@@ -22,11 +22,15 @@ pub fn draw(plan: Plan) -> Panel {
     "Versions before {minimum} can be retired"
   }
 
-  // The line about the average pushes the rest of the panel down.
+  var notes = List<(Text, Str)>()
+  if wording.caution(plan) is some(sentence) { notes.push((sentence, "lead ink unsafe")) }
+  if wording.skipped_days(plan) is some(sentence) { notes.push((sentence, "lead")) }
+
+  // The line about the average pushes the rest of the panel down, and so does a second note.
   average = wording.average(plan)
   advice_y = 40.0
   total_y = advice_y + line_height * if average is none { 1.0 } else { 2.0 }
-  rows_top = total_y + 66.0
+  rows_top = total_y + 48.0 + line_height * F64(max(notes.size, 1))
   bottom = rows_top + row_height * F64(plan.candidates.size)
   suggested_top = bottom - row_height * F64(plan.suggested + 1)
   var shapes: List<Html> = [
@@ -40,8 +44,8 @@ pub fn draw(plan: Plan) -> Panel {
   total = "Out of {plan.total.with_noun("device")} counted on {plan.date}."
   shapes.push(svg.label(0.0, total_y, "lead", total))
   shapes.push(svg.box(0.0, suggested_top, width, row_height, "suggested"))
-  if wording.caution(plan) is some(sentence) {
-    shapes.push(svg.label(0.0, total_y + line_height, "lead ink unsafe", sentence))
+  for at, (sentence, classes) in notes {
+    shapes.push(svg.label(0.0, total_y + line_height * F64(at + 1), classes, sentence))
   }
 
   shapes.append(axis(plan.allowed, rows_top, bottom))

@@ -141,6 +141,10 @@ pub fn caution(plan: Plan) -> Text? {
   "{reason}. If it's incomplete, use --as-of."
 }
 
+pub fn skipped_days(plan: Plan) -> Text? {
+  "The Safe column skips days that look incomplete, such as {try plan.last_skipped}."
+}
+
 pub fn outlook(candidate: Candidate) -> Text {
   match candidate.outlook {
     :safe_throughout => "on every counted day"
