@@ -1734,3 +1734,53 @@ test "a skipped day is named last, for its platform alone, and still counts in t
     expect not run_command("counts log --as-of 2027-01-02").stdout.contains("skips")
   })
 }
+
+test "build numbers that are only in the counts are pointed out" with scenarios {
+  counts = """
+    date,version,devices
+    2027-01-01,1.0.0.380,5000
+    2027-01-01,1.1.0.415,5000
+    2027-01-02,1.1.0.415,5000
+    2027-01-02,1.2.0.470,5000
+    2027-01-03,1.1.0.415,3000
+    2027-01-03,1.2.0.470,6000
+    2027-01-03,1.3.0.512,1000
+    """
+  log = """
+    date,version,rollout
+    2027-01-01,1.1,100
+    2027-01-02,1.2,100
+    2027-01-03,1.3,100
+    """
+  expected = """
+    1.3 is outside the band, for no clear reason.
+      On 2027-01-03, 10.0% of devices were on it or newer, after 1.00 days of exposure.
+      Earlier releases had 50.0% to 50.0% at that exposure.
+      At their pace, its own rollout was sure to reach 0.00%.
+      Its rollout has been at 100% since 2027-01-03.
+      The counts never list 1.3, but list 1.3.0.512. Write versions alike in both files.
+
+    Release  Verdict  Rollout  As of       Exposure  On it or newer  Band
+    1.3      unclear  at 100%  2027-01-03      1.00           10.0%  50.0% to 50.0%
+    1.2      no band  at 100%  2027-01-03      2.00           70.0%
+    1.1      no band  at 100%  2027-01-03      3.00          100.0%
+
+    Suggested minimum: 1.1.0.415. It strands 0 devices (0.00%), and 1% is allowed.
+
+    Minimum    Strands   Share  Safe
+    1.3.0.512    9,000  90.00%  not yet
+    1.2.0.470    3,000  30.00%  not yet
+    1.1.0.415        0   0.00%  since 2027-01-02  suggested
+
+    """
+  warning = "The counts never list 1.3, but list 1.3.0.512. Write versions alike in both files."
+  with_files(counts, log, () => {
+    expect run_command("counts log") == CommandResult { stdout: expected }
+    expect_closing_lines("", [warning])
+
+    // It comes after any other warning, and has the earliest day's spelling.
+    write_file("counts", "{counts}\n2027-01-04,v1.3.0.512,10000\n")
+    write_file("log", "{log}\n2027-01-03,3.0,1\n")
+    expect_closing_lines("--release 1.3", ["If 3.0 is a beta, leave it out of the log.", warning])
+  })
+}
