@@ -36,6 +36,7 @@
 - A release's curve ends for good when a newer one is offered to more devices, which includes any that's open while it's paused. It has no curve if a newer one was already offered as widely when it started. It's then shown as overtaken.
 - A release that's newer than anything in the counts still overtakes and interrupts lower ones, as the log says. A line on a day with no devices at all doesn't put it in the counts.
 - Of releases that started last on the same day, the warning about a beta is for the highest. It names the highest version that was on offer that day, leaving out any that was paused or at 0%.
+- For "The counts never list", a line of 0 devices on a counted day lists its version too. The version that it names is spelled as on the first counted day that lists it.
 - A band only uses releases that have a lower version and started earlier. With two or three of them, it's their whole range.
 - The share that a release was sure to reach comes only from the devices on each earlier release itself. It uses the days from its start until a newer release was on offer while that one was short of 100%, and none on which it had more devices than it was offered to.
 - It's better to miss a slow release than to blame one unfairly. The sure share stops growing soon after an earlier release's successor is out, so a mildly slow release can read "slow" in its first week and "unclear" after it.

@@ -62,7 +62,12 @@ pub fn Census.unlisted_in(self, later: Census) -> Devices {
 }
 
 fn Census.has(self, version: Version) -> Bool {
-  @counts.get(@position_of(version)) is some(count) and count.version.is_same_as(version)
+  @lowest_from(version) is some(listed) and listed.is_same_as(version)
+}
+
+// Returns the lowest version that has a count, even of 0, and is at least as new as this one.
+pub fn Census.lowest_from(self, version: Version) -> read Version? {
+  @counts.get(@position_of(version))?.version
 }
 
 // A count of 0 devices is enough.

@@ -10,7 +10,12 @@ const defaults = Settings { history: 8, window: 7, margin: 100_000 }
 fn picture_of(fleet: Fleet) -> Text {
   days = fleet.censuses()
   releases = pace.study(days, fleet.rollouts(), defaults)
-  draw(releases, Focus.choose(releases, none, defaults), defaults, retirement.plan(days, 10_000))
+  draw(
+    releases,
+    Focus.choose(releases, days, none, defaults),
+    defaults,
+    retirement.plan(days, 10_000),
+  )
 }
 
 test "the chart has the release's points, its pause, its band and a tile for each release" {
@@ -83,7 +88,7 @@ test "any counts and log that are accepted give a report, and a chart that's ins
   releases =
     pace.study(days, fixtures.parse_log("date,version,rollout\n{logged.join("")}"), settings)
   plan = retirement.plan(days, allowed)
-  focus = Focus.choose(releases, none, settings)
+  focus = Focus.choose(releases, days, none, settings)
   expect report.write(releases, focus, settings, plan).contains("Suggested minimum")
   picture = draw(releases, focus, settings, plan)
   expect not ["NaN", "inf", "'-", ",-"].any(word => picture.contains(word))
@@ -101,7 +106,7 @@ test "a warning pushes the rest of the panel down, and is wrapped if it's too wi
   fleet = after_four_usual([50], 3, 0.1)
   days = fleet.censuses()
   releases = pace.study(days, fleet.rollouts() + fixtures.log([(30, typo, "100")]), defaults)
-  focus = Focus.choose(releases, fixtures.version("1.5"), defaults)
+  focus = Focus.choose(releases, days, fixtures.version("1.5"), defaults)
   picture = draw(releases, focus, defaults, retirement.plan(days, 10_000))
   expect y_of(picture, "A newer release has overtaken it.") == 112
   below = ["log.", "Share of devices on", "This release", "Each release against", ">no counts<"]

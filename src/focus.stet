@@ -1,6 +1,7 @@
 // The release that the report and the chart lead with, and what they point out beside it.
 import time
 import ./band
+import ./census { Census }
 import ./pace { Release, Settings }
 import ./rollout { Rollout }
 import ./verdict { Comparison }
@@ -12,13 +13,19 @@ pub data Focus {
   last_judged: Comparison?,  // Its latest verdict, if it now has no band.
   uncounted: Rollout?,       // The highest release that's newer than anything in the counts.
   overlap: Overlap?,
+  listed_as: Version?,  // What the counts seem to call the release, if it isn't what the log does.
 }
 
 // A higher version was on offer on a release's first day, so it was interrupted from the start.
 pub data Overlap { release: Version, higher: Version }
 
 // Leads with the release that's `wanted`, or else the newest. `releases` has the oldest first.
-pub fn Focus.choose(releases: [Release], wanted: Version?, settings: Settings) -> Focus? {
+pub fn Focus.choose(
+  releases: [Release],
+  days: [Census],
+  wanted: Version?,
+  settings: Settings,
+) -> Focus? {
   claim if result is some(focus) { releases.has(focus.release) }
 
   // A held-back or unclear release has a last slow day exactly if it was ever slow.
@@ -47,6 +54,7 @@ pub fn Focus.choose(releases: [Release], wanted: Version?, settings: Settings) -
     last_judged: last_judged(chosen, settings),
     uncounted: releases.last_where(release => not release.is_counted)?.rollout,
     overlap: overlap_at_start(watched, releases),
+    listed_as: listed_as(chosen.rollout.version, releases, days),
   }
 }
 
@@ -87,4 +95,10 @@ fn overlap_at_start(rollout: Rollout, releases: [Release]) -> Overlap? {
   })
 
   Overlap { release: rollout.version, higher: highest.rollout.version }
+}
+
+fn listed_as(version: Version, releases: [Release], days: [Census]) -> Version? {
+  listed = days.filter_map(day => day.lowest_from(version))
+  lowest = try listed.min_by(each => each.parts[..])
+  if releases.any(release => release.rollout.version.is_same_as(lowest)) { none } else { lowest }
 }

@@ -286,11 +286,13 @@ test "if devices update at one pace, no schedule of holds, pauses and newer rele
   }
 
   by_day = weights.map(weight => F64(weight) / 10.0)
-  releases = studied(Fleet { launches, days: start + 5, weights: by_day, draw, is_prompted_anew })
+  fleet = Fleet { launches, days: start + 5, weights: by_day, draw, is_prompted_anew }
+  days = fleet.censuses()
+  releases = study(days, fleet.rollouts(), defaults)
   for release in releases {
     comparison = release.comparison else continue
     expect comparison.verdict != :slow
-    expect Focus.choose(releases, release.rollout.version, defaults)?.last_slow is none
+    expect Focus.choose(releases, days, release.rollout.version, defaults)?.last_slow is none
 
     // The margin could hide a floor that's a little too high. Rounding can cost a device or two.
     expect comparison.floor <= comparison.point.reading.share + 2

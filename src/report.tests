@@ -45,7 +45,7 @@ test "the report names the highest version that was on offer when the release st
 
   days = [fixtures.census(last_day, [("1.0", 100), ("3.0", 0)])]
   releases = pace.study(days, fixtures.log(entries), defaults)
-  focus = Focus.choose(releases, wanted.map(at => fixtures.version(names[at])), defaults)
+  focus = Focus.choose(releases, days, wanted.map(at => fixtures.version(names[at])), defaults)
   lines = write(releases, focus, defaults, retirement.plan(days, 0)).lines().map(line => "{line}")
   expect lines.filter(line => line.contains("called slow") or line.contains("beta")) == expected
 }
@@ -85,7 +85,7 @@ test "a release that's held back or unclear has the last day on which it would h
   fleet = after_four_usual(offers, age, F64(uptake) / 100.0)
   days = fleet.censuses()
   releases = pace.study(days, fleet.rollouts(), defaults)
-  focus = Focus.choose(releases, none, defaults)
+  focus = Focus.choose(releases, days, none, defaults)
   printed = write(releases, focus, defaults, retirement.plan(days, 0))
 
   today = releases[4].comparison?.verdict
@@ -101,7 +101,7 @@ test "a release that's held back or unclear has the last day on which it would h
 fn opening_of(fleet: Fleet) -> List<Text> {
   days = fleet.censuses()
   releases = pace.study(days, fleet.rollouts(), defaults)
-  focus = Focus.choose(releases, none, defaults) else panic("no release")
+  focus = Focus.choose(releases, days, none, defaults) else panic("no release")
   summary(focus, defaults).lines().map(line => "{line}")
 }
 
@@ -167,7 +167,7 @@ fn third_release(tallies: [Tally], more_log: [(Int, Str, Str)]) -> Focus {
   }
 
   log = fixtures.log([(0, "1.1", "100"), (7, "1.2", "100"), (14, "1.3", "50")] + more_log)
-  Focus.choose(pace.study(days, log, defaults), fixtures.version("1.3"), defaults)
+  Focus.choose(pace.study(days, log, defaults), days, fixtures.version("1.3"), defaults)
     else panic("no release")
 }
 

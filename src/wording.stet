@@ -55,6 +55,13 @@ pub fn details(focus: Focus, settings: Settings) -> List<Text> {
     lines.push("If {higher} is a beta, leave it out of the log.")
   }
 
+  if focus.listed_as is some(listed) {
+    lines.push(
+      "The counts never list {focus.release.rollout.version}, but list {listed}. "
+        + "Write versions alike in both files."
+    )
+  }
+
   lines
 }
 
