@@ -1,8 +1,7 @@
 # Notes
 
 ## Open questions
-1. With `--average`, may the suggested minimum strand more than `--allow` on the last counted day? If that day is worse than the ones before it, as a Sunday may be, a version can average 0.90% and strand 1.50% that day. Going by the average alone would suggest it, and print "It strands 150 devices (1.50%), and 1% is allowed", against SPEC.md and rules 4 and 10. For now those win: it suggests the newest version that's within `--allow` both on average and on that day.
-2. Should any change that's undone on its own day restart the date in "Its rollout has been at 20% since"? A pause does, as one of the owner's cases shows, though no rule says so. Going to 0% or 50% and back within a day doesn't.
+1. Should any change that's undone on its own day restart the date in "Its rollout has been at 20% since"? A pause does, as one of the owner's cases shows, though no rule says so. Going to 0% or 50% and back within a day doesn't.
 
 ## Rules that must always hold
 1. Versions are ordered by their numeric parts, so 2.10 follows 2.9.
@@ -44,7 +43,7 @@
 - A release that only fell behind after a pause, or after a newer one was out, reads "interrupted" and never "slow", however far it falls. Only the first interruption counts, so catching up after it doesn't excuse a later slow point.
 - A release isn't held back if over a quarter of the earlier ones did better by more than the margin without being opened sooner.
 - An interrupted release is "below the band" if it's under the band's low edge at all, even within the margin.
-- The chart draws the sure share whenever the first paragraph gives it.
+- The chart has a line for the sure share whenever the first paragraph gives it, though it takes two points to show.
 - A gap from the band or the sure share only counts if it's over three times the square root of the larger number of devices.
 - An expected date is the median time that the last two to eight safe minimums took to become safe, from the same stranded share. With fewer than two, no date is given. If an older minimum's date is later, it takes that one.
 - A stranded share or an average is rounded up, so it never looks allowed when it isn't.
