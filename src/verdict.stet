@@ -39,7 +39,13 @@ pub spec fn is_sure(floor: Share, offers: [Share], earlier: [Curve]) -> Bool {
   }
 }
 
-// At some point before `end`, it was more than the margin below a share that it was sure to reach.
+// At this point, it was more than the margin below a share that it was sure to reach.
+pub spec fn fell_short_at(curve: Curve, point: Point, earlier: [Curve], margin: Share) -> Bool {
+  floor_at(curve, point, earlier) is some(floor)
+    and is_sure(floor, curve.offers[..point.open_days], earlier)
+    and point.reading.share * whole < floor * (whole - margin)
+}
+
 pub spec fn fell_short_before(
   end: time.Date?,
   curve: Curve,
@@ -47,10 +53,7 @@ pub spec fn fell_short_before(
   margin: Share,
 ) -> Bool {
   any point in curve.points {
-    is_before(point.reading.date, end)
-      and floor_at(curve, point, earlier) is some(floor)
-      and is_sure(floor, curve.offers[..point.open_days], earlier)
-      and point.reading.share * whole < floor * (whole - margin)
+    is_before(point.reading.date, end) and fell_short_at(curve, point, earlier, margin)
   }
 }
 
@@ -166,6 +169,8 @@ fn compare_at(curve: Curve, point: Point, earlier: [Curve], margin: Share) -> Co
     curve.offers[..point.open_days].any(offer => falls_short(point.reading.share, offer, margin))
   }
 
+  claim if result?.verdict == :slow { fell_short_at(curve, point, earlier, margin) }
+
   usual = try band.at_exposure(earlier, point.exposure)
   floor = floor_at(curve, point, earlier) else panic("the same releases made a band")
   was_held = is_held_back(curve, point, earlier, margin)
@@ -244,6 +249,8 @@ fn find_last_slow(
   margin: Share,
   interrupted: time.Date?,
 ) -> Size? {
+  claim if result is not none { fell_short_before(interrupted, curve, earlier, margin) }
+
   curve.points.find_last_where(point => {
     point.exposure <= window
       and is_before(point.reading.date, interrupted)
