@@ -2,39 +2,35 @@
 import server/scenarios { CommandResult, read_file, run_command, write_file }
 import ./fixtures { day }
 import ./fleet { Fleet, Launch }
+import ./topics/samples {
+  empty_platform_log, example_counts, example_log, five_days, on_pace_report, paused_counts,
+  paused_log, platforms_counts, platforms_log, slow_start_counts, two_releases, usual_counts,
+}
 
-// 2.8 and 2.9 each reach 40% in a day. 2.10 reaches half of that at 50%, and is then paused.
-const counts_file = """
-  date,version,devices
-  2026-01-01,2.7,6000
-  2026-01-01,2.8,4000
-  2026-01-08,2.7,500
-  2026-01-08,2.8,5500
-  2026-01-08,2.9,4000
-  2026-01-15,2.7,100
-  2026-01-15,2.8,400
-  2026-01-15,2.9,7500
-  2026-01-15,2.10,2000
-  2026-01-19,2.7,50
-  2026-01-19,2.8,150
-  2026-01-19,2.9,7800
-  2026-01-19,2.10,2000
-  """
-
-const log_file = """
-  date,version,rollout
-  2026-01-01,2.8,100
-  2026-01-08,2.9,100
-  2026-01-15,2.10,50
-  2026-01-16,2.10,pause
-  """
-
-fn with_tool(scene: fn()) {
-  scenarios.run(main, autostart: false, files: [("counts", counts_file), ("log", log_file)], scene)
+// Runs a scene on a machine that has these two files, named counts and log.
+fn with_files(counts: Str, log: Str, scene: fn()) {
+  scenarios.run(main, autostart: false, files: [("counts", counts), ("log", log)], scene)
 }
 
 fn refusal(message: Str) -> CommandResult {
   CommandResult { exit_code: 2, stderr: "adoption: {message}\n" }
+}
+
+// The report's first paragraph ends with these lines, and the chart has each of them.
+fn expect_closing_lines(options: Str, lines: [Str]) {
+  printed = run_command("counts log -o chart.svg {options}").stdout
+  expect printed.cut_text("\n\n").0.ends_with(lines.map(line => "\n  {line}").join(""))
+  picture =
+    (read_file("chart.svg") else panic("no chart")).replace("&#39;", "'").replace("&quot;", `"`)
+  for line in lines { expect picture.contains(">{line}</text>") }
+}
+
+// Each of a chart's panels, as where it's placed and what it holds.
+fn panels_of(picture: Str) -> List<(Text, Text)> {
+  picture.split_text("<g transform='translate(").list()[1..].map(group => {
+    (place, rest) = group.cut_text(")'>")
+    ("{place}", "{(rest else panic("it has no end")).cut_text("</g>").0}")
+  })
 }
 
 test "the whole report" with scenarios {
@@ -58,19 +54,15 @@ test "the whole report" with scenarios {
     2.7            0   0.00%  on every counted day
 
     """
-  with_tool(() => {
+  with_files(paused_counts, paused_log, () => {
     expect run_command("counts log") == CommandResult { stdout: expected }
   })
 }
 
 const readme: [u8] = embed "../README.md"
-const example_counts: [u8] = embed "../example/counts.csv"
-const example_log: [u8] = embed "../example/rollout.csv"
 
 test "the example's report begins as README.md says, and has its one slow release" with scenarios {
-  with_tool(() => {
-    write_file("counts", example_counts)
-    write_file("log", example_log)
+  with_files(example_counts, example_log, () => {
     lines = run_command("counts log").stdout
     expect readme.contains(lines.lines()[..5].map(line => "    {line}\n").join(""))
     expect lines.count("  slow  ") == 1 and lines.contains("\n2.21     slow  ")
@@ -78,9 +70,7 @@ test "the example's report begins as README.md says, and has its one slow releas
 }
 
 test "the example's average is as README.md says" with scenarios {
-  with_tool(() => {
-    write_file("counts", example_counts)
-    write_file("log", example_log)
+  with_files(example_counts, example_log, () => {
     command = "counts log --as-of 2027-01-04"
     expect run_command(command).stdout.contains("Suggested minimum: 2.16. ")
     printed = run_command("{command} --average 7").stdout
@@ -90,13 +80,8 @@ test "the example's average is as README.md says" with scenarios {
   })
 }
 
-const platform_counts: [u8] = embed "../example/platforms/counts.csv"
-const platform_rollout: [u8] = embed "../example/platforms/rollout.csv"
-
 test "the report on two platforms begins as README.md says" with scenarios {
-  with_tool(() => {
-    write_file("counts", platform_counts)
-    write_file("log", platform_rollout)
+  with_files(platforms_counts, platforms_log, () => {
     lines = run_command("counts log").stdout.lines()[..6].map(line => "    {line}\n")
     expect readme.contains(lines.join("").replace("    \n", "\n"))
   })
@@ -111,9 +96,8 @@ test "the history decides how many releases make the band" with scenarios {
     counted => counted.counts.map(count => "{counted.date},{count.version},{count.devices}\n")
   )
   entries = fleet.log_entries().map(((number, name, value)) => "{day(number)},{name},{value}\n")
-  with_tool(() => {
-    write_file("counts", "date,version,devices\n{rows.join("")}")
-    write_file("log", "date,version,rollout\n{entries.join("")}")
+  counts = "date,version,devices\n{rows.join("")}"
+  with_files(counts, "date,version,rollout\n{entries.join("")}", () => {
     expect run_command("counts log").stdout.starts_with("1.4 is on pace")
     expect run_command("counts log --history 2").stdout.starts_with("1.4 is spreading slowly")
   })
@@ -128,23 +112,21 @@ test "each option has its effect" with scenarios {
     ("--release 2.9.0", "2.9 has too few earlier releases to compare with."),
     ("--window 8", "2.9      no band  at 100%        2026-01-15      8.00           95.0%"),
   )
-  with_tool(() => {
+  with_files(paused_counts, paused_log, () => {
     expect run_command("counts log {options}").stdout.contains(line)
   })
 }
 
 test "the margin decides how far below the band is slow" with scenarios {
-  with_tool(() => {
-    write_file("counts", counts_file.replace("2.10,2000", "2.10,1400"))
+  with_files(paused_counts.replace("2.10,2000", "2.10,1400"), paused_log, () => {
     expect run_command("counts log").stdout.starts_with("2.10 is spreading slowly.")
     expect run_command("counts log --margin 30").stdout.starts_with("2.10 is on pace")
   })
 }
 
 test "the report says when a release that fell behind was interrupted" with scenarios {
-  with_tool(() => {
-    write_file("counts", counts_file.replace("2.10,2000", "2.10,1400"))
-    write_file("log", "{log_file}\n2026-01-15,2.11,10\n")
+  counts = paused_counts.replace("2.10,2000", "2.10,1400")
+  with_files(counts, "{paused_log}\n2026-01-15,2.11,10\n", () => {
     lines = run_command("counts log --release 2.10").stdout.lines().map(line => "{line}")
     expect lines[0] == "2.10 is below the band, but a pause or a newer release may be why."
     expect lines[5]
@@ -157,22 +139,19 @@ test "a log with no release to judge still gives a minimum" with scenarios {
     ("", "No rollout in the log had started by 2026-01-19.\n\nSuggested minimum: 2.8."),
     ("2026-01-19,3,5\n2026-01-19,3,pause\n", "3 has no counts to judge it by."),
   )
-  with_tool(() => {
-    write_file("log", "date,version,rollout\n{rows}")
+  with_files(paused_counts, "date,version,rollout\n{rows}", () => {
     expect run_command("counts log").stdout.starts_with(opening)
   })
 }
 
 test "a last day that looks incomplete is pointed out" with scenarios {
-  with_tool(() => {
-    write_file("counts", "{counts_file}\n2026-01-20,2.10,300\n")
+  with_files("{paused_counts}\n2026-01-20,2.10,300\n", paused_log, () => {
     expect run_command("counts log").stdout.contains("Far fewer devices were counted on 2026-01-20")
   })
 }
 
 test "a last day that lacks the lines for old versions is pointed out" with scenarios {
-  with_tool(() => {
-    write_file("counts", "{counts_file}\n2026-01-20,2.10,2000\n2026-01-20,2.9,7800\n")
+  with_files("{paused_counts}\n2026-01-20,2.10,2000\n2026-01-20,2.9,7800\n", paused_log, () => {
     ran = run_command("counts log -o chart.svg")
     expect ran.stdout.contains("Suggested minimum: 2.9. It strands 0 devices")
     expect ran.stdout.contains("2026-01-20 has no lines for versions that had 200 devices.")
@@ -181,9 +160,8 @@ test "a last day that lacks the lines for old versions is pointed out" with scen
 }
 
 test "a count on the calendar's last day is accepted" with scenarios {
-  with_tool(() => {
-    write_file("counts", "date,version,devices\n9999-12-31,1,5\n")
-    write_file("log", "date,version,rollout\n9999-12-31,1,100\n")
+  counts = "date,version,devices\n9999-12-31,1,5\n"
+  with_files(counts, "date,version,rollout\n9999-12-31,1,100\n", () => {
     expect run_command("counts log").stdout.contains("On 9999-12-31, 100.0% of devices")
   })
 }
@@ -197,14 +175,14 @@ test "options that can't be used are refused" with scenarios {
     ("--release 2.11", "no rollout of 2.11 had started by the last count"),
     ("--as-of 2025-12-31", "counts: no devices are counted up to 2025-12-31"),
   )
-  with_tool(() => {
+  with_files(paused_counts, paused_log, () => {
     ran = run_command("counts log {options}")
     expect ran.exit_code == 2 and ran.stdout == "" and ran.stderr.contains(message)
   })
 }
 
 test "files that can't be used are refused" with scenarios {
-  with_tool(() => {
+  with_files(paused_counts, paused_log, () => {
     expect run_command("missing log") == refusal("missing: no such file or folder")
     expect run_command("counts counts")
       == refusal("counts:1: expected the columns date, version and rollout")
@@ -218,7 +196,7 @@ test "files that can't be used are refused" with scenarios {
 }
 
 test "the chart is saved beside the report, or printed in its place" with scenarios {
-  with_tool(() => {
+  with_files(paused_counts, paused_log, () => {
     expect run_command("counts log -o chart.svg") == run_command("counts log")
     chart = read_file("chart.svg") else panic("no chart")
     expect chart.starts_with("<svg ") and chart.contains("Versions before 2.8 can be retired")
@@ -227,64 +205,11 @@ test "the chart is saved beside the report, or printed in its place" with scenar
 }
 
 test "the chart never replaces an input, and a failure to save it is reported" with scenarios {
-  with_tool(() => {
+  with_files(paused_counts, paused_log, () => {
     expect run_command("counts log -o {each("counts", "./log")}")
       == refusal("--out is one of the inputs")
-    expect read_file("counts") == counts_file and read_file("log") == log_file
+    expect read_file("counts") == paused_counts and read_file("log") == paused_log
     expect run_command("counts log -o missing/chart.svg").exit_code == 3
-  })
-}
-
-// 1.1 and 1.2 each reach 50% in a day at 100%, and 80% in two. The fifth day has 90,000 devices
-// that are left for a test to put on 1.2 and newer.
-const five_days = """
-  date,version,devices
-  2027-01-01,1.0,50000
-  2027-01-01,1.1,50000
-  2027-01-02,1.0,20000
-  2027-01-02,1.1,80000
-  2027-01-03,1.0,10000
-  2027-01-03,1.1,40000
-  2027-01-03,1.2,50000
-  2027-01-04,1.0,500
-  2027-01-04,1.1,19500
-  2027-01-04,1.2,80000
-  2027-01-05,1.0,500
-  2027-01-05,1.1,9500
-
-  """
-
-const two_releases = "date,version,rollout\n2027-01-01,1.1,100\n2027-01-03,1.2,100\n"
-
-// What 1.3 reaches in a day at 20%, at the usual pace.
-const usual_fifth_day = "2027-01-05,1.2,80000\n2027-01-05,1.3,10000\n"
-
-const on_pace_report = """
-  1.3 is on pace for its rollout.
-    On 2027-01-05, 10.0% of devices were on it or newer, after 0.20 days of exposure.
-    Earlier releases had 10.0% to 10.0% at that exposure.
-    Its rollout has been at 20% since 2027-01-05.
-
-  Release  Verdict  Rollout  As of       Exposure  On it or newer  Band
-  1.3      on pace  at 20%   2027-01-05      0.20           10.0%  10.0% to 10.0%
-  1.2      no band  at 100%  2027-01-05      3.00           90.0%
-  1.1      no band  at 100%  2027-01-05      5.00           99.5%
-
-  Suggested minimum: 1.1. It strands 500 devices (0.50%), and 1% is allowed.
-
-  Minimum  Strands   Share  Safe
-  1.3       90,000  90.00%  not yet
-  1.2       10,000  10.00%  not yet
-  1.1          500   0.50%  since 2027-01-04      suggested
-  1.0            0   0.00%  on every counted day
-
-  """
-
-fn with_five_days(more_counts: Str, log: Str, scene: fn()) {
-  with_tool(() => {
-    write_file("counts", five_days + more_counts)
-    write_file("log", log)
-    scene()
   })
 }
 
@@ -296,7 +221,7 @@ test "a newest-first log is refused if two lines for one day differ" with scenar
     2027-01-03,1.2,100
     2027-01-01,1.1,100
     """
-  with_five_days(usual_fifth_day, log, () => {
+  with_files(usual_counts, log, () => {
     expect run_command("counts log") == refusal(
       "log:3: 1.3 has different lines for 2027-01-05, and the dates run backward. "
         + "Put the lines in the order that they happened"
@@ -318,33 +243,24 @@ test "a mistyped version that's above all the counts is pointed out" with scenar
     1.1      no band    at 100%  2027-01-05      5.00           99.5%
 
     """
-  with_five_days(usual_fifth_day, "{two_releases}2027-01-05,1.30,20\n", () => {
+  with_files(usual_counts, "{two_releases}2027-01-05,1.30,20\n", () => {
     expect run_command("counts log").stdout.starts_with(expected)
   })
 }
 
 test "a release whose only line has 0 devices can still be slow" with scenarios {
   fifth_day = "2027-01-05,1.2,90000\n2027-01-05,1.3,0\n"
-  with_five_days(fifth_day, "{two_releases}2027-01-05,1.3,20\n", () => {
+  with_files(five_days + fifth_day, "{two_releases}2027-01-05,1.3,20\n", () => {
     printed = run_command("counts log").stdout
     expect printed.starts_with("1.3 is spreading slowly.\n  On 2027-01-05, 0.00% of devices")
     expect not printed.contains("Check line")
   })
 }
 
-// The report's first paragraph ends with these lines, and the chart has each of them.
-fn expect_closing_lines(options: Str, lines: [Str]) {
-  printed = run_command("counts log -o chart.svg {options}").stdout
-  expect printed.cut_text("\n\n").0.ends_with(lines.map(line => "\n  {line}").join(""))
-  picture =
-    (read_file("chart.svg") else panic("no chart")).replace("&#39;", "'").replace("&quot;", `"`)
-  for line in lines { expect picture.contains(">{line}</text>") }
-}
-
 test "the warning names the highest uncounted release and its first line in the file"
     with scenarios {
   typos = "2027-01-05,1.40,0\n2027-01-05,1.30,20\n2027-01-04,1.40,1\n2027-01-06,1.50,20\n"
-  with_five_days(usual_fifth_day, "{two_releases}\n{typos}", () => {
+  with_files(usual_counts, "{two_releases}\n{typos}", () => {
     warning = "The counts have nothing as new as 1.40. Check line 5 of the log."
     expect_closing_lines(each("", "--release 1.1", "--release 1.30"), [warning])
     printed = run_command("counts log").stdout
@@ -360,7 +276,7 @@ test "a release's line can be on any counted day up to --as-of" with scenarios {
     ("2027-01-06,1.30,1", "--as-of 2027-01-05", false),
     ("2027-01-06,1.30,0", "", false),  // A day with no devices isn't counted.
   )
-  with_five_days("{usual_fifth_day}{line}\n", "{two_releases}2027-01-05,1.30,20\n", () => {
+  with_files("{usual_counts}{line}\n", "{two_releases}2027-01-05,1.30,20\n", () => {
     printed = run_command("counts log {options}").stdout
     expect printed.starts_with(if is_counted { "1.30 is spreading" } else { "1.30 has no counts" })
     expect printed.contains("Check line 4") == not is_counted
@@ -386,13 +302,13 @@ test "a beta that keeps a release from being called slow is pointed out" with sc
 
     """
   fifth_day = "2027-01-05,1.2,85000\n2027-01-05,1.3,4950\n2027-01-05,3.0,50\n"
-  with_five_days(fifth_day, "{two_releases}2027-01-05,1.3,20\n2027-01-05,3.0,0.1\n", () => {
+  with_files(five_days + fifth_day, "{two_releases}2027-01-05,1.3,20\n2027-01-05,3.0,0.1\n", () => {
     expect run_command("counts log --release 1.3").stdout.starts_with(expected)
   })
 }
 
 test "a beta that leads the report is pointed out too, after a missing count" with scenarios {
-  with_five_days(usual_fifth_day, "{two_releases}2027-01-04,3.0,0.1\n2027-01-05,1.3,20\n", () => {
+  with_files(usual_counts, "{two_releases}2027-01-04,3.0,0.1\n2027-01-05,1.3,20\n", () => {
     expect run_command("counts log").stdout.starts_with("3.0 ")
     expect_closing_lines("", [
       "The counts have nothing as new as 3.0. Check line 4 of the log.",
@@ -401,17 +317,6 @@ test "a beta that leads the report is pointed out too, after a missing count" wi
     ])
   })
 }
-
-// At 20%, 1.3 reaches half of the usual share on its first day, and nearly catches up on its
-// second.
-const slow_start = """
-  2027-01-05,1.2,85000
-  2027-01-05,1.3,5000
-  2027-01-06,1.0,500
-  2027-01-06,1.1,9500
-  2027-01-06,1.2,75000
-  2027-01-06,1.3,15000
-  """
 
 test "a held release that was slow before says when, unless it was interrupted" with scenarios {
   (pause, headline, last_slow) = each(
@@ -435,7 +340,7 @@ test "a held release that was slow before says when, unless it was interrupted" 
     1.1      no band    at 100%  2027-01-06      6.00           99.5%
 
     """
-  with_five_days(slow_start, "{two_releases}2027-01-05,1.3,20\n{pause}", () => {
+  with_files(slow_start_counts, "{two_releases}2027-01-05,1.3,20\n{pause}", () => {
     expect run_command("counts log").stdout.starts_with(expected)
   })
 }
@@ -443,7 +348,7 @@ test "a held release that was slow before says when, unless it was interrupted" 
 test "the last slow day comes before either warning" with scenarios {
   last_slow = "It was last found slow on 2027-01-05."
   log = "{two_releases}2027-01-05,1.3,20\n"
-  with_five_days(slow_start, "{log}2027-01-06,1.30,1\n", () => {
+  with_files(slow_start_counts, "{log}2027-01-06,1.30,1\n", () => {
     expect_closing_lines("--release 1.3", [
       last_slow,
       "The counts have nothing as new as 1.30. Check line 5 of the log.",
@@ -466,61 +371,16 @@ test "two ignored columns can have one name" with scenarios {
     2027-01-05,1.3,100,a,b
     2027-01-05,1.3,20,a,b
     """
-  with_five_days(usual_fifth_day, log, () => {
+  with_files(usual_counts, log, () => {
     expect run_command("counts log") == CommandResult { stdout: on_pace_report }
-    write_file("counts", (five_days + usual_fifth_day).replace("\n", ",note,note\n"))
+    write_file("counts", usual_counts.replace("\n", ",note,note\n"))
     expect run_command("counts log") == CommandResult { stdout: on_pace_report }
   })
 }
 
-// The ticket's export, in which 1.3 has its usual pace on iOS and a fifth of it on Android.
-const both_counts = """
-  date,platform,version,devices
-  2027-01-01,iOS,1.0,40000
-  2027-01-01,iOS,1.1,60000
-  2027-01-01,Android,1.0,5000
-  2027-01-01,Android,1.1,5000
-  2027-01-02,ios,1.0,16000
-  2027-01-02,ios,1.1,84000
-  2027-01-02,Android,1.0,2500
-  2027-01-02,Android,1.1,7500
-  2027-01-03,ios,1.0,4000
-  2027-01-03,ios,1.1,36000
-  2027-01-03,ios,1.2,60000
-  2027-01-03,Android,1.0,1000
-  2027-01-03,Android,1.1,4000
-  2027-01-03,Android,1.2,5000
-  2027-01-04,ios,1.0,900
-  2027-01-04,ios,1.1,15100
-  2027-01-04,ios,1.2,84000
-  2027-01-04,Android,1.0,200
-  2027-01-04,Android,1.1,2300
-  2027-01-04,Android,1.2,7500
-  2027-01-05,ios,1.0,100
-  2027-01-05,ios,1.1,400
-  2027-01-05,ios,1.2,87500
-  2027-01-05,ios,1.3,12000
-  2027-01-05,Android,1.0,80
-  2027-01-05,Android,1.1,420
-  2027-01-05,Android,1.2,8500
-  2027-01-05,Android,1.3,1000
-
-  """
-
-const both_log = """
-  date,platform,version,rollout
-  2027-01-01,,1.1,100
-  2027-01-03,,1.2,100
-  2027-01-05,android,1.3,100
-  2027-01-05,IOS,1.3,20
-
-  """
-
-const platform_log = "date,platform,version,rollout\n"
-
-fn with_files(counts: Str, log: Str, scene: fn()) {
-  scenarios.run(main, autostart: false, files: [("counts", counts), ("log", log)], scene)
-}
+// The example, with its platforms spelled in other ways after their first lines in the counts.
+const mixed_case_counts = platforms_counts.replace("iOS", "ios").replace("01-01,ios", "01-01,iOS")
+const mixed_case_log = platforms_log.replace("Android", "android").replace("iOS", "IOS")
 
 test "--platform gives one platform's report, which no other's pause touches" with scenarios {
   log = """
@@ -551,7 +411,7 @@ test "--platform gives one platform's report, which no other's pause touches" wi
     1.0            0   0.00%  on every counted day
 
     """
-  with_files(both_counts, log, () => {
+  with_files(mixed_case_counts, log, () => {
     expect run_command("counts log --platform {each("IOS", "iOS", "' ios '")}")
       == CommandResult { stdout: expected }
   })
@@ -559,7 +419,7 @@ test "--platform gives one platform's report, which no other's pause touches" wi
 
 test "a platform with no devices up to --as-of is left out" with scenarios {
   counts =
-    both_counts.lines().filter(line => not line.contains("Android") or line.contains("01-05"))
+    mixed_case_counts.lines().filter(line => not line.contains("Android") or line.contains("01-05"))
   expected = """
     1.2 has too few earlier releases to compare with.
       On 2027-01-04, 84.0% of devices were on it or newer, after 2.00 days of exposure.
@@ -577,7 +437,7 @@ test "a platform with no devices up to --as-of is left out" with scenarios {
     1.0            0   0.00%  on every counted day
 
     """
-  with_files(counts.join("\n"), both_log, () => {
+  with_files(counts.join("\n"), mixed_case_log, () => {
     expect run_command("counts log --as-of 2027-01-04") == CommandResult { stdout: expected }
     expect run_command("counts log --as-of 2027-01-04 --platform Android")
       == refusal(`--platform: no devices are counted for "Android". Choose from iOS`)
@@ -587,11 +447,11 @@ test "a platform with no devices up to --as-of is left out" with scenarios {
 }
 
 test "an unknown platform is refused, with any that can be chosen" with scenarios {
-  with_files(both_counts + "2027-01-05,TV,1.0,0\n", both_log, () => {
+  with_files(mixed_case_counts + "2027-01-05,TV,1.0,0\n", mixed_case_log, () => {
     expect run_command("counts log --platform web")
       == refusal(`--platform: no devices are counted for "web". Choose from Android, iOS`)
-    write_file("counts", counts_file)
-    write_file("log", log_file)
+    write_file("counts", paused_counts)
+    write_file("log", paused_log)
     name = each("iOS", "")
     expect run_command("counts log --platform '{name}'") == refusal(
       "--platform: no devices are counted for \"{name}\". The counts have no platform column"
@@ -603,15 +463,27 @@ test "both files are checked whole, whichever platform is chosen or left out" wi
   backward = "2027-01-05,iOS,1.3,20\n2027-01-05,Android,1.3,100\n2027-01-05,,1.3,100\n"
     + "2027-01-03,,1.2,100\n2027-01-01,,1.1,100\n"
   (counts, log, start) = each<(Text, Text, Str)>(
-    (both_counts, both_log.replace("android", "andriod"), "log:4: the counts have no line for"),
-    (both_counts, platform_log + backward, "log:4: 1.3 has different lines for 2027-01-05"),
-    (both_counts + "2027-01-05,,1.2,100\n", both_log, "counts:30: this line has no platform"),
     (
-      both_counts + "2027-01-06,TV,1,0\n",
-      both_log + "2027-01-06,,1.3,pause\n",
+      mixed_case_counts,
+      mixed_case_log.replace("android", "andriod"),
+      "log:4: the counts have no line for",
+    ),
+    (
+      mixed_case_counts,
+      empty_platform_log + backward,
+      "log:4: 1.3 has different lines for 2027-01-05",
+    ),
+    (
+      mixed_case_counts + "2027-01-05,,1.2,100\n",
+      mixed_case_log,
+      "counts:30: this line has no platform",
+    ),
+    (
+      mixed_case_counts + "2027-01-06,TV,1,0\n",
+      mixed_case_log + "2027-01-06,,1.3,pause\n",
       "log:6: 1.3 has no",
     ),
-    (counts_file, both_log, "log:4: the counts have no line for"),
+    (paused_counts, mixed_case_log, "log:4: the counts have no line for"),
   )
   with_files(counts, log, () => {
     ran = run_command("counts log {each("", "--platform Android", "--as-of 2027-01-02")}")
@@ -665,7 +537,7 @@ test "two platforms get an overview, and then a report each" with scenarios {
     1.0            0   0.00%  on every counted day
 
     """
-  with_files(both_counts, both_log, () => {
+  with_files(mixed_case_counts, mixed_case_log, () => {
     expect run_command("counts log") == CommandResult { stdout: expected }
   })
 }
@@ -814,7 +686,7 @@ test "a platform where --release hasn't started is reported as without it" with 
 }
 
 test "--release is refused only if it has started on none of the chosen platforms" with scenarios {
-  with_files(both_counts, "{platform_log}2027-01-05,Android,1.3,100\n", () => {
+  with_files(mixed_case_counts, "{empty_platform_log}2027-01-05,Android,1.3,100\n", () => {
     expect run_command("counts log").stdout.lines()[1]
       == "iOS: No rollout in the log had started by 2027-01-05."
     expect run_command("counts log --release v1.3.0").stdout.lines()[1]
@@ -833,23 +705,15 @@ test "a tiny platform sets the minimum for all, even one that the other never ha
     2027-01-05,Watch,1.5,1
     2027-01-05,Watch,2.0,9
     """
-  with_files(counts, platform_log, () => {
+  with_files(counts, empty_platform_log, () => {
     expect run_command("counts log").stdout.lines()[2]
       == "Minimum for all platforms: 1.5, set by Watch. It strands 3 devices in all."
   })
 }
 
-// Each of a chart's panels, as where it's placed and what it holds.
-fn panels_of(picture: Str) -> List<(Text, Text)> {
-  picture.split_text("<g transform='translate(").list()[1..].map(group => {
-    (place, rest) = group.cut_text(")'>")
-    ("{place}", "{(rest else panic("it has no end")).cut_text("</g>").0}")
-  })
-}
-
 test "the chart has the overview, and then each platform's own panels under its name"
     with scenarios {
-  with_files(both_counts, both_log, () => {
+  with_files(mixed_case_counts, mixed_case_log, () => {
     picture = run_command("counts log -o -").stdout
     panels = panels_of(picture)
     expect panels.map(panel => panel.0)
@@ -870,7 +734,7 @@ test "the chart has the overview, and then each platform's own panels under its 
 test "five long names are escaped, and an overview that wraps moves the rest down" with scenarios {
   names = ["<", "A", "B", "C", "D"].map(first => first + "W".repeat(23))
   lines = names.map(name => "2027-01-05,{name},1.0,10\n") + ["2027-01-06,{names[4]},1.0,1\n"]
-  with_files("date,platform,version,devices\n{lines.join("")}", platform_log, () => {
+  with_files("date,platform,version,devices\n{lines.join("")}", empty_platform_log, () => {
     picture = run_command("counts log -o -").stdout
     panels = panels_of(picture)
     expect picture.contains("<title>App version adoption on 2027-01-06<")
@@ -980,7 +844,7 @@ test "the printed minimum for all is safe on each platform's last day, and its d
   allowed: share.Share,
 ) with scenarios {
   counts = usable(counted)
-  with_files(counts_text(counts, none), platform_log, () => {
+  with_files(counts_text(counts, none), empty_platform_log, () => {
     printed = run_command("counts log --allow {share.exact(allowed)}").stdout
     advice = printed.lines()[3]
     minimum = advice.strip_prefix("Minimum for all platforms: 1.")?.cut(',').0.to_int()
@@ -1324,7 +1188,7 @@ test "each platform's minimum and average are those of a plain model" (
   allowed: Percentage,
 ) with scenarios {
   counts = usable(counted)
-  with_files(counts_text(counts, none), platform_log, () => {
+  with_files(counts_text(counts, none), empty_platform_log, () => {
     options = "--average {span} --as-of {day(as_of)} --allow {allowed}"
     sections = run_command("counts log {options}").stdout.split_text("\n== ").map(part => "{part}")
     var lowest = Int.max_value()
@@ -1362,7 +1226,7 @@ test "counts from outside the average's days never change a suggested minimum" (
 ) with scenarios {
   counts = usable(counted)
   command = "counts log --average {span} --allow {allowed}"
-  with_files(counts_text(counts, none), platform_log, () => {
+  with_files(counts_text(counts, none), empty_platform_log, () => {
     suggested = suggestions_in(run_command(command).stdout)
     inside = App.all.flat_map(app => averaged_lines(counts, app, span))
     write_file("counts", counts_text(inside, none))
@@ -1372,9 +1236,7 @@ test "counts from outside the average's days never change a suggested minimum" (
 
 test "--average changes nothing that's said or drawn of the releases" with scenarios {
   span = each(1, 7, 90)
-  with_tool(() => {
-    write_file("counts", example_counts)
-    write_file("log", example_log)
+  with_files(example_counts, example_log, () => {
     found = ["counts log", "counts log --average {span}"].map(command => {
       printed = run_command("{command} -o chart").stdout
       picture = read_file("chart") else panic("no chart")
@@ -1700,11 +1562,11 @@ test "the Safe column skips a day that looks incomplete, and the report names it
 }
 
 test "one cut-short day in the example doesn't bring a distant minimum forward" with scenarios {
-  lines = example_counts.utf8_lossy().lines().map(line => "{line}\n")
+  lines = example_counts.lines().map(line => "{line}\n")
   kept = lines.filter(
     line => not [20, 21, 22, 23, 24].any(minor => line.starts_with("2026-12-30,2.{minor},"))
   )
-  with_files(kept.join(""), example_log.utf8_lossy(), () => {
+  with_files(kept.join(""), example_log, () => {
     expect run_command("counts log").stdout
       .contains("\n2.23      42,921   8.21%  expected about 2027-02-19\n")
   })
@@ -1727,7 +1589,7 @@ test "a skipped day is named last, for its platform alone, and still counts in t
       Far fewer devices were counted on 2027-01-04 than before. If it's incomplete, use --as-of.
       The Safe column skips days that look incomplete, such as 2027-01-02.
     """
-  with_files(counts, platform_log, () => {
+  with_files(counts, empty_platform_log, () => {
     expect run_command("counts log --average 7").stdout.contains("{notes}\n\n")
     printed = run_command("counts log --as-of 2027-01-03").stdout
     expect printed.count("incomplete") == 1 and printed.contains(" in all.\n\n== Android ==")
@@ -1829,7 +1691,7 @@ test "a leading release that the counts only have under another version is alway
 test "a release that the counts skip isn't pointed out, if the next that they list has started"
     with scenarios {
   (start, is_pointed_out) = each(("2027-01-05", false), ("2027-01-06", true))
-  with_five_days(usual_fifth_day, "{two_releases}2027-01-04,1.2.1,1\n{start},1.3,20\n", () => {
+  with_files(usual_counts, "{two_releases}2027-01-04,1.2.1,1\n{start},1.3,20\n", () => {
     expect run_command("counts log --release 1.2.1").stdout
         .contains("never list 1.2.1, but list 1.3. ")
       == is_pointed_out
