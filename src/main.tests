@@ -1,23 +1,22 @@
 // These tests run the real main on a simulated machine.
 import server/scenarios { CommandResult, read_file, run_command, write_file }
 import ./fixtures { day }
-import ./fleet { Fleet, Launch }
 import ./topics/samples {
   empty_platform_log, example_counts, example_log, five_days, on_pace_report, paused_counts,
   paused_log, platforms_counts, platforms_log, slow_start_counts, two_releases, usual_counts,
 }
 
 // Runs a scene on a machine that has these two files, named counts and log.
-fn with_files(counts: Str, log: Str, scene: fn()) {
+pub fn with_files(counts: Str, log: Str, scene: fn()) {
   scenarios.run(main, autostart: false, files: [("counts", counts), ("log", log)], scene)
 }
 
-fn refusal(message: Str) -> CommandResult {
+pub fn refusal(message: Str) -> CommandResult {
   CommandResult { exit_code: 2, stderr: "adoption: {message}\n" }
 }
 
 // The report's first paragraph ends with these lines, and the chart has each of them.
-fn expect_closing_lines(options: Str, lines: [Str]) {
+pub fn expect_closing_lines(options: Str, lines: [Str]) {
   printed = run_command("counts log -o chart.svg {options}").stdout
   expect printed.cut_text("\n\n").0.ends_with(lines.map(line => "\n  {line}").join(""))
   picture =
@@ -26,7 +25,7 @@ fn expect_closing_lines(options: Str, lines: [Str]) {
 }
 
 // Each of a chart's panels, as where it's placed and what it holds.
-fn panels_of(picture: Str) -> List<(Text, Text)> {
+pub fn panels_of(picture: Str) -> List<(Text, Text)> {
   picture.split_text("<g transform='translate(").list()[1..].map(group => {
     (place, rest) = group.cut_text(")'>")
     ("{place}", "{(rest else panic("it has no end")).cut_text("</g>").0}")
@@ -59,50 +58,6 @@ test "the whole report" with scenarios {
   })
 }
 
-const readme: [u8] = embed "../README.md"
-
-test "the example's report begins as README.md says, and has its one slow release" with scenarios {
-  with_files(example_counts, example_log, () => {
-    lines = run_command("counts log").stdout
-    expect readme.contains(lines.lines()[..5].map(line => "    {line}\n").join(""))
-    expect lines.count("  slow  ") == 1 and lines.contains("\n2.21     slow  ")
-  })
-}
-
-test "the example's average is as README.md says" with scenarios {
-  with_files(example_counts, example_log, () => {
-    command = "counts log --as-of 2027-01-04"
-    expect run_command(command).stdout.contains("Suggested minimum: 2.16. ")
-    printed = run_command("{command} --average 7").stdout
-    advice = printed.split_text("\n\n").get(2) else panic("no advice")
-    expect advice.starts_with("Suggested minimum: 2.15. ")
-    expect readme.contains(advice.lines().map(line => "    {line}\n").join(""))
-  })
-}
-
-test "the report on two platforms begins as README.md says" with scenarios {
-  with_files(platforms_counts, platforms_log, () => {
-    lines = run_command("counts log").stdout.lines()[..6].map(line => "    {line}\n")
-    expect readme.contains(lines.join("").replace("    \n", "\n"))
-  })
-}
-
-test "the history decides how many releases make the band" with scenarios {
-  uptakes = [0.1, 0.3, 0.3, 0.2]
-  launches =
-    List.filled_by(4, at => Launch { start: at * 7, percentages: [100], daily_uptake: uptakes[at] })
-  fleet = Fleet { launches, days: 22 }
-  rows = fleet.censuses().flat_map(
-    counted => counted.counts.map(count => "{counted.date},{count.version},{count.devices}\n")
-  )
-  entries = fleet.log_entries().map(((number, name, value)) => "{day(number)},{name},{value}\n")
-  counts = "date,version,devices\n{rows.join("")}"
-  with_files(counts, "date,version,rollout\n{entries.join("")}", () => {
-    expect run_command("counts log").stdout.starts_with("1.4 is on pace")
-    expect run_command("counts log --history 2").stdout.starts_with("1.4 is spreading slowly")
-  })
-}
-
 test "each option has its effect" with scenarios {
   (options, line) = each(
     ("--allow 2%", "Suggested minimum: 2.9. It strands 200 devices (2.00%), and 2% is allowed."),
@@ -114,13 +69,6 @@ test "each option has its effect" with scenarios {
   )
   with_files(paused_counts, paused_log, () => {
     expect run_command("counts log {options}").stdout.contains(line)
-  })
-}
-
-test "the margin decides how far below the band is slow" with scenarios {
-  with_files(paused_counts.replace("2.10,2000", "2.10,1400"), paused_log, () => {
-    expect run_command("counts log").stdout.starts_with("2.10 is spreading slowly.")
-    expect run_command("counts log --margin 30").stdout.starts_with("2.10 is on pace")
   })
 }
 
@@ -245,15 +193,6 @@ test "a mistyped version that's above all the counts is pointed out" with scenar
     """
   with_files(usual_counts, "{two_releases}2027-01-05,1.30,20\n", () => {
     expect run_command("counts log").stdout.starts_with(expected)
-  })
-}
-
-test "a release whose only line has 0 devices can still be slow" with scenarios {
-  fifth_day = "2027-01-05,1.2,90000\n2027-01-05,1.3,0\n"
-  with_files(five_days + fifth_day, "{two_releases}2027-01-05,1.3,20\n", () => {
-    printed = run_command("counts log").stdout
-    expect printed.starts_with("1.3 is spreading slowly.\n  On 2027-01-05, 0.00% of devices")
-    expect not printed.contains("Check line")
   })
 }
 
@@ -1247,114 +1186,6 @@ test "--average changes nothing that's said or drawn of the releases" with scena
   })
 }
 
-// In three days, 1.1 and 1.2 reach 80% of the devices that are offered them, and 1.3 reaches 40%.
-const held_counts = """
-  date,version,devices
-  2027-01-01,1.0,9000
-  2027-01-01,1.1,1000
-  2027-01-03,1.0,2000
-  2027-01-03,1.1,8000
-  2027-01-04,1.1,9000
-  2027-01-04,1.2,1000
-  2027-01-06,1.1,2000
-  2027-01-06,1.2,8000
-  2027-01-09,1.2,9200
-  2027-01-09,1.3,800
-  """
-
-const held_log = """
-  date,version,rollout
-  2027-01-01,1.1,100
-  2027-01-04,1.2,100
-  2027-01-07,1.3,20
-  """
-
-test "a held release at half of its sure share is slow, though it's above its band" with scenarios {
-  expected = """
-    1.3 is spreading slowly.
-      On 2027-01-09, 8.0% of devices were on it or newer, after 0.60 days of exposure.
-      Earlier releases had 6.0% to 6.0% at that exposure.
-      At their pace, its own rollout was sure to reach 16.0%.
-      Its rollout has been at 20% since 2027-01-07.
-
-    Release  Verdict  Rollout  As of       Exposure  On it or newer  Band
-    1.3      slow     at 20%   2027-01-09      0.60            8.0%  6.0% to 6.0%
-    1.2      no band  at 100%  2027-01-09      6.00          100.0%
-    1.1      no band  at 100%  2027-01-06      6.00          100.0%
-
-    Suggested minimum: 1.2. It strands 0 devices (0.00%), and 1% is allowed.
-      2027-01-09 has no lines for versions that had 2,000 devices. If it's incomplete, use --as-of.
-
-    Minimum  Strands   Share  Safe
-    1.3        9,200  92.00%  not yet
-    1.2            0   0.00%  since 2027-01-09  suggested
-
-    """
-  with_files(held_counts, held_log, () => {
-    expect run_command("counts log") == CommandResult { stdout: expected }
-    expect_closing_lines("", [
-      "At their pace, its own rollout was sure to reach 16.0%.",
-      "Its rollout has been at 20% since 2027-01-07.",
-    ])
-  })
-}
-
-test "a release that's just the margin below its sure share is judged by its band" with scenarios {
-  expected = """
-    1.3 is ahead of earlier releases.
-      On 2027-01-09, 14.4% of devices were on it or newer, after 0.60 days of exposure.
-      Earlier releases had 6.0% to 6.0% at that exposure.
-      Its rollout has been at 20% since 2027-01-07.
-
-    Release  Verdict  Rollout  As of       Exposure  On it or newer  Band
-    1.3      ahead    at 20%   2027-01-09      0.60           14.4%  6.0% to 6.0%
-    1.2      no band  at 100%  2027-01-09      6.00          100.0%
-    1.1      no band  at 100%  2027-01-06      6.00          100.0%
-
-    Suggested minimum: 1.2. It strands 0 devices (0.00%), and 1% is allowed.
-      2027-01-09 has no lines for versions that had 2,000 devices. If it's incomplete, use --as-of.
-
-    Minimum  Strands   Share  Safe
-    1.3        8,560  85.60%  not yet
-    1.2            0   0.00%  since 2027-01-09  suggested
-
-    """
-  counts = held_counts.replace("1.2,9200", "1.2,8560").replace("1.3,800", "1.3,1440")
-  with_files(counts, held_log, () => {
-    expect run_command("counts log") == CommandResult { stdout: expected }
-  })
-}
-
-test "an interrupted release that isn't below its band is said to be below its sure share"
-    with scenarios {
-  expected = """
-    1.3 is below its sure share, but a pause or a newer release may be why.
-      On 2027-01-09, 8.0% of devices were on it or newer, after 0.60 days of exposure.
-      Earlier releases had 6.0% to 6.0% at that exposure.
-      At their pace, its own rollout was sure to reach 16.0%.
-      Its rollout has been at 20% since 2027-01-08.
-      It wasn't found slow before 2027-01-08, when it was paused or a newer one was on offer.
-
-    Release  Verdict      Rollout  As of       Exposure  On it or newer  Band
-    1.3      interrupted  at 20%   2027-01-09      0.60            8.0%  6.0% to 6.0%
-    1.2      no band      at 100%  2027-01-09      6.00          100.0%
-    1.1      no band      at 100%  2027-01-06      6.00          100.0%
-
-    Suggested minimum: 1.2. It strands 0 devices (0.00%), and 1% is allowed.
-      2027-01-09 has no lines for versions that had 2,000 devices. If it's incomplete, use --as-of.
-
-    Minimum  Strands   Share  Safe
-    1.3        9,200  92.00%  not yet
-    1.2            0   0.00%  since 2027-01-09  suggested
-
-    """
-  with_files(held_counts, "{held_log}\n2027-01-08,1.3,pause\n2027-01-08,1.3,resume\n", () => {
-    expect run_command("counts log") == CommandResult { stdout: expected }
-    expect run_command("counts log -o -").stdout
-      .contains(">1.3 is below its sure share, but a pause or a newer release may be why<")
-  })
-}
-
 test "a pause doesn't excuse a release that was slow, and only held back since" with scenarios {
   counts = """
     date,version,devices
@@ -1459,58 +1290,6 @@ test "a pause may excuse a release that was slow, if it had caught up" with scen
     expect run_command("counts log") == CommandResult { stdout: expected }
     expect_closing_lines("", [
       "It had caught up before 2027-01-09, when it was paused or a newer one was on offer.",
-    ])
-  })
-}
-
-test "a release whose latest point has no band doesn't keep an old verdict" with scenarios {
-  counts = """
-    date,version,devices
-    2027-01-01,1.0,5000
-    2027-01-01,1.1,5000
-    2027-01-02,1.1,5000
-    2027-01-02,1.2,5000
-    2027-01-03,1.2,7000
-    2027-01-03,1.3,3000
-    2027-01-07,1.2,100
-    2027-01-07,1.3,9900
-    """
-  log = """
-    date,version,rollout
-    2027-01-01,1.1,100
-    2027-01-02,1.1,0
-    2027-01-02,1.2,100
-    2027-01-03,1.2,0
-    2027-01-03,1.3,100
-    """
-  expected = """
-    1.3 has too few earlier releases to compare with.
-      On 2027-01-07, 99.0% of devices were on it or newer, after 5.00 days of exposure.
-      Its rollout has been at 100% since 2027-01-03.
-      It was last judged on 2027-01-03, as "slow".
-
-    Release  Verdict  Rollout           As of       Exposure  On it or newer  Band
-    1.3      no band  at 100%           2027-01-07      5.00           99.0%
-    1.2      no band  at 0%, overtaken  2027-01-02      1.00           50.0%
-    1.1      no band  at 0%, overtaken  2027-01-01      1.00           50.0%
-
-    Suggested minimum: 1.3. It strands 100 devices (1.00%), and 1% is allowed.
-
-    Minimum  Strands  Share  Safe
-    1.3          100  1.00%  since 2027-01-07  suggested
-    1.2            0  0.00%  since 2027-01-03
-
-    """
-  with_files(counts, log, () => {
-    expect run_command("counts log") == CommandResult { stdout: expected }
-    last_judged = `It was last judged on 2027-01-03, as "slow".`
-    expect_closing_lines("", [last_judged])
-
-    // It comes before any warning.
-    write_file("log", "{log}\n2027-01-07,1.30,1\n")
-    expect_closing_lines("--release 1.3", [
-      last_judged,
-      "The counts have nothing as new as 1.30. Check line 7 of the log.",
     ])
   })
 }
