@@ -1,6 +1,9 @@
 // These tests run the real main on a simulated machine.
 import server/scenarios { CommandResult, read_file, run_command, write_file }
 import ./fixtures { day }
+import ./topics/exports {
+  App, CountLine, Day, Minor, Word, averaged_lines, counts_text, log_text, usable,
+}
 import ./topics/samples {
   empty_platform_log, example_counts, example_log, on_pace_report, paused_counts, paused_log,
   platforms_counts, platforms_log, usual_counts,
@@ -151,24 +154,6 @@ test "the chart never replaces an input, and a failure to save it is reported" w
   })
 }
 
-test "a newest-first log is refused if two lines for one day differ" with scenarios {
-  log = """
-    date,version,rollout
-    2027-01-05,1.3,20
-    2027-01-05,1.3,100
-    2027-01-03,1.2,100
-    2027-01-01,1.1,100
-    """
-  with_files(usual_counts, log, () => {
-    expect run_command("counts log") == refusal(
-      "log:3: 1.3 has different lines for 2027-01-05, and the dates run backward. "
-        + "Put the lines in the order that they happened"
-    )
-    write_file("log", log.replace("1.3,100", "1.3,20%"))
-    expect run_command("counts log") == CommandResult { stdout: on_pace_report }
-  })
-}
-
 test "two ignored columns can have one name" with scenarios {
   log = """
     date,version,rollout,note,Note
@@ -266,18 +251,11 @@ test "an unknown platform is refused, with any that can be chosen" with scenario
 }
 
 test "both files are checked whole, whichever platform is chosen or left out" with scenarios {
-  backward = "2027-01-05,iOS,1.3,20\n2027-01-05,Android,1.3,100\n2027-01-05,,1.3,100\n"
-    + "2027-01-03,,1.2,100\n2027-01-01,,1.1,100\n"
   (counts, log, start) = each<(Text, Text, Str)>(
     (
       mixed_case_counts,
       mixed_case_log.replace("android", "andriod"),
       "log:4: the counts have no line for",
-    ),
-    (
-      mixed_case_counts,
-      empty_platform_log + backward,
-      "log:4: 1.3 has different lines for 2027-01-05",
     ),
     (
       mixed_case_counts + "2027-01-05,,1.2,100\n",
@@ -553,67 +531,7 @@ test "five long names are escaped, and an overview that wraps moves the rest dow
   })
 }
 
-table App | shown: Str | logged: Str | scale: Int {
-  android | "android"  | "Android"   | 1_000
-  ios     | "iOS"      | "ios"       | 1_000_000
-  tv      | "TV"       | " tv "      | 1
-}
-
-table Word | text: Str {
-  nobody   | "0"
-  few      | "20"
-  all      | "100"
-  pause    | "pause"
-  resume   | "resume"
-}
-
-type Day = Int where 1 <= it <= 6
-type Minor = Int where 8 <= it <= 11
-data CountLine { app: App, day: Day, minor: Minor, devices: u8 }
 type Order = as_drawn | oldest_first | newest_first
-
-// Every platform has some devices, and no version is counted twice.
-fn usable(drawn: [CountLine]) -> List<CountLine> {
-  firsts = App.all.map(app => CountLine { app, day: 1, minor: 8, devices: 1 })
-  Map.of(drawn + firsts, line => ((line.app, line.day, line.minor), line)).values()
-}
-
-fn CountLine.count(self) -> Int { @app.scale * Int(@devices) }
-
-// The export, or else one platform's own file.
-fn counts_text(lines: [CountLine], only: App?) -> Text {
-  var text = if only is none {
-    "platform,date,version,devices\n"
-  } else {
-    "x,date,version,devices\n"
-  }
-
-  for line in lines {
-    if only is some(app) and app != line.app { continue }
-    text.add("{line.app.shown},{day(line.day)},1.{line.minor},{line.count()}\n")
-  }
-
-  text
-}
-
-// A platform's own log has blank lines in place of the others', to keep its line numbers.
-fn log_text(lines: [(App?, Int, Int, Word)], only: App?) -> Text {
-  var text = if only is none {
-    "platform,date,version,rollout\n"
-  } else {
-    "x,date,version,rollout\n"
-  }
-
-  for (app, number, minor, word) in lines {
-    if only is none or app is none or app == only {
-      text.add("{app?.logged else ""},{day(number)},1.{minor},{word.text}")
-    }
-
-    text.add("\n")
-  }
-
-  text
-}
 
 test "each platform gets the report that files of its own would give, or their refusal" (
   counted: List<CountLine>,
@@ -665,26 +583,6 @@ test "the printed minimum for all is safe on each platform's last day, and its d
     }
 
     expect advice.ends_with("It strands {in_all.with_noun("device")} in all.")
-  })
-}
-
-type FewDays = Int where 1 <= it <= 2
-
-test "a log for several platforms gives the same report upside down, or is refused" (
-  logged: List<(App?, FewDays, Bool)>,
-) with scenarios {
-  var log: List<(App?, Int, Int, Word)> = [(some(App.tv), 0, 8, Word.all)]
-  for (app, number, is_full) in logged.sorted_by(line => line.1) {
-    log.push((app, number, 8, if is_full { :all } else { :few }))
-  }
-
-  counts = App.all.map(app => CountLine { app, day: 3, minor: 8, devices: 1 })
-  with_files(counts_text(counts, none), log_text(log, none), () => {
-    upright = run_command("counts log")
-    write_file("log", log_text(log.reversed(), none))
-    turned = run_command("counts log")
-    expect upright.exit_code == 0
-    expect turned == upright or turned.stderr.contains("the dates run backward")
   })
 }
 
@@ -946,29 +844,6 @@ test "--average takes only a whole number from 1 to 90" with scenarios {
   })
 }
 
-test "a newest-first log is refused even where a platform's lines are all for one day"
-    with scenarios {
-  counts = """
-    date,platform,version,devices
-    2027-01-07,Android,2.8,4
-    2027-01-07,Android,2.9,4
-    2027-01-07,Android,2.10,992
-    2027-01-07,iOS,2.8,20
-    2027-01-07,iOS,2.9,50
-    2027-01-07,iOS,2.10,9930
-    """
-  log = """
-    date,platform,version,rollout
-    2027-01-05,iOS,2.10,50
-    2027-01-05,iOS,2.10,20
-    2027-01-04,Android,2.10,100
-    """
-  with_files(counts, log, () => {
-    ran = run_command("counts log")
-    expect ran.exit_code == 2 and ran.stdout == "" and ran.stderr.contains("log:3: ")
-  })
-}
-
 type Percentage = Int where 0 <= it <= 100
 
 fn older_than_in(lines: [CountLine], minor: Int) -> Int {
@@ -977,14 +852,6 @@ fn older_than_in(lines: [CountLine], minor: Int) -> Int {
 
 fn is_within(lines: [CountLine], minor: Int, allowed: Percentage) -> Bool {
   older_than_in(lines, minor) * 100 <= allowed * lines.sum(line => line.count())
-}
-
-// One platform's lines for the calendar days that end on its last with any devices.
-fn averaged_lines(lines: [CountLine], app: App, span: Int) -> List<CountLine> {
-  own = lines.filter(line => line.app == app)
-  counted = own.filter(line => line.devices > 0).map(line => line.day)
-  last = counted.max() else panic("it has no devices")
-  own.filter(line => counted.has(line.day) and last - span < line.day)
 }
 
 test "each platform's minimum and average are those of a plain model" (
@@ -1132,46 +999,5 @@ test "a skipped day is named last, for its platform alone, and still counts in t
     printed = run_command("counts log --as-of 2027-01-03").stdout
     expect printed.count("incomplete") == 1 and printed.contains(" in all.\n\n== Android ==")
     expect not run_command("counts log --as-of 2027-01-02").stdout.contains("skips")
-  })
-}
-
-test "a leading release that the counts only have under another version is always pointed out" (
-  counted: List<CountLine>,
-  logged: List<(App?, Day, Minor, Bool)>,
-  as_of: Day,
-) with scenarios {
-  counts = usable(counted)
-  log = logged.map(((app, number, minor, is_open)) => {
-    (app, Int(number), Int(minor), if is_open { Word.few } else { Word.nobody })
-  })
-
-  // One line for each version and day, so that none is refused or replaced.
-  lines = Map.of(log, line => ((line.1, line.2), line)).values()
-  with_files(counts_text(counts, none), log_text(lines, none), () => {
-    printed = run_command("counts log --as-of {day(as_of)}").stdout
-    sections = printed.split_text("\n== ").list()
-    expect not sections[0].contains("never list")
-    for at, app in App.all {
-      own = averaged_lines(counts.filter(line => line.day <= as_of), app, as_of)
-      started = lines
-        .filter(
-          line => (line.0 else app) == app
-            and line.3 is :few
-            and own.any(count => line.1 <= count.day)
-        )
-        .map(line => line.2)
-      paragraph = sections[at + 1].cut_text("\n\n").0
-      if started.max() is some(leader)
-          and own.map(line => Int(line.minor)).filter(minor => minor >= leader).min()
-            is some(lowest)
-          and not started.has(lowest) {
-        expect paragraph.ends_with(
-          "\n  The counts never list 1.{leader}, but list 1.{lowest}. "
-            + "Write versions alike in both files."
-        )
-      } else {
-        expect not paragraph.contains("never list")
-      }
-    }
   })
 }

@@ -28,64 +28,6 @@ test "a line that repeats the state isn't a new step" {
   expect rollouts[0].steps.map(step => step.date) == [day(0), day(2)]
 }
 
-table Word | text: Str {
-  nobody   | "0"
-  few      | "5"
-  all      | "100"
-  pause    | "pause"
-  resume   | "resume"
-}
-
-type Day = Int where 1 <= it <= 5
-
-fn runs_backward(rows: [(Int, Str, Str)]) -> Bool {
-  var has_fallen = false
-  for at in 1..rows.size {
-    if rows[at].0 > rows[at - 1].0 { return false }
-    if rows[at].0 < rows[at - 1].0 { has_fallen = true }
-  }
-
-  has_fallen
-}
-
-// The first line that differs from one above it for its day, in lines that run backward.
-fn ambiguous_line(rows: [(Int, Str, Str)]) -> Int? {
-  for at, (number, name, word) in rows {
-    if rows[..at].any(above => above.0 == number and above.1 == name and above.2 != word)
-        and (runs_backward(rows) or runs_backward(rows.filter(row => row.1 == name))) {
-      return at + 2
-    }
-  }
-
-  none
-}
-
-test "each day's offer is what replaying the log day by day gives, in any order of lines" (
-  lines: List<(Day, Bool, Word)>,
-) {
-  rows = lines.map(line => (Int(line.0), if line.1 { "2.10" } else { "2.9" }, line.2.text))
-    + [(0, "2.10", "0"), (0, "2.9", "0")]
-  if ambiguous_line(rows) is some(line) {
-    expect refused_line(rows) == line
-    return
-  }
-
-  rollouts = log(rows)
-  for name in ["2.9", "2.10"] {
-    found = rollouts.first_where(rollout => "{rollout.version}" == name)
-    var percentage = 0, is_paused = false
-    for today in 0..=6 {
-      for (number, version, word) in rows {
-        if number != today or version != name { continue }
-        percentage = word.to_int() else percentage
-        is_paused = word == "pause"
-      }
-
-      expect (found?.offer_on(day(today)) else 0) == if is_paused { 0 } else { percentage * 10_000 }
-    }
-  }
-}
-
 test "a release starts when it leaves 0%" {
   rollouts = log([(0, "1", "0"), (2, "1", "5"), (0, "2", "0")])
   expect rollouts.map(rollout => rollout.start()) == [day(2)]
@@ -160,29 +102,6 @@ test "a bad row is refused with its line" {
   }
 }
 
-fn refused_line(rows: [(Int, Str, Str)]) -> Int? {
-  _ = parse_log(log_text(rows)) catch e { return e.line }
-  none
-}
-
-test "a day's lines can't differ if the whole log runs backward, or their version's lines do" {
-  expect refused_line([(1, "2", "20"), (1, "2.0", "100"), (0, "1", "100")]) == 3
-  expect refused_line([(1, "2", "pause"), (1, "2", "100"), (0, "1", "100")]) == 3
-  expect refused_line([(1, "2", "5"), (1, "1", "9"), (1, "2", "5%"), (1, "2", "9"), (0, "1", "5")])
-    == 5
-  expect refused_line([(0, "1", "100"), (3, "2", "20"), (3, "2", "100"), (2, "2", "5")]) == 4
-}
-
-test "other logs are accepted, whatever their order" {
-  // The lines say the same, or the dates never fall, or they also rise.
-  expect refused_line([(1, "1", "pause"), (1, "1", "Paused"), (0, "1", "5")]) is none
-  expect refused_line([(0, "1", "100"), (0, "1", "20")]) is none
-  expect refused_line([(1, "1", "100"), (1, "1", "20"), (0, "1", "5"), (2, "1", "50")]) is none
-
-  // Only another version's lines run backward.
-  expect refused_line([(1, "1", "100"), (0, "1", "5"), (2, "2", "100"), (2, "2", "20")]) is none
-}
-
 // Reads a log for Android and iOS. Each row is a day's number and the rest of its line.
 fn parse_for_both(rows: [(Int, Str)]) -> List<List<Rollout>> {
   platforms = [Platform.parse("Android"), Platform.parse("iOS")] catch _ { panic("not a name") }
@@ -211,6 +130,87 @@ test "a pause for every platform needs a percentage on each" {
     line: 3,
     message: "1 has no percentage before this line (on iOS)",
   }
+}
+
+fn refused_line(rows: [(Int, Str, Str)]) -> Int? {
+  _ = parse_log(log_text(rows)) catch e { return e.line }
+  none
+}
+
+fn runs_backward(rows: [(Int, Str, Str)]) -> Bool {
+  var has_fallen = false
+  for at in 1..rows.size {
+    if rows[at].0 > rows[at - 1].0 { return false }
+    if rows[at].0 < rows[at - 1].0 { has_fallen = true }
+  }
+
+  has_fallen
+}
+
+// The first line that differs from one above it for its day, in lines that run backward.
+fn ambiguous_line(rows: [(Int, Str, Str)]) -> Int? {
+  for at, (number, name, word) in rows {
+    if rows[..at].any(above => above.0 == number and above.1 == name and above.2 != word)
+        and (runs_backward(rows) or runs_backward(rows.filter(row => row.1 == name))) {
+      return at + 2
+    }
+  }
+
+  none
+}
+
+table Word | text: Str {
+  nobody   | "0"
+  few      | "5"
+  all      | "100"
+  pause    | "pause"
+  resume   | "resume"
+}
+
+type Day = Int where 1 <= it <= 5
+
+test "each day's offer is what replaying the log day by day gives, in any order of lines" (
+  lines: List<(Day, Bool, Word)>,
+) {
+  rows = lines.map(line => (Int(line.0), if line.1 { "2.10" } else { "2.9" }, line.2.text))
+    + [(0, "2.10", "0"), (0, "2.9", "0")]
+  if ambiguous_line(rows) is some(line) {
+    expect refused_line(rows) == line
+    return
+  }
+
+  rollouts = log(rows)
+  for name in ["2.9", "2.10"] {
+    found = rollouts.first_where(rollout => "{rollout.version}" == name)
+    var percentage = 0, is_paused = false
+    for today in 0..=6 {
+      for (number, version, word) in rows {
+        if number != today or version != name { continue }
+        percentage = word.to_int() else percentage
+        is_paused = word == "pause"
+      }
+
+      expect (found?.offer_on(day(today)) else 0) == if is_paused { 0 } else { percentage * 10_000 }
+    }
+  }
+}
+
+test "a day's lines can't differ if the whole log runs backward, or their version's lines do" {
+  expect refused_line([(1, "2", "20"), (1, "2.0", "100"), (0, "1", "100")]) == 3
+  expect refused_line([(1, "2", "pause"), (1, "2", "100"), (0, "1", "100")]) == 3
+  expect refused_line([(1, "2", "5"), (1, "1", "9"), (1, "2", "5%"), (1, "2", "9"), (0, "1", "5")])
+    == 5
+  expect refused_line([(0, "1", "100"), (3, "2", "20"), (3, "2", "100"), (2, "2", "5")]) == 4
+}
+
+test "other logs are accepted, whatever their order" {
+  // The lines say the same, or the dates never fall, or they also rise.
+  expect refused_line([(1, "1", "pause"), (1, "1", "Paused"), (0, "1", "5")]) is none
+  expect refused_line([(0, "1", "100"), (0, "1", "20")]) is none
+  expect refused_line([(1, "1", "100"), (1, "1", "20"), (0, "1", "5"), (2, "1", "50")]) is none
+
+  // Only another version's lines run backward.
+  expect refused_line([(1, "1", "100"), (0, "1", "5"), (2, "2", "100"), (2, "2", "20")]) is none
 }
 
 test "lines for different platforms never conflict, even if the whole log runs backward" {

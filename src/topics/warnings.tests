@@ -1,6 +1,8 @@
 // The warnings about a typo in the log, a beta, and a release that the counts never list.
 import server/scenarios { CommandResult, run_command, write_file }
+import ../fixtures { day }
 import ../main { expect_closing_lines, with_files }
+import ./exports { App, CountLine, Day, Minor, Word, averaged_lines, counts_text, log_text, usable }
 import ./samples { five_days, slow_start_counts, two_releases, usual_counts }
 
 test "a mistyped version that's above all the counts is pointed out" with scenarios {
@@ -156,5 +158,46 @@ test "a release that the counts skip isn't pointed out, if the next that they li
     expect run_command("counts log --release 1.2.1").stdout
         .contains("never list 1.2.1, but list 1.3. ")
       == is_pointed_out
+  })
+}
+
+test "a leading release that the counts only have under another version is always pointed out" (
+  counted: List<CountLine>,
+  logged: List<(App?, Day, Minor, Bool)>,
+  as_of: Day,
+) with scenarios {
+  counts = usable(counted)
+  log = logged.map(((app, number, minor, is_open)) => {
+    (app, Int(number), Int(minor), if is_open { Word.few } else { Word.nobody })
+  })
+
+  // One line for each version and day, so that none is refused or replaced.
+  lines = Map.of(log, line => ((line.1, line.2), line)).values()
+  with_files(counts_text(counts, none), log_text(lines, none), () => {
+    printed = run_command("counts log --as-of {day(as_of)}").stdout
+    sections = printed.split_text("\n== ").list()
+    expect not sections[0].contains("never list")
+    for at, app in App.all {
+      own = averaged_lines(counts.filter(line => line.day <= as_of), app, as_of)
+      started = lines
+        .filter(
+          line => (line.0 else app) == app
+            and line.3 is :few
+            and own.any(count => line.1 <= count.day)
+        )
+        .map(line => line.2)
+      paragraph = sections[at + 1].cut_text("\n\n").0
+      if started.max() is some(leader)
+          and own.map(line => Int(line.minor)).filter(minor => minor >= leader).min()
+            is some(lowest)
+          and not started.has(lowest) {
+        expect paragraph.ends_with(
+          "\n  The counts never list 1.{leader}, but list 1.{lowest}. "
+            + "Write versions alike in both files."
+        )
+      } else {
+        expect not paragraph.contains("never list")
+      }
+    }
   })
 }
