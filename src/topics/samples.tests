@@ -7,6 +7,12 @@ pub const example_log: Str = embed "../../example/rollout.csv"
 pub const platforms_counts: Str = embed "../../example/platforms/counts.csv"
 pub const platforms_log: Str = embed "../../example/platforms/rollout.csv"
 
+// The example, with its platforms spelled in other ways after their first lines in the counts.
+pub const mixed_case_counts =
+  platforms_counts.replace("iOS", "ios").replace("01-01,ios", "01-01,iOS")
+
+pub const mixed_case_log = platforms_log.replace("Android", "android").replace("iOS", "IOS")
+
 pub const empty_platform_log = "date,platform,version,rollout\n"
 
 // 2.8 and 2.9 each reach 40% in a day. 2.10 reaches half of that at 50%, and is then paused.
