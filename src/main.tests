@@ -55,6 +55,34 @@ test "the whole report" with scenarios {
   })
 }
 
+test "a release at 0%, or one that opens after the last count, hasn't started" with scenarios {
+  counts = """
+    date,version,devices
+    2027-01-06,2.10,9899
+    2027-01-06,2.9,100
+    2027-01-06,2.8,1
+    """
+  log = """
+    date,version,rollout
+    2027-01-05,2.11,0
+    2027-01-07,2.11,20
+    """
+  expected = """
+    No rollout in the log had started by 2027-01-06.
+
+    Suggested minimum: 2.9. It strands 1 device (0.01%), and 1% is allowed.
+
+    Minimum  Strands  Share  Safe
+    2.10         101  1.01%  not yet
+    2.9            1  0.01%  on every counted day  suggested
+    2.8            0  0.00%  on every counted day
+
+    """
+  with_files(counts, log, () => {
+    expect run_command("counts log") == CommandResult { stdout: expected }
+  })
+}
+
 test "a log with no release to judge still gives a minimum" with scenarios {
   (rows, opening) = each(
     ("", "No rollout in the log had started by 2026-01-19.\n\nSuggested minimum: 2.8."),
@@ -127,6 +155,22 @@ test "files that can't be used are refused" with scenarios {
     expect run_command("counts log") == refusal("counts:2: this line isn't UTF-8 text")
     write_file("counts", "date,version,devices\n2026-01-01,2.9,0\n")
     expect run_command("counts log") == refusal("counts: no devices are counted")
+  })
+}
+
+test "a version that's counted twice is refused, however it's spelled" with scenarios {
+  counts = """
+    date,version,devices
+    2027-01-06,2.9,100
+    2027-01-06,2.10,9800
+    2027-01-06,2.9.0,100
+    """
+  log = """
+    date,version,rollout
+    2027-01-05,2.10,100
+    """
+  with_files(counts, log, () => {
+    expect run_command("counts log") == refusal("counts:4: 2.9.0 is counted twice on 2027-01-06")
   })
 }
 

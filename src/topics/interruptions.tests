@@ -1,7 +1,9 @@
 // What a pause or a newer release does to a verdict, and to the lines below it.
 import server/scenarios { CommandResult, run_command }
 import ../main { expect_closing_lines, with_files }
-import ./samples { paused_counts, paused_log, slow_start_counts, two_releases }
+import ./samples {
+  paused_counts, paused_log, slow_start_counts, steady_counts, steady_log, two_releases,
+}
 
 test "the report says when a release that fell behind was interrupted" with scenarios {
   counts = paused_counts.replace("2.10,2000", "2.10,1400")
@@ -145,5 +147,92 @@ test "a pause may excuse a release that was slow, if it had caught up" with scen
     expect_closing_lines("", [
       "It had caught up before 2027-01-09, when it was paused or a newer one was on offer.",
     ])
+  })
+}
+
+test "a paused release that's overtaken keeps the verdict of its last unpaused day" with scenarios {
+  counts = steady_counts + """
+    2027-01-05,2.9,8000
+    2027-01-05,2.10,1000
+    2027-01-06,2.7,50
+    2027-01-06,2.8,250
+    2027-01-06,2.9,8700
+    2027-01-06,2.10,1000
+    2027-01-07,2.7,20
+    2027-01-07,2.8,70
+    2027-01-07,2.9,4410
+    2027-01-07,2.10,500
+    2027-01-07,2.10.1,5000
+    """
+  log = steady_log + """
+    2027-01-05,2.10,20
+    2027-01-06,2.10,pause
+    2027-01-07,2.10.1,100
+    """
+  expected = """
+    2.10 is on pace for its rollout.
+      On 2027-01-05, 10.0% of devices were on it or newer, after 0.20 days of exposure.
+      Earlier releases had 10.0% to 10.0% at that exposure.
+      Its rollout has been paused at 20% since 2027-01-06.
+      A newer release has overtaken it.
+
+    Release  Verdict  Rollout                   As of       Exposure  On it or newer  Band
+    2.10.1   on pace  at 100%                   2027-01-07      1.00           50.0%  50.0% to 50.0%
+    2.10     on pace  paused at 20%, overtaken  2027-01-05      0.20           10.0%  10.0% to 10.0%
+    2.9      no band  at 100%                   2027-01-07      5.00           99.1%
+    2.8      no band  at 100%                   2027-01-07      7.00           99.8%
+
+    Suggested minimum: 2.9. It strands 90 devices (0.90%), and 1% is allowed.
+
+    Minimum  Strands   Share  Safe
+    2.10.1     5,000  50.00%  expected about 2027-01-11
+    2.10       4,500  45.00%  expected about 2027-01-11
+    2.9           90   0.90%  since 2027-01-07           suggested
+    2.8           20   0.20%  since 2027-01-05
+    2.7            0   0.00%  on every counted day
+
+    """
+  with_files(counts, log, () => {
+    expect run_command("counts log --release v2.10.0") == CommandResult { stdout: expected }
+  })
+}
+
+test "a percentage that's undone on its own day doesn't restart the rollout's date" with scenarios {
+  counts = steady_counts + """
+    2027-01-05,2.9,8000
+    2027-01-05,2.10,1000
+    2027-01-06,2.7,50
+    2027-01-06,2.8,250
+    2027-01-06,2.9,8200
+    2027-01-06,2.10,1500
+    """
+  log = steady_log + """
+    2027-01-05,2.10,20
+    2027-01-06,2.10,50
+    2027-01-06,2.10,20
+    """
+  expected = """
+    2.10 was held back, with no sign that it's slow.
+      On 2027-01-06, 15.0% of devices were on it or newer, after 0.40 days of exposure.
+      Earlier releases had 20.0% to 20.0% at that exposure.
+      At their pace, its own rollout was sure to reach 15.0%.
+      Its rollout has been at 20% since 2027-01-05.
+
+    Release  Verdict    Rollout  As of       Exposure  On it or newer  Band
+    2.10     held back  at 20%   2027-01-06      0.40           15.0%  20.0% to 20.0%
+    2.9      no band    at 100%  2027-01-06      4.00           97.0%
+    2.8      no band    at 100%  2027-01-06      6.00           99.5%
+
+    Suggested minimum: 2.8. It strands 50 devices (0.50%), and 1% is allowed.
+
+    Minimum  Strands   Share  Safe
+    2.10       8,500  85.00%  not yet
+    2.9          300   3.00%  not yet
+    2.8           50   0.50%  since 2027-01-05      suggested
+    2.7            0   0.00%  on every counted day
+
+    """
+  with_files(counts, log, () => {
+    expect run_command("counts log") == CommandResult { stdout: expected }
   })
 }

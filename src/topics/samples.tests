@@ -97,3 +97,24 @@ pub const on_pace_report = """
   1.0            0   0.00%  on every counted day
 
   """
+
+// 2.8 and 2.9 each reach 50% in a day at 100%, and 75% in two. The fifth day has 9,000 devices that
+// are left for a test to put on 2.9 and newer.
+pub const steady_counts = """
+  date,version,devices
+  2027-01-01,2.7,5000
+  2027-01-01,2.8,5000
+  2027-01-02,2.7,2500
+  2027-01-02,2.8,7500
+  2027-01-03,2.7,1000
+  2027-01-03,2.8,4000
+  2027-01-03,2.9,5000
+  2027-01-04,2.7,200
+  2027-01-04,2.8,2300
+  2027-01-04,2.9,7500
+  2027-01-05,2.7,100
+  2027-01-05,2.8,900
+
+  """
+
+pub const steady_log = "date,version,rollout\n2027-01-01,2.8,100\n2027-01-03,2.9,100\n"

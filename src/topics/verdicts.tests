@@ -1,9 +1,7 @@
-// A release's verdict, and the options that decide it. Pauses are in interruptions.tests.
+// A release's verdict, from its band and its sure share.
 import server/scenarios { CommandResult, run_command, write_file }
-import ../fixtures { day }
-import ../fleet { Fleet, Launch }
 import ../main { expect_closing_lines, with_files }
-import ./samples { five_days, paused_counts, paused_log, two_releases }
+import ./samples { five_days, two_releases }
 
 // In three days, 1.1 and 1.2 reach 80% of the devices that are offered them, and 1.3 reaches 40%.
 const held_counts = """
@@ -26,29 +24,6 @@ const held_log = """
   2027-01-04,1.2,100
   2027-01-07,1.3,20
   """
-
-test "the history decides how many releases make the band" with scenarios {
-  uptakes = [0.1, 0.3, 0.3, 0.2]
-  launches =
-    List.filled_by(4, at => Launch { start: at * 7, percentages: [100], daily_uptake: uptakes[at] })
-  fleet = Fleet { launches, days: 22 }
-  rows = fleet.censuses().flat_map(
-    counted => counted.counts.map(count => "{counted.date},{count.version},{count.devices}\n")
-  )
-  entries = fleet.log_entries().map(((number, name, value)) => "{day(number)},{name},{value}\n")
-  counts = "date,version,devices\n{rows.join("")}"
-  with_files(counts, "date,version,rollout\n{entries.join("")}", () => {
-    expect run_command("counts log").stdout.starts_with("1.4 is on pace")
-    expect run_command("counts log --history 2").stdout.starts_with("1.4 is spreading slowly")
-  })
-}
-
-test "the margin decides how far below the band is slow" with scenarios {
-  with_files(paused_counts.replace("2.10,2000", "2.10,1400"), paused_log, () => {
-    expect run_command("counts log").stdout.starts_with("2.10 is spreading slowly.")
-    expect run_command("counts log --margin 30").stdout.starts_with("2.10 is on pace")
-  })
-}
 
 test "a release whose only line has 0 devices can still be slow" with scenarios {
   fifth_day = "2027-01-05,1.2,90000\n2027-01-05,1.3,0\n"
@@ -194,5 +169,50 @@ test "a release whose latest point has no band doesn't keep an old verdict" with
       last_judged,
       "The counts have nothing as new as 1.30. Check line 7 of the log.",
     ])
+  })
+}
+
+test "a tiny fleet's gap may be chance, so the release is unclear" with scenarios {
+  counts = """
+    date,version,devices
+    2027-01-01,1.0,10
+    2027-01-01,1.1,10
+    2027-01-03,1.0,2
+    2027-01-03,1.1,8
+    2027-01-03,1.2,10
+    2027-01-05,1.0,0
+    2027-01-05,1.1,2
+    2027-01-05,1.2,13
+    2027-01-05,1.3,5
+    """
+  log = """
+    date,version,rollout
+    2027-01-01,1.1,100
+    2027-01-03,1.2,100
+    2027-01-05,1.3,100
+    """
+  expected = """
+    1.3 is outside the band, for no clear reason.
+      On 2027-01-05, 25.0% of devices were on it or newer, after 1.00 days of exposure.
+      Earlier releases had 50.0% to 50.0% at that exposure.
+      At their pace, its own rollout was sure to reach 50.0%.
+      Its rollout has been at 100% since 2027-01-05.
+
+    Release  Verdict  Rollout  As of       Exposure  On it or newer  Band
+    1.3      unclear  at 100%  2027-01-05      1.00           25.0%  50.0% to 50.0%
+    1.2      no band  at 100%  2027-01-05      3.00           90.0%
+    1.1      no band  at 100%  2027-01-05      5.00          100.0%
+
+    Suggested minimum: 1.1. It strands 0 devices (0.00%), and 1% is allowed.
+
+    Minimum  Strands   Share  Safe
+    1.3           15  75.00%  not yet
+    1.2            2  10.00%  not yet
+    1.1            0   0.00%  since 2027-01-05      suggested
+    1.0            0   0.00%  on every counted day
+
+    """
+  with_files(counts, log, () => {
+    expect run_command("counts log") == CommandResult { stdout: expected }
   })
 }
