@@ -1,11 +1,9 @@
 import ./average { Span }
 import ./counts
-import ./fixtures { day }
+import ./fixtures { Word, day, defaults }
 import ./fleet { Fleet, after_four_usual }
 import ./report
 import ./share
-
-const defaults = Settings { history: 8, window: 7, margin: 100_000 }
 
 fn picture_of(fleet: Fleet) -> Text {
   days = fleet.censuses()
@@ -64,29 +62,19 @@ type Day = Int where 0 <= it <= 11
 type Minor = Int where 0 <= it <= 4
 type Days = Int where 1 <= it <= 3
 
-table Entry | text: Str {
-  nobody    | "0"
-  few       | "0.0001"
-  half      | "50"
-  all       | "100"
-  pause     | "pause"
-  resume    | "resume"
-}
-
 test "any counts and log that are accepted give a report, and a chart that's inside its edges" (
   rows: List<(Day, Minor, u32)>,
-  lines: List<(Day, Minor, Entry)>,
+  lines: List<(Day, Minor, Word)>,
   window: Days,
   allowed: share.Share,
 ) {
   cells = Map.of(rows, row => ((row.0, row.1), row.2))
   counted = cells.map((key, devices) => "{day(key.0)},1.{key.1},{devices}\n")
   days = counts.parse("date,version,devices\n{day(11)},0,1\n{counted.join("")}")[0].days
-  starts = List.filled_by(5, minor => "{day(0)},1.{minor},0\n")
-  logged = starts + lines.map(line => "{day(line.0)},1.{line.1},{line.2.text}\n")
+  starts = List.filled_by(5, minor => (0, "1.{minor}", Word.nobody.text))
+  logged = starts + lines.map(line => (Int(line.0), "1.{line.1}", line.2.text))
   settings = Settings { ..defaults, window }
-  releases =
-    pace.study(days, fixtures.parse_log("date,version,rollout\n{logged.join("")}"), settings)
+  releases = pace.study(days, fixtures.log(logged), settings)
   plan = retirement.plan(days, allowed)
   focus = Focus.choose(releases, days, none, settings)
   expect report.write(releases, focus, settings, plan).contains("Suggested minimum")

@@ -2,9 +2,13 @@
 import time
 import ./census { Census, Count }
 import ./curve { Curve, Reading }
+import ./pace { Settings }
 import ./platform { Platform }
 import ./rollout { Rollout }
+import ./share { Share }
 import ./version { Version }
+
+pub const defaults = Settings { history: 8, window: 7, margin: 100_000 }
 
 pub fn version(name: Str) -> Version { Version.parse(name) else panic("not a version") }
 
@@ -22,16 +26,34 @@ pub fn census(number: Int, counts: [(Str, Int)]) -> Census {
   made
 }
 
+// What a line in the log can say.
+pub table Word | text: Str | percentage: Share? {
+  nobody       | "0"       | 0
+  fewest       | "0.0001"  | 1
+  few          | "5"       | 50_000
+  fifth        | "20"      | 200_000
+  half         | "50"      | 500_000
+  all          | "100"     | 1_000_000
+  pause        | "pause"   | none
+  resume       | "resume"  | none
+}
+
 // Each entry is a day's number, a version and what the log says.
-pub fn log_text(entries: [(Int, Str, Str)]) -> Text {
+pub fn log_text<Name: Shown, Value: Shown>(entries: [(Int, Name, Value)]) -> Text {
   lines = entries.map(((number, name, value)) => "{day(number)},{name},{value}\n")
   "date,version,rollout\n{lines.join("")}"
+}
+
+// The same, with a platform before each version.
+pub fn platform_log_text(entries: [(Int, Str, Str, Str)]) -> Text {
+  lines = entries.map(((number, on, name, value)) => "{day(number)},{on},{name},{value}\n")
+  "date,platform,version,rollout\n{lines.join("")}"
 }
 
 // Reads a log for counts that have no platform column.
 pub fn parse_log(text: Str) -> List<Rollout> { rollout.parse(text, [Platform.unnamed()])[0] }
 
-pub fn log(entries: [(Int, Str, Str)]) -> List<Rollout> {
+pub fn log<Name: Shown, Value: Shown>(entries: [(Int, Name, Value)]) -> List<Rollout> {
   parse_log(log_text(entries)) catch _ { panic("not a log") }
 }
 

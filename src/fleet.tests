@@ -37,10 +37,7 @@ pub fn Fleet.log_entries(self) -> List<(Int, Text, Text)> {
   entries
 }
 
-pub fn Fleet.rollouts(self) -> List<Rollout> {
-  entries = @log_entries()
-  fixtures.log(entries.map(entry => (entry.0, entry.1[..], entry.2[..])))
-}
+pub fn Fleet.rollouts(self) -> List<Rollout> { fixtures.log(@log_entries()) }
 
 // The fleet is 100 equal groups, and a rollout at n% is offered to those whose turn is below n.
 fn Fleet.turns(self, at: Int) -> List<Int> {

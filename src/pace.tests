@@ -1,10 +1,8 @@
-import ./fixtures { day }
+import ./fixtures { day, defaults }
 import ./fleet { Fleet, Launch, after_four_usual, usual_ramp }
 import ./focus { Focus }
 import ./input { BadLine }
 import ./verdict { Verdict }
-
-const defaults = Settings { history: 8, window: 7, margin: 100_000 }
 
 fn studied(fleet: Fleet) -> List<Release> { study(fleet.censuses(), fleet.rollouts(), defaults) }
 fn fifth_verdict(fleet: Fleet) -> Verdict? { studied(fleet)[4].comparison?.verdict }
@@ -61,7 +59,7 @@ test "a release isn't slow for a pause that lasted for most of the day that it w
 
 test "a release isn't slow for a pause that a log with its newest line first hides" {
   newest_first = [(15, "1.3", "pause"), (15, "1.3", "100"), (14, "1.3", "50")]
-  text = fixtures.log_text([(0, "1.1", "100"), (7, "1.2", "100")] + newest_first)
+  text = fixtures.log_text([(0, "1.1", "100"), (7, "1.2", "100")] + newest_first[..])
   expect fixtures.parse_log(text) fails BadLine { line: 5, .. }
 
   // With a later line at the end, the dates don't run backward, so the log is accepted.
@@ -307,15 +305,15 @@ test "whatever a higher version did before it was pulled, later releases are jud
   offers = percentages(schedule).map(percentage => "{percentage}")
     + [if is_paused { "pause" } else { "0" }]
   first = 1 - schedule.gap - (offers.size - 1)
-  pulled = fixtures.log(List.filled_by(offers.size, at => (first + at, "2.0", offers[at][..])))
+  pulled = fixtures.log(List.filled_by(offers.size, at => (first + at, "2.0", offers[at])))
   fleet = after_four_usual(usual_ramp, 7, F64(uptake) / 10.0)
   expect study(fleet.censuses(), fleet.rollouts() + pulled, defaults)[..5] == studied(fleet)
 }
 
 type Week = Int where 0 <= it <= 4
 
-fn verdicts_with(days: [Census], lines: [Text]) -> List<Verdict?> {
-  rollouts = fixtures.parse_log("date,version,rollout\n{lines.join("")}")
+fn verdicts_with(days: [Census], entries: [(Int, Text, Text)]) -> List<Verdict?> {
+  rollouts = fixtures.parse_log(fixtures.log_text(entries))
   study(days, rollouts, defaults).map(release => release.comparison?.verdict)
 }
 
@@ -331,9 +329,8 @@ test "a log in date order gives the same verdicts upside down, or is refused" (
   }
 
   entries.sort_by(entry => entry.0)
-  lines = entries.map(((number, name, value)) => "{day(number)},{name},{value}\n")
   days = fleet.censuses()
-  expected = verdicts_with(days, lines)
-  turned = verdicts_with(days, lines.reversed()) catch _ { return }
+  expected = verdicts_with(days, entries)
+  turned = verdicts_with(days, entries.reversed()) catch _ { return }
   expect turned == expected
 }

@@ -1,10 +1,8 @@
 import time
 import ./curve { Curve }
-import ./fixtures
+import ./fixtures { Word, defaults }
 import ./fleet { Fleet, Launch, after_four_usual }
 import ./verdict
-
-const defaults = Settings { history: 8, window: 7, margin: 100_000 }
 
 type Day = Int where 0 <= it <= 6
 type Length = Int where 1 <= it <= 6
@@ -119,23 +117,16 @@ test "an unclear release keeps its headline, and says when it was last slow" {
   expect lines.last() == "  It was last found slow on {fixtures.day(28 + 7)}."
 }
 
-table Word | text: Str {
-  few      | "20"
-  all      | "100"
-  pause    | "pause"
-  resume   | "resume"
-}
-
 test "a rollout has been as it is since it last changed, or a pause last ended" (
   lines: List<(Length, Word)>,
   last_day: Day,
 ) {
-  var percentage = 20, is_paused = false, since = 0
+  var percentage = Word.fifth, is_paused = false, since = 0
   for today in 1..=last_day {
     before = (percentage, is_paused)
     for (number, word) in lines {
       if number != today { continue }
-      percentage = word.text.to_int() else percentage
+      if word.percentage is not none { percentage = word }
       is_paused = word is :pause
     }
 
@@ -148,7 +139,7 @@ test "a rollout has been as it is since it last changed, or a pause last ended" 
   release = pace.study([fixtures.census(last_day, [("1", 1)])], log, defaults)[0]
   expect wording.evidence(release, defaults)
     .join(" ")
-    .ends_with(" at {percentage}% since {fixtures.day(since)}.")
+    .ends_with(" at {percentage.text}% since {fixtures.day(since)}.")
 }
 
 type Tenths = Int where 0 <= it <= 7

@@ -1,4 +1,4 @@
-import ./fixtures { day, log, log_text, parse_log }
+import ./fixtures { Word, day, log, log_text, parse_log, platform_log_text }
 import ./input { BadLine }
 
 fn offers(rollout: Rollout, days: Int) -> Text {
@@ -70,7 +70,7 @@ test "a release is interrupted on its first day that a newer one is on offer" {
     ([(-2, "2", "1"), (-1, "2", "pause"), (4, "2", "resume")], some(day(4))),
     ([(-2, "2", "1"), (-1, "2", "5"), (0, "2", "0")], none),
   )
-  rollouts = log([(0, "1", "100")] + entries)
+  rollouts = log([(0, "1", "100")] + entries[..])
   expect rollouts[0].interrupted_on(rollouts) == interrupted
 }
 
@@ -91,42 +91,42 @@ test "an older release doesn't interrupt a newer one" {
 
 test "a bad row is refused with its line" {
   (row, message) = each(
-    ("2026-01-03,2.9,101", `"101" isn't pause, resume or a percentage from 0 to 100`),
-    ("2026-01-03,2.9,stop", `"stop" isn't pause, resume or a percentage from 0 to 100`),
-    ("2026-01-01,2.9,pause", "2.9 has no percentage before this line"),
-    ("2026-01-03,2.8,resume", "2.8 has no percentage before this line"),
+    ((2, "2.9", "101"), `"101" isn't pause, resume or a percentage from 0 to 100`),
+    ((2, "2.9", "stop"), `"stop" isn't pause, resume or a percentage from 0 to 100`),
+    ((0, "2.9", "pause"), "2.9 has no percentage before this line"),
+    ((2, "2.8", "resume"), "2.8 has no percentage before this line"),
   )
-  expect parse_log("date,version,rollout\n2026-01-02,2.9,5\n{row}\n") fails BadLine {
-    line: 3,
-    message,
-  }
+  expect parse_log(log_text([(1, "2.9", "5"), row])) fails BadLine { line: 3, message }
 }
 
-// Reads a log for Android and iOS. Each row is a day's number and the rest of its line.
-fn parse_for_both(rows: [(Int, Str)]) -> List<List<Rollout>> {
+// Reads a log for Android and iOS.
+fn parse_for_both(rows: [(Int, Str, Str, Str)]) -> List<List<Rollout>> {
   platforms = [Platform.parse("Android"), Platform.parse("iOS")] catch _ { panic("not a name") }
-  lines = rows.map(((number, rest)) => "{day(number)},{rest}\n")
-  parse("date,platform,version,rollout\n{lines.join("")}", platforms)
+  parse(platform_log_text(rows), platforms)
 }
 
 test "a line reaches its own platform in any case, or every platform if it names none" {
-  both = parse_for_both([(0, ",1,5"), (1, "IOS,1,pause"), (2, "android,1,50"), (3, " ,1,100")])
+  both = parse_for_both([
+    (0, "", "1", "5"),
+    (1, "IOS", "1", "pause"),
+    (2, "android", "1", "50"),
+    (3, " ", "1", "100"),
+  ])
   expect both.map(rollouts => offers(rollouts[0], 4)) == ["5% 5% 50% 100%", "5% 0% 0% 100%"]
 }
 
 test "a line for a platform that the counts lack is refused" {
-  expect parse_for_both([(0, "iOS,1,5"), (0, "andriod,1,5")]) fails BadLine {
+  expect parse_for_both([(0, "iOS", "1", "5"), (0, "andriod", "1", "5")]) fails BadLine {
     line: 3,
     message: `the counts have no line for the platform "andriod"`,
   }
 
-  expect parse_log(
-    "date,platform,version,rollout\n{day(0)},,1,5\n{day(1)},iOS,1,9\n"
-  ) fails BadLine { line: 3, .. }
+  text = platform_log_text([(0, "", "1", "5"), (1, "iOS", "1", "9")])
+  expect parse_log(text) fails BadLine { line: 3, .. }
 }
 
 test "a pause for every platform needs a percentage on each" {
-  expect parse_for_both([(0, "Android,1,5"), (1, ",1,pause")]) fails BadLine {
+  expect parse_for_both([(0, "Android", "1", "5"), (1, "", "1", "pause")]) fails BadLine {
     line: 3,
     message: "1 has no percentage before this line (on iOS)",
   }
@@ -159,21 +159,14 @@ fn ambiguous_line(rows: [(Int, Str, Str)]) -> Int? {
   none
 }
 
-table Word | text: Str {
-  nobody   | "0"
-  few      | "5"
-  all      | "100"
-  pause    | "pause"
-  resume   | "resume"
-}
-
 type Day = Int where 1 <= it <= 5
 
 test "each day's offer is what replaying the log day by day gives, in any order of lines" (
   lines: List<(Day, Bool, Word)>,
 ) {
-  rows = lines.map(line => (Int(line.0), if line.1 { "2.10" } else { "2.9" }, line.2.text))
-    + [(0, "2.10", "0"), (0, "2.9", "0")]
+  entries = lines.map(line => (Int(line.0), if line.1 { "2.10" } else { "2.9" }, line.2))
+    + [(0, "2.10", Word.nobody), (0, "2.9", Word.nobody)]
+  rows = entries.map(((number, name, word)) => (number, name, word.text))
   if ambiguous_line(rows) is some(line) {
     expect refused_line(rows) == line
     return
@@ -184,13 +177,13 @@ test "each day's offer is what replaying the log day by day gives, in any order 
     found = rollouts.first_where(rollout => "{rollout.version}" == name)
     var percentage = 0, is_paused = false
     for today in 0..=6 {
-      for (number, version, word) in rows {
+      for (number, version, word) in entries {
         if number != today or version != name { continue }
-        percentage = word.to_int() else percentage
-        is_paused = word == "pause"
+        percentage = word.percentage else percentage
+        is_paused = word is :pause
       }
 
-      expect (found?.offer_on(day(today)) else 0) == if is_paused { 0 } else { percentage * 10_000 }
+      expect (found?.offer_on(day(today)) else 0) == if is_paused { 0 } else { percentage }
     }
   }
 }
@@ -214,26 +207,36 @@ test "other logs are accepted, whatever their order" {
 }
 
 test "lines for different platforms never conflict, even if the whole log runs backward" {
-  expect parse_for_both([(1, "iOS,2,20"), (1, "Android,2,100"), (0, ",1,100")]) succeeds
+  expect parse_for_both([
+    (1, "iOS", "2", "20"),
+    (1, "Android", "2", "100"),
+    (0, "", "1", "100"),
+  ]) succeeds
 }
 
 test "a day's lines for a platform can't differ if its own lines run backward" {
   // The whole log's dates rise and fall, and so do those of version 2.
   expect parse_for_both([
-    (0, "Android,2,5"),
-    (1, "iOS,2,20"),
-    (1, ",2,100"),
-    (0, "iOS,1,100"),
+    (0, "Android", "2", "5"),
+    (1, "iOS", "2", "20"),
+    (1, "", "2", "100"),
+    (0, "iOS", "1", "100"),
   ]) fails BadLine { line: 4, .. }
 }
 
 test "nor if the whole log does, since turning it upside down would change which one holds" {
-  rows = [(0, "Android,1,100"), (1, "iOS,2,100"), (1, "iOS,2,20")]
+  rows = [(0, "Android", "1", "100"), (1, "iOS", "2", "100"), (1, "iOS", "2", "20")]
   expect offers(parse_for_both(rows)[1][0], 2) == "0% 20%"
   expect parse_for_both(rows.reversed()) fails BadLine { line: 3, .. }
 }
 
 test "the first conflict in the file is named, whichever platform it's on" {
-  rows = [(1, "Android,2,5"), (1, "iOS,2,5"), (1, "iOS,2,9"), (1, "Android,2,9"), (0, ",1,100")]
+  rows = [
+    (1, "Android", "2", "5"),
+    (1, "iOS", "2", "5"),
+    (1, "iOS", "2", "9"),
+    (1, "Android", "2", "9"),
+    (0, "", "1", "100"),
+  ]
   expect parse_for_both(rows) fails BadLine { line: 4, .. }
 }

@@ -2,7 +2,7 @@
 import server/scenarios { CommandResult, read_file, run_command, write_file }
 import ../fixtures { day }
 import ../main { panels_of, with_files }
-import ./exports { App, CountLine, Day, averaged_lines, counts_text, usable }
+import ./exports { App, CountLine, Day, averaged_lines, export_counts, usable }
 import ./samples { empty_platform_log, example_counts, example_log }
 
 // Old devices turn up more on the 2nd and the 3rd, which are a weekend.
@@ -293,7 +293,7 @@ test "each platform's minimum and average are those of a plain model" (
   allowed: Percentage,
 ) with scenarios {
   counts = usable(counted)
-  with_files(counts_text(counts, none), empty_platform_log, () => {
+  with_files(export_counts(counts, none), empty_platform_log, () => {
     options = "--average {span} --as-of {day(as_of)} --allow {allowed}"
     sections = run_command("counts log {options}").stdout.split_text("\n== ").map(part => "{part}")
     var lowest = Int.max_value()
@@ -331,10 +331,10 @@ test "counts from outside the average's days never change a suggested minimum" (
 ) with scenarios {
   counts = usable(counted)
   command = "counts log --average {span} --allow {allowed}"
-  with_files(counts_text(counts, none), empty_platform_log, () => {
+  with_files(export_counts(counts, none), empty_platform_log, () => {
     suggested = suggestions_in(run_command(command).stdout)
     inside = App.all.flat_map(app => averaged_lines(counts, app, span))
-    write_file("counts", counts_text(inside, none))
+    write_file("counts", export_counts(inside, none))
     expect suggested.size == 3 and suggestions_in(run_command(command).stdout) == suggested
   })
 }

@@ -1,7 +1,8 @@
 // Logs whose dates run backward. rollout.tests tries the rule itself on many more orders of lines.
 import server/scenarios { CommandResult, run_command, write_file }
+import ../fixtures { Word }
 import ../main { refusal, with_files }
-import ./exports { App, CountLine, Word, counts_text, log_text }
+import ./exports { App, CountLine, export_counts, export_log }
 import ./samples { on_pace_report, platforms_counts, usual_counts }
 
 test "a newest-first log is refused if two lines for one day differ" with scenarios {
@@ -68,13 +69,13 @@ test "a log for several platforms gives the same report upside down, or is refus
 ) with scenarios {
   var log: List<(App?, Int, Int, Word)> = [(some(App.tv), 0, 8, Word.all)]
   for (app, number, is_full) in logged.sorted_by(line => line.1) {
-    log.push((app, number, 8, if is_full { :all } else { :few }))
+    log.push((app, number, 8, if is_full { :all } else { :fifth }))
   }
 
   counts = App.all.map(app => CountLine { app, day: 3, minor: 8, devices: 1 })
-  with_files(counts_text(counts, none), log_text(log, none), () => {
+  with_files(export_counts(counts, none), export_log(log, none), () => {
     upright = run_command("counts log")
-    write_file("log", log_text(log.reversed(), none))
+    write_file("log", export_log(log.reversed(), none))
     turned = run_command("counts log")
     expect upright.exit_code == 0
     expect turned == upright or turned.stderr.contains("the dates run backward")

@@ -1,18 +1,10 @@
 // Generated exports of three platforms, for tests that compare the command with a plain model.
-import ../fixtures { day }
+import ../fixtures { Word, day }
 
 pub table App | shown: Str | logged: Str | scale: Int {
   android     | "android"  | "Android"   | 1_000
   ios         | "iOS"      | "ios"       | 1_000_000
   tv          | "TV"       | " tv "      | 1
-}
-
-pub table Word | text: Str {
-  nobody       | "0"
-  few          | "20"
-  all          | "100"
-  pause        | "pause"
-  resume       | "resume"
 }
 
 pub type Day = Int where 1 <= it <= 6
@@ -36,7 +28,7 @@ pub fn averaged_lines(lines: [CountLine], app: App, span: Int) -> List<CountLine
 }
 
 // The export, or else one platform's own file.
-pub fn counts_text(lines: [CountLine], only: App?) -> Text {
+pub fn export_counts(lines: [CountLine], only: App?) -> Text {
   var text = if only is none {
     "platform,date,version,devices\n"
   } else {
@@ -52,7 +44,7 @@ pub fn counts_text(lines: [CountLine], only: App?) -> Text {
 }
 
 // A platform's own log has blank lines in place of the others', to keep its line numbers.
-pub fn log_text(lines: [(App?, Int, Int, Word)], only: App?) -> Text {
+pub fn export_log(lines: [(App?, Int, Int, Word)], only: App?) -> Text {
   var text = if only is none {
     "platform,date,version,rollout\n"
   } else {

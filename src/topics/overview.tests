@@ -2,7 +2,7 @@
 import server/scenarios { CommandResult, run_command }
 import ../main { panels_of, with_files }
 import ../share
-import ./exports { App, CountLine, counts_text, usable }
+import ./exports { App, CountLine, export_counts, usable }
 import ./samples { empty_platform_log, mixed_case_counts, mixed_case_log }
 
 test "two platforms get an overview, and then a report each" with scenarios {
@@ -159,7 +159,7 @@ test "the printed minimum for all is safe on each platform's last day, and its d
   allowed: share.Share,
 ) with scenarios {
   counts = usable(counted)
-  with_files(counts_text(counts, none), empty_platform_log, () => {
+  with_files(export_counts(counts, none), empty_platform_log, () => {
     printed = run_command("counts log --allow {share.exact(allowed)}").stdout
     advice = printed.lines()[3]
     minimum = advice.strip_prefix("Minimum for all platforms: 1.")?.cut(',').0.to_int()

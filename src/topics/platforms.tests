@@ -1,7 +1,8 @@
 // Judging each platform alone, and choosing one.
 import server/scenarios { CommandResult, run_command, write_file }
+import ../fixtures { Word }
 import ../main { refusal, with_files }
-import ./exports { App, CountLine, Day, Minor, Word, counts_text, log_text, usable }
+import ./exports { App, CountLine, Day, Minor, export_counts, export_log, usable }
 import ./samples {
   empty_platform_log, mixed_case_counts, mixed_case_log, paused_counts, paused_log,
 }
@@ -191,12 +192,12 @@ test "each platform gets the report that files of its own would give, or their r
   for (app, number, minor, word) in logged { log.push((app, number, minor, word)) }
   if order is not :as_drawn { log.sort_by(line => line.1) }
   if order is :newest_first { log.reverse() }
-  with_files(counts_text(counts, none), log_text(log, none), () => {
+  with_files(export_counts(counts, none), export_log(log, none), () => {
     together = run_command("counts log")
     var headlines = "", reports = "", refusals = List<Text>()
     for app in App.all {
-      write_file("own", counts_text(counts, app))
-      write_file("log", log_text(log, app))
+      write_file("own", export_counts(counts, app))
+      write_file("log", export_log(log, app))
       alone = run_command("own log")
       if alone.exit_code != 0 { refusals.push("{alone.stderr.trim()} (on {app.shown})\n") }
       headlines.add("{app.shown}: {alone.stdout.cut('\n').0}\n")

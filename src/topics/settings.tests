@@ -1,6 +1,6 @@
 // The options that tune a verdict: --history, --window and --margin.
 import server/scenarios { CommandResult, run_command }
-import ../fixtures { day }
+import ../fixtures { log_text }
 import ../fleet { Fleet, Launch }
 import ../main { with_files }
 import ./samples { paused_counts, paused_log, steady_counts, steady_log }
@@ -66,9 +66,8 @@ test "the history decides how many releases make the band" with scenarios {
   rows = fleet.censuses().flat_map(
     counted => counted.counts.map(count => "{counted.date},{count.version},{count.devices}\n")
   )
-  entries = fleet.log_entries().map(((number, name, value)) => "{day(number)},{name},{value}\n")
   counts = "date,version,devices\n{rows.join("")}"
-  with_files(counts, "date,version,rollout\n{entries.join("")}", () => {
+  with_files(counts, log_text(fleet.log_entries()), () => {
     expect run_command("counts log").stdout.starts_with("1.4 is on pace")
     expect run_command("counts log --history 2").stdout.starts_with("1.4 is spreading slowly")
   })

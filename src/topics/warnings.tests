@@ -1,8 +1,8 @@
 // The warnings about a typo in the log, a beta, and a release that the counts never list.
 import server/scenarios { CommandResult, run_command, write_file }
-import ../fixtures { day }
+import ../fixtures { Word, day }
 import ../main { expect_closing_lines, with_files }
-import ./exports { App, CountLine, Day, Minor, Word, averaged_lines, counts_text, log_text, usable }
+import ./exports { App, CountLine, Day, Minor, averaged_lines, export_counts, export_log, usable }
 import ./samples { five_days, slow_start_counts, two_releases, usual_counts }
 
 test "a mistyped version that's above all the counts is pointed out" with scenarios {
@@ -168,12 +168,12 @@ test "a leading release that the counts only have under another version is alway
 ) with scenarios {
   counts = usable(counted)
   log = logged.map(((app, number, minor, is_open)) => {
-    (app, Int(number), Int(minor), if is_open { Word.few } else { Word.nobody })
+    (app, Int(number), Int(minor), if is_open { Word.fifth } else { Word.nobody })
   })
 
   // One line for each version and day, so that none is refused or replaced.
   lines = Map.of(log, line => ((line.1, line.2), line)).values()
-  with_files(counts_text(counts, none), log_text(lines, none), () => {
+  with_files(export_counts(counts, none), export_log(lines, none), () => {
     printed = run_command("counts log --as-of {day(as_of)}").stdout
     sections = printed.split_text("\n== ").list()
     expect not sections[0].contains("never list")
@@ -182,7 +182,7 @@ test "a leading release that the counts only have under another version is alway
       started = lines
         .filter(
           line => (line.0 else app) == app
-            and line.3 is :few
+            and line.3 is :fifth
             and own.any(count => line.1 <= count.day)
         )
         .map(line => line.2)
