@@ -179,7 +179,7 @@ test "a release isn't slow beside ones that were lifted by the devices their suc
   fleet = Fleet { launches, days: 21 + each(1..=14), draw: 1, is_prompted_anew: each(false, true) }
   comparison = studied(fleet)[3].comparison else panic("no band")
   expect comparison.verdict != :slow
-  expect comparison.floor <= comparison.point.reading.share
+  expect comparison.sure_share <= comparison.point.reading.share
 }
 
 test "a slow release is still found when the store draws a new group for each" {
@@ -216,7 +216,7 @@ test "a release isn't slow beside ones whose devices did their waiting on a paus
   fleet = Fleet { launches, days: 21 + each(1..=7), draw: 1, weights: late_peak }
   comparison = studied(fleet)[6].comparison else panic("no band")
   expect comparison.verdict != :slow
-  expect comparison.floor <= comparison.point.reading.share
+  expect comparison.sure_share <= comparison.point.reading.share
 }
 
 test "the first newer release to join a rollout ends its sightings, and to overtake it, its curve" {
@@ -292,8 +292,8 @@ test "if devices update at one pace, no schedule of holds, pauses and newer rele
     expect comparison.verdict != :slow
     expect Focus.choose(releases, days, release.rollout.version, defaults)?.last_slow is none
 
-    // The margin could hide a floor that's a little too high. Rounding can cost a device or two.
-    expect comparison.floor <= comparison.point.reading.share + 2
+    // The margin could hide a sure share that's a little high. Rounding can cost a device or two.
+    expect comparison.sure_share <= comparison.point.reading.share + 2
   }
 }
 

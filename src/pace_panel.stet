@@ -20,6 +20,7 @@ const plot_height = 280.0
 const tiles_per_row = 5
 const tile_width = 140.0
 const tile_height = 104.0
+const sure_share_class = "floor"
 
 pub fn draw(releases: [Release], focus: Focus, settings: Settings, today: time.Date) -> Panel {
   chosen = focus.release
@@ -35,13 +36,15 @@ pub fn draw(releases: [Release], focus: Focus, settings: Settings, today: time.D
   plot_top = 62.0 + line_height * F64(max(lines.size, usual_lines))
   legend_y = plot_top + plot_height + 58.0
   tiles_top = legend_y + 50.0
-  floors = floors_of(chosen)
-  frame = zoomed_frame(chosen, floors, settings, plot_top)
+  sure_shares = sure_shares_of(chosen)
+  frame = zoomed_frame(chosen, sure_shares, settings, plot_top)
   shapes.append(axes(frame, chosen))
   shapes.append(frame.band(chosen.earlier))
   for traced in chosen.earlier { shapes.push(frame.curve(traced, "earlier")) }
-  if not floors.is_empty() {
-    shapes.push(svg.line(floors.map(floor => frame.spot(floor.exposure, floor.share)), "floor"))
+  if not sure_shares.is_empty() {
+    shapes.push(
+      svg.line(sure_shares.map(sure => frame.spot(sure.exposure, sure.share)), sure_share_class)
+    )
   }
 
   shapes.append(focus_marks(frame, chosen, today))
@@ -66,11 +69,11 @@ pub fn draw(releases: [Release], focus: Focus, settings: Settings, today: time.D
 fn color_of(release: Release) -> Str { (release.comparison else return "unclear").verdict.name }
 
 // A young release would be a speck in the whole window, so this shows about twice its exposure.
-fn zoomed_frame(focus: Release, floors: [Floor], settings: Settings, top: F64) -> Frame {
+fn zoomed_frame(focus: Release, sure_shares: [SureShare], settings: Settings, top: F64) -> Frame {
   reached = focus.last_point(settings)?.exposure else settings.max_exposure()
   max_exposure = min((2 * reached).round_up(full_day), settings.max_exposure())
   var highest: Share = 0
-  for floor in floors { highest = max(highest, floor.share) }
+  for sure in sure_shares { highest = max(highest, sure.share) }
   for traced in focus.earlier + [focus.curve] {
     highest = max(highest, traced.share_at(max_exposure) else 0)
     for point in traced.points {
@@ -161,20 +164,20 @@ fn pause_mark(x: F64, y: F64) -> List<Html> {
   [svg.box(x - 4.0, y - 5.0, 3.0, 10.0, "pause"), svg.box(x + 1.0, y - 5.0, 3.0, 10.0, "pause")]
 }
 
-data Floor { exposure: Exposure, share: Share }
+data SureShare { exposure: Exposure, share: Share }
 
-// Returns the sure shares up to the point that was judged, if its verdict rests on one. A floor is
+// Returns the sure shares up to the point that was judged, if its verdict rests on one. Each is
 // costly to work out, so a very long hold gets one for only some of its days.
-fn floors_of(focus: Release) -> List<Floor> {
+fn sure_shares_of(focus: Release) -> List<SureShare> {
   judged = focus.comparison else return []
-  if not judged.rests_on_floor() { return [] }
+  if not judged.rests_on_sure_share() { return [] }
 
   before = focus.curve.points.filter(point => point.exposure < judged.point.exposure)
   sampled = before.chunks(before.size / 30 + 1).map(chunk => chunk[0]) + [judged.point]
   sampled.filter_map(point => {
-    Floor {
+    SureShare {
       exposure: point.exposure,
-      share: try verdict.floor_at(focus.curve, point, focus.earlier),
+      share: try verdict.sure_share_at(focus.curve, point, focus.earlier),
     }
   })
 }
@@ -188,7 +191,7 @@ fn legend(focus: Release, y: F64) -> List<Html> {
     svg.box(298.0, y - 6.0, 20.0, 12.0, "band"),
     svg.segment(298.0, y, 318.0, y, "median"),
     svg.label(324.0, y + 4.0, "plain", "Their middle half and median"),
-    svg.segment(498.0, y, 518.0, y, "floor"),
+    svg.segment(498.0, y, 518.0, y, sure_share_class),
     svg.label(524.0, y + 4.0, "plain", "Sure to reach at their pace"),
     svg.label(692.0, y + 4.0, "plain", "Pause"),
   ] + pause_mark(682.0, y)

@@ -20,30 +20,32 @@ pub table Verdict | label: Str {
 pub data Comparison {
   point: Point,
   band: Band,
-  floor: Share,
+  sure_share: Share,
   verdict: Verdict,
   had_caught_up: Bool = false,  // It's interrupted, and before that it was slow and caught up.
 }
 
 pub fn Comparison.is_below_band(self) -> Bool { @point.reading.share < @band.low }
 
-pub fn Comparison.rests_on_floor(self) -> Bool {
+pub fn Comparison.rests_on_sure_share(self) -> Bool {
   @is_below_band() or @verdict is :slow | :interrupted
 }
 
-// The floor is within what the rollout was offered to, and the rollout reaches it with any uptake
+// The share is within what the rollout was offered to, and the rollout reaches it with any uptake
 // that explains the earlier releases.
-pub spec fn is_sure(floor: Share, offers: [Share], earlier: [Curve]) -> Bool {
-  (floor == 0 or offers.any(offer => floor <= offer)) and every uptake: Uptake {
-    if every peer in earlier { holdback.explains(uptake, peer) } { floor <= reach(uptake, offers) }
+pub spec fn is_sure(sure_share: Share, offers: [Share], earlier: [Curve]) -> Bool {
+  (sure_share == 0 or offers.any(offer => sure_share <= offer)) and every uptake: Uptake {
+    if every peer in earlier { holdback.explains(uptake, peer) } {
+      sure_share <= reach(uptake, offers)
+    }
   }
 }
 
 // At this point, it was more than the margin below a share that it was sure to reach.
 pub spec fn fell_short_at(curve: Curve, point: Point, earlier: [Curve], margin: Share) -> Bool {
-  floor_at(curve, point, earlier) is some(floor)
-    and is_sure(floor, curve.offers[..point.open_days], earlier)
-    and point.reading.share * whole < floor * (whole - margin)
+  sure_share_at(curve, point, earlier) is some(sure_share)
+    and is_sure(sure_share, curve.offers[..point.open_days], earlier)
+    and point.reading.share * whole < sure_share * (whole - margin)
 }
 
 pub spec fn fell_short_before(
@@ -69,8 +71,8 @@ spec fn is_ahead_on_same_offers(peer: Curve, curve: Curve, point: Point, margin:
 // share's devices.
 spec fn Comparison.misses_sure_share(self, margin: Share) -> Bool {
   seen = @point.reading
-  gap = @floor - seen.share
-  gap * whole > @floor * margin and gap * gap * seen.total > 9 * @floor * whole
+  gap = @sure_share - seen.share
+  gap * whole > @sure_share * margin and gap * gap * seen.total > 9 * @sure_share * whole
 }
 
 // Judges the release at its latest point. An interruption may be why it fell behind, so it's only
@@ -150,11 +152,11 @@ pub fn compare(curve: Curve, earlier: [Curve], window: Exposure, margin: Share) 
     result is none
   }
 
-  // The band and the floor are those of the earlier releases, at that point.
+  // The band and the sure share are those of the earlier releases, at that point.
   claim if result is some(found) {
     found.point.exposure <= window
       and band.at_exposure(earlier, found.point.exposure) == found.band
-      and is_sure(found.floor, curve.offers[..found.point.open_days], earlier)
+      and is_sure(found.sure_share, curve.offers[..found.point.open_days], earlier)
   }
 
   compare_at(curve, try curve.last_within(window), earlier, margin)
@@ -172,10 +174,10 @@ fn compare_at(curve: Curve, point: Point, earlier: [Curve], margin: Share) -> Co
   claim if result?.verdict == :slow { fell_short_at(curve, point, earlier, margin) }
 
   usual = try band.at_exposure(earlier, point.exposure)
-  floor = floor_at(curve, point, earlier) else panic("the same releases made a band")
+  sure_share = sure_share_at(curve, point, earlier) else panic("the same releases made a band")
   was_held = is_held_back(curve, point, earlier, margin)
-  verdict = judge(point.reading, usual, floor, was_held, margin)
-  Comparison { point, band: usual, floor, verdict }
+  verdict = judge(point.reading, usual, sure_share, was_held, margin)
+  Comparison { point, band: usual, sure_share, verdict }
 }
 
 // The release was slow at some point in the window, before anything interrupted it.
@@ -281,7 +283,7 @@ fn is_slow_at(curve: Curve, point: Point, earlier: [Curve], margin: Share) -> Bo
 
   claim result == (compare_at(curve, point, earlier, margin)?.verdict == :slow)
 
-  // A floor is costly, and never above the widest offer. This saves most of a long hold's.
+  // A sure share is costly, and never above the widest offer. This saves most of a long hold's.
   curve.offers[..point.open_days].any(offer => falls_short(point.reading.share, offer, margin))
     and compare_at(curve, point, earlier, margin)?.verdict == :slow
 }
@@ -291,7 +293,7 @@ fn keeps_pace_at(curve: Curve, point: Point, earlier: [Curve], margin: Share) ->
 
   claim result == (compare_at(curve, point, earlier, margin)?.verdict is some(:on_pace | :ahead))
 
-  // Here it's the band that saves most of a long hold's floors.
+  // Here it's the band that saves most of a long hold's sure shares.
   band.at_exposure(earlier, point.exposure) is some(usual)
     and not falls_short(point.reading.share, usual.low, margin)
     and compare_at(curve, point, earlier, margin)?.verdict is some(:on_pace | :ahead)
@@ -299,11 +301,13 @@ fn keeps_pace_at(curve: Curve, point: Point, earlier: [Curve], margin: Share) ->
 
 // Returns the low edge of a second band, of the shares that this rollout was sure to reach at each
 // earlier release's pace.
-pub fn floor_at(curve: Curve, point: Point, earlier: [Curve]) -> Share? {
+pub fn sure_share_at(curve: Curve, point: Point, earlier: [Curve]) -> Share? {
   require point.open_days <= curve.offers.size
 
   claim (result is none) == (band.at_exposure(earlier, point.exposure) is none)
-  claim if result is some(floor) { is_sure(floor, curve.offers[..point.open_days], earlier) }
+  claim if result is some(sure_share) {
+    is_sure(sure_share, curve.offers[..point.open_days], earlier)
+  }
 
   peers = earlier.filter(peer => peer.share_at(point.exposure) is not none)
   band.middle_half(peers.map(peer => holdback.sure_share(curve, point, peer)))?.low
@@ -333,13 +337,20 @@ fn is_held_back(curve: Curve, point: Point, earlier: [Curve], margin: Share) -> 
   unexplained <= earlier.count(peer => peer.share_at(point.exposure) is not none) / 4
 }
 
-fn judge(reading: Reading, usual: Band, floor: Share, was_held: Bool, margin: Share) -> Verdict {
+fn judge(
+  reading: Reading,
+  usual: Band,
+  sure_share: Share,
+  was_held: Bool,
+  margin: Share,
+) -> Verdict {
   seen = reading.share
-  if falls_short(seen, floor, margin) and is_more_than_chance(seen, floor, reading.total) {
+  if falls_short(seen, sure_share, margin)
+      and is_more_than_chance(seen, sure_share, reading.total) {
     // The band can't clear it. A hold's many days are set against the others' first few hours.
     :slow
   } else if falls_short(seen, usual.low, margin) {
-    if was_held and not falls_short(seen, floor, margin) { :held_back } else { :unclear }
+    if was_held and not falls_short(seen, sure_share, margin) { :held_back } else { :unclear }
   } else if seen * whole > usual.high * (whole + margin) {
     if is_more_than_chance(usual.high, seen, reading.total) { :ahead } else { :unclear }
   } else {

@@ -52,11 +52,11 @@ test "a release is still held back beside ones that were held as long, and did n
   expect compare(own, earlier, 7 * full_day, tenth)?.verdict == :held_back
 }
 
-test "the floor is the low edge of the earlier releases' sure shares, leaving out a quarter" {
+test "the sure share is the low edge of those at each earlier release's pace, leaving out a quarter" {
   own = traced([(50, 1)])
   earlier = [40, 10, 30, 20].map(reached => traced([(100, reached)]))
-  expect floor_at(own, own.points[0], earlier) == 100_000
-  expect floor_at(own, own.points[0], earlier[..2]) == 50_000
+  expect sure_share_at(own, own.points[0], earlier) == 100_000
+  expect sure_share_at(own, own.points[0], earlier[..2]) == 50_000
 }
 
 type Gain = Int where 1 <= it <= 20

@@ -77,9 +77,9 @@ pub fn evidence(release: Release, settings: Settings) -> List<Text> {
 
   if release.comparison is some(comparison) {
     sentences.push("Earlier releases had {band_range(comparison)} at that exposure.")
-    if comparison.rests_on_floor() {
+    if comparison.rests_on_sure_share() {
       sentences.push(
-        "At their pace, its own rollout was sure to reach {percent(comparison.floor)}."
+        "At their pace, its own rollout was sure to reach {percent(comparison.sure_share)}."
       )
     }
   }
