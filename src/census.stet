@@ -90,7 +90,7 @@ pub spec fn older_than(counts: [Count], version: Version) -> Int {
 }
 
 // Returns the position in `counts` of the version to suggest as the minimum.
-pub fn Census.minimum(self, allowed: Share) -> Size {
+pub fn Census.position_of_minimum(self, allowed: Share) -> Size {
   require @total > 0
 
   claim result < @counts.size

@@ -24,7 +24,7 @@ pub fn for_each_version(counted: [Census], allowed: Share) -> List<Outlook> {
 
   var days = List<read Census>()
   for at, day in counted {
-    if not looks_incomplete(counted, at) { days.push(day) }
+    if not is_skipped(counted, at) { days.push(day) }
   }
 
   var outlooks = List<Outlook>(), precedents = List<Precedent>()
@@ -54,13 +54,14 @@ pub fn for_each_version(counted: [Census], allowed: Share) -> List<Outlook> {
 // Returns the latest day that the outlooks skip.
 pub fn last_skipped(days: [Census]) -> time.Date? {
   for at, day in reverse days {
-    if looks_incomplete(days, at) { return day.date }
+    if is_skipped(days, at) { return day.date }
   }
 
   none
 }
 
-fn looks_incomplete(days: [Census], at: Size) -> Bool {
+// A day looks incomplete if it has far fewer devices than both neighbors, so the last never does.
+fn is_skipped(days: [Census], at: Size) -> Bool {
   0 < at < days.size - 1
     and census.is_far_fewer(days[at].total, min(days[at - 1].total, days[at + 1].total))
 }

@@ -47,7 +47,7 @@ pub fn draw(releases: [Release], focus: Focus, settings: Settings, today: time.D
     )
   }
 
-  shapes.append(focus_marks(frame, chosen, today))
+  shapes.append(curve_marks(frame, chosen, today))
   shapes.append(legend(chosen, legend_y))
 
   shapes.push(
@@ -69,12 +69,12 @@ pub fn draw(releases: [Release], focus: Focus, settings: Settings, today: time.D
 fn color_of(release: Release) -> Str { (release.comparison else return "unclear").verdict.name }
 
 // A young release would be a speck in the whole window, so this shows about twice its exposure.
-fn zoomed_frame(focus: Release, sure_shares: [SureShare], settings: Settings, top: F64) -> Frame {
-  reached = focus.last_point(settings)?.exposure else settings.max_exposure()
+fn zoomed_frame(release: Release, sure_shares: [SureShare], settings: Settings, top: F64) -> Frame {
+  reached = release.last_point(settings)?.exposure else settings.max_exposure()
   max_exposure = min((2 * reached).round_up(full_day), settings.max_exposure())
   var highest: Share = 0
   for sure in sure_shares { highest = max(highest, sure.share) }
-  for traced in focus.earlier + [focus.curve] {
+  for traced in release.earlier + [release.curve] {
     highest = max(highest, traced.share_at(max_exposure) else 0)
     for point in traced.points {
       if point.exposure <= max_exposure { highest = max(highest, point.reading.share) }
@@ -97,14 +97,14 @@ fn zoomed_frame(focus: Release, sure_shares: [SureShare], settings: Settings, to
   }
 }
 
-fn axes(frame: Frame, focus: Release) -> List<Html> {
+fn axes(frame: Frame, release: Release) -> List<Html> {
   bottom = frame.top + frame.height
   var shapes: List<Html> = [
     svg.label(
       0.0,
       frame.top - 14.0,
       "strong",
-      "Share of devices on {focus.rollout.version} or newer",
+      "Share of devices on {release.rollout.version} or newer",
     ),
     svg.label(
       frame.left + frame.width / 2.0,
@@ -131,16 +131,16 @@ fn axes(frame: Frame, focus: Release) -> List<Html> {
   shapes
 }
 
-fn focus_marks(frame: Frame, focus: Release, today: time.Date) -> List<Html> {
-  color = color_of(focus)
-  var shapes: List<Html> = [frame.curve(focus.curve, "curve {color}")]
-  for point in focus.curve.points {
+fn curve_marks(frame: Frame, release: Release, today: time.Date) -> List<Html> {
+  color = color_of(release)
+  var shapes: List<Html> = [frame.curve(release.curve, "curve {color}")]
+  for point in release.curve.points {
     if point.exposure > frame.max_exposure { break }
     tooltip = "{point.reading.date}: {wording.percent(point.reading.share)}"
     shapes.push(svg.dot(frame.spot_of(point), 3.5, "ink {color}", tooltip))
   }
 
-  for point in points_before_pauses(focus, today) {
+  for point in points_before_pauses(release, today) {
     if point.exposure > frame.max_exposure { break }
     spot = frame.spot_of(point)
     shapes.append(pause_mark(spot.x, spot.y - 16.0))
@@ -168,26 +168,26 @@ data SureShare { exposure: Exposure, share: Share }
 
 // Returns the sure shares up to the point that was judged, if its verdict rests on one. Each is
 // costly to work out, so a very long hold gets one for only some of its days.
-fn sure_shares_of(focus: Release) -> List<SureShare> {
-  judged = focus.comparison else return []
+fn sure_shares_of(release: Release) -> List<SureShare> {
+  judged = release.comparison else return []
   if not judged.rests_on_sure_share() { return [] }
 
-  before = focus.curve.points.filter(point => point.exposure < judged.point.exposure)
+  before = release.curve.points.filter(point => point.exposure < judged.point.exposure)
   sampled = before.chunks(before.size / 30 + 1).map(chunk => chunk[0]) + [judged.point]
   sampled.filter_map(point => {
     SureShare {
       exposure: point.exposure,
-      share: try verdict.sure_share_at(focus.curve, point, focus.earlier),
+      share: try verdict.sure_share_at(release.curve, point, release.earlier),
     }
   })
 }
 
-fn legend(focus: Release, y: F64) -> List<Html> {
+fn legend(release: Release, y: F64) -> List<Html> {
   [
-    svg.segment(44.0, y, 64.0, y, "curve {color_of(focus)}"),
+    svg.segment(44.0, y, 64.0, y, "curve {color_of(release)}"),
     svg.label(70.0, y + 4.0, "plain", "This release"),
     svg.segment(156.0, y, 176.0, y, "earlier"),
-    svg.label(182.0, y + 4.0, "plain", focus.earlier.size.with_noun("earlier release")),
+    svg.label(182.0, y + 4.0, "plain", release.earlier.size.with_noun("earlier release")),
     svg.box(298.0, y - 6.0, 20.0, 12.0, "band"),
     svg.segment(298.0, y, 318.0, y, "median"),
     svg.label(324.0, y + 4.0, "plain", "Their middle half and median"),

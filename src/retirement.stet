@@ -67,7 +67,7 @@ pub fn plan(days: [Census], allowed: Share, span: Span? = none) -> Plan {
     Candidate { version, stranded: today.stranded_by(version), outlook: outlooks[at] }
   })
 
-  var suggested = today.minimum(allowed), averaged: Average? = none
+  var suggested = today.position_of_minimum(allowed), averaged: Average? = none
   if span is some(length) {
     // An average can only lower it, since a newer version would strand too many on the last day.
     recent = average.days_in(length, days)
@@ -153,7 +153,7 @@ pub proof fn only_the_span_matters(days: [Census], others: [Census], allowed: Sh
 }
 
 // An export that's taken early in a day has only the keenest users, who are on newer versions.
-pub fn Plan.looks_incomplete(self) -> Bool {
+pub fn Plan.last_day_has_far_fewer(self) -> Bool {
   @previous_total is some(previous) and census.is_far_fewer(@total, previous)
 }
 

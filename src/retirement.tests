@@ -23,9 +23,9 @@ test "a printed share is over the allowed share exactly when the devices are" (
   expect (printed <= allowed) == (made.suggested == 1)
 }
 
-test "a last day looks incomplete if it has under three quarters of the devices of the one before" {
+test "a last day has far fewer devices if it has under three quarters of the one before" {
   (devices, is_short) = each((750, false), (749, true))
-  expect plan([census(0, [("1", 1_000)]), census(1, [("1", devices)])], 0).looks_incomplete()
+  expect plan([census(0, [("1", 1_000)]), census(1, [("1", devices)])], 0).last_day_has_far_fewer()
     == is_short
 }
 

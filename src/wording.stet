@@ -137,7 +137,7 @@ pub fn average(plan: Plan) -> Text? {
 }
 
 pub fn caution(plan: Plan) -> Text? {
-  reason: Text = if plan.looks_incomplete() {
+  reason: Text = if plan.last_day_has_far_fewer() {
     "Far fewer devices were counted on {plan.date} than before"
   } else if plan.lacks_lines_that_matter() {
     "{plan.date} has no lines for versions that had {plan.unlisted.with_noun("device")}"

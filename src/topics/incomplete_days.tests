@@ -3,7 +3,7 @@ import server/scenarios { CommandResult, read_file, run_command }
 import ../main { with_files }
 import ./samples { empty_platform_log, example_counts, example_log, paused_counts, paused_log }
 
-test "a last day that looks incomplete is pointed out" with scenarios {
+test "a last day with far fewer devices is pointed out" with scenarios {
   with_files("{paused_counts}\n2026-01-20,2.10,300\n", paused_log, () => {
     expect run_command("counts log").stdout.contains("Far fewer devices were counted on 2026-01-20")
   })
