@@ -22,7 +22,18 @@ pub data Plan {
   average: Average?,            // The suggested one's, if it was chosen by that.
 } where total > 0, suggested < candidates.size
 
-pub fn Plan.minimum(self) -> read Version { @candidates[@suggested].version }
+// Both the code and its claims call these two, so each has a claim of its own.
+pub fn Plan.suggested_candidate(self) -> read Candidate {
+  claim result == @candidates[@suggested]
+
+  @candidates[@suggested]
+}
+
+pub fn Plan.minimum(self) -> read Version {
+  claim result == @suggested_candidate().version
+
+  @suggested_candidate().version
+}
 
 // Makes a plan for the last of `days`. With a span, the suggestion also goes by the average over
 // it.
@@ -43,7 +54,7 @@ pub fn plan(days: [Census], allowed: Share, span: Span? = none) -> Plan {
   }
 
   // The suggested one strands no more than the allowed share, whatever its average is.
-  claim result.candidates[result.suggested].stranded * whole <= allowed * result.total
+  claim result.suggested_candidate().stranded * whole <= allowed * result.total
 
   // It's the newest that doesn't and whose average is allowed too, or else it's the oldest.
   claim every at, candidate in result.candidates {
@@ -99,14 +110,14 @@ pub spec fn Plan.is_right_for(self, lines: [Cells], as_of: time.Date?) -> Bool {
     and (every candidate in @candidates {
       candidate.stranded == older_on(lines, @date, candidate.version)
     })
-    and older_on(lines, @date, @candidates[@suggested].version) * whole <= @allowed * @total
+    and older_on(lines, @date, @minimum()) * whole <= @allowed * @total
     and (@average is not none or @suggests_newest_safe(lines))
 }
 
 // The suggested version strands no more than is allowed, and each newer one in that date's lines
 // would.
 pub spec fn Plan.suggests_newest_safe(self, lines: [Cells]) -> Bool {
-  minimum = @candidates[@suggested].version
+  minimum = @minimum()
   limit = @allowed * total_on(lines, @date)
   older_on(lines, @date, minimum) * whole <= limit and every line in lines {
     if time.parsed_date(line.date) == @date and minimum.parts < parts_of(line.version) {
@@ -160,5 +171,5 @@ pub fn Plan.last_day_has_far_fewer(self) -> Bool {
 // An export that's cut short can lose whole versions, and far fewer devices than would show in the
 // total. This asks whether the suggested minimum would be unsafe if it stranded those too.
 pub fn Plan.lacks_lines_that_matter(self) -> Bool {
-  (@candidates[@suggested].stranded + @unlisted) * whole > @allowed * (@total + @unlisted)
+  (@suggested_candidate().stranded + @unlisted) * whole > @allowed * (@total + @unlisted)
 }

@@ -5,12 +5,12 @@ import ./wording
 test "a version that strands exactly the allowed share is suggested, and one device more isn't" {
   (oldest, suggested) = each((10, "2.10"), (11, "2.9"))
   made = plan([census(0, [("2.10", 500), ("2.9", oldest), ("2.11", 500 - oldest)])], 10_000)
-  expect "{made.candidates[made.suggested].version}" == suggested
+  expect "{made.minimum()}" == suggested
 }
 
 test "with nothing allowed, only versions that nobody uses are retired" {
   made = plan([census(0, [("1", 0), ("2", 0), ("3", 1), ("4", 999_999_999_999)])], 0)
-  expect "{made.candidates[made.suggested].version}" == "3"
+  expect "{made.minimum()}" == "3"
 }
 
 test "a printed share is over the allowed share exactly when the devices are" (
@@ -44,7 +44,7 @@ test "whichever of the last day's lines are lost, the minimum is still safe or t
   // No device has updated since the day before, so that day is the truth.
   truth = census(0, full)
   made = plan([truth, census(1, kept)], allowed)
-  stranded = truth.stranded_by(made.candidates[made.suggested].version)
+  stranded = truth.stranded_by(made.minimum())
   expect stranded * whole <= allowed * truth.total or wording.caution(made) is not none
   if kept == full { expect wording.caution(made) is none }
 }

@@ -15,11 +15,10 @@ const share_right = 426.0
 const outlook_left = 438.0
 
 pub fn draw(plan: Plan) -> Panel {
-  minimum = plan.candidates[plan.suggested].version
   heading: Text = if plan.suggested == 0 {
     "No counted version can be retired yet"
   } else {
-    "Versions before {minimum} can be retired"
+    "Versions before {plan.minimum()} can be retired"
   }
 
   var notes = List<(Text, Str)>()

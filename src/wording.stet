@@ -122,11 +122,11 @@ pub fn exposure(amount: Exposure) -> Text { (F64(amount) / F64(full_day)).to_fix
 pub fn no_releases(plan: Plan) -> Text { "No rollout in the log had started by {plan.date}" }
 
 pub fn advice(plan: Plan) -> Text {
-  claim result.starts_with("Suggested minimum: {plan.candidates[plan.suggested].version}. ")
+  claim result.starts_with("Suggested minimum: {plan.minimum()}. ")
 
-  minimum = plan.candidates[plan.suggested]
-  devices = minimum.stranded.with_noun("device")
-  "Suggested minimum: {minimum.version}. It strands {devices} ({stranded_share(plan, minimum)}), "
+  chosen = plan.suggested_candidate()
+  devices = chosen.stranded.with_noun("device")
+  "Suggested minimum: {chosen.version}. It strands {devices} ({stranded_share(plan, chosen)}), "
     + "and {share.exact(plan.allowed)} is allowed."
 }
 
