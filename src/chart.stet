@@ -1,12 +1,9 @@
 // The whole picture.
-import time
 import ./findings { Findings }
-import ./focus { Focus }
 import ./overview
 import ./overview_panel
-import ./pace { Release, Settings }
+import ./pace { Settings }
 import ./pace_panel
-import ./retirement { Plan }
 import ./stranding_panel
 import ./svg { Panel }
 import ./wording
@@ -15,39 +12,27 @@ import ./wording
 pub fn draw_all(all: [Findings], settings: Settings) -> Text {
   require all.size > 0
 
-  // Each platform's panels are drawn from its own findings.
-  claim before panels(releases, focus, _, plan) {
-    any own in all {
-      own.releases == releases and own.focus == focus and own.plan == plan
-    }
-  }
-
-  if all is [only] { return draw(only.releases, only.focus, settings, only.plan) }
+  title = "App version adoption on {overview.last_date(all)}"
+  if all is [only] { return svg.document(title, [panels(only, settings)]) }
   var rows: List<List<Panel>> = [[overview_panel.draw(all, settings)]]
   for own in all {
     rows.push([overview_panel.banner(own.platform)])
-    rows.push(panels(own.releases, own.focus, settings, own.plan))
+    rows.push(panels(own, settings))
   }
 
-  svg.document(title(overview.last_date(all)), rows)
+  svg.document(title, rows)
 }
 
-fn draw(releases: [Release], focus: Focus?, settings: Settings, plan: Plan) -> Text {
-  svg.document(title(plan.date), [panels(releases, focus, settings, plan)])
-}
-
-fn title(date: time.Date) -> Text { "App version adoption on {date}" }
-
-fn panels(releases: [Release], focus: Focus?, settings: Settings, plan: Plan) -> List<Panel> {
-  first = if focus is some(chosen) {
-    pace_panel.draw(releases, chosen, settings, plan.date)
+fn panels(own: Findings, settings: Settings) -> List<Panel> {
+  first = if own.focus is some(chosen) {
+    pace_panel.draw(own.releases, chosen, settings, own.plan.date)
   } else {
     Panel {
-      shapes: [svg.label(0.0, 16.0, "heading", wording.no_releases(plan))],
+      shapes: [svg.label(0.0, 16.0, "heading", wording.no_releases(own.plan))],
       width: 520.0,
       height: 24.0,
     }
   }
 
-  [first, stranding_panel.draw(plan)]
+  [first, stranding_panel.draw(own.plan)]
 }

@@ -1,11 +1,14 @@
 // Short ways for tests to write their inputs.
 import time
+import ./average { Span }
 import ./census { Census, Count }
+import ./counts { Counted }
 import ./curve { Curve, Reading }
+import ./findings { Findings }
 import ./pace { Settings }
 import ./platform { Platform }
 import ./rollout { Rollout }
-import ./share { Share }
+import ./share { Share, one_percent }
 import ./version { Version }
 
 pub const defaults = Settings { history: 8, window: 7, margin: 100_000 }
@@ -66,4 +69,17 @@ pub fn traced(days: [(Int, Int)]) -> Curve {
   }
 
   made
+}
+
+// Judges counts that have no platform column.
+pub fn judged(
+  days: [Census],
+  rollouts: [Rollout] = [],
+  settings: Settings = defaults,
+  wanted: Version? = none,
+  allowed: Share = one_percent,
+  span: Span? = none,
+) -> Findings {
+  own = Counted { platform: Platform.unnamed(), days }
+  findings.judge(own, rollouts, settings, wanted, allowed, span)
 }

@@ -11,39 +11,28 @@ import ./wording
 pub fn write_all(all: [Findings], settings: Settings) -> Text {
   require all.size > 0
 
-  claim if all is [only] { result == write_own(only, settings) }
+  claim if all is [only] { result == write(only, settings) }
   claim if all.size > 1 { result.contains(overview.advice(overview.minimum_for(all))) }
 
-  // Each platform's report is made from its own findings.
-  claim before write(releases, focus, _, plan) {
-    any own in all {
-      own.releases == releases and own.focus == focus and own.plan == plan
-    }
-  }
-
-  if all is [only] { return write_own(only, settings) }
+  if all is [only] { return write(only, settings) }
   headlines = all.map(own => "{overview.headline(own, settings)}\n").join("")
   advice = overview.advice(overview.minimum_for(all))
   cautions = overview.cautions(all).map(line => "  {line}\n").join("")
-  reports = all.map(own => "\n== {own.platform} ==\n{write_own(own, settings)}").join("")
+  reports = all.map(own => "\n== {own.platform} ==\n{write(own, settings)}").join("")
   "{headlines}{advice}\n{cautions}{reports}"
 }
 
-fn write_own(own: Findings, settings: Settings) -> Text {
-  write(own.releases, own.focus, settings, own.plan)
-}
+pub fn write(own: Findings, settings: Settings) -> Text {
+  claim if own.focus is some(chosen) { result.starts_with(wording.headline(chosen, settings)) }
+  claim result.contains(wording.advice(own.plan))
 
-pub fn write(releases: [Release], focus: Focus?, settings: Settings, plan: Plan) -> Text {
-  claim if focus is some(chosen) { result.starts_with(wording.headline(chosen, settings)) }
-  claim result.contains(wording.advice(plan))
-
-  pace_part = if focus is some(chosen) {
-    "{summary(chosen, settings)}\n{release_table(releases, settings)}"
+  pace_part = if own.focus is some(chosen) {
+    "{summary(chosen, settings)}\n{release_table(own.releases, settings)}"
   } else {
-    "{wording.no_releases(plan)}.\n"
+    "{wording.no_releases(own.plan)}.\n"
   }
 
-  "{pace_part}\n{retirement_section(plan)}"
+  "{pace_part}\n{retirement_section(own.plan)}"
 }
 
 fn summary(focus: Focus, settings: Settings) -> Text {

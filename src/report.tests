@@ -1,6 +1,6 @@
 import time
 import ./curve { Curve }
-import ./fixtures { Word, defaults }
+import ./fixtures { Word, defaults, judged }
 import ./fleet { Fleet, Launch, after_four_usual }
 import ./verdict
 
@@ -29,8 +29,10 @@ test "the report names the highest version that was on offer when the release st
     }
   }
 
+  // If the wanted release hasn't started, the report is as without it.
+  watched = if wanted is some(at) and spells[at].start <= last_day { some(Int(at)) } else { latest }
   var expected = List<Text>()
-  if (wanted.map(at => Int(at)) else latest) is some(own) and spells[own].start <= last_day {
+  if watched is some(own) {
     for at, spell in spells {
       if at > own and spell.start <= spells[own].start < spell.start + spell.length {
         expected = [
@@ -42,9 +44,9 @@ test "the report names the highest version that was on offer when the release st
   }
 
   days = [fixtures.census(last_day, [("1.0", 100), ("3.0", 0)])]
-  releases = pace.study(days, fixtures.log(entries), defaults)
-  focus = Focus.choose(releases, days, wanted.map(at => fixtures.version(names[at])), defaults)
-  lines = write(releases, focus, defaults, retirement.plan(days, 0)).lines().map(line => "{line}")
+  version = wanted.map(at => fixtures.version(names[at]))
+  found = judged(days, fixtures.log(entries), wanted: version, allowed: 0)
+  lines = write(found, defaults).lines().map(line => "{line}")
   expect lines.filter(line => line.contains("called slow") or line.contains("beta")) == expected
 }
 
@@ -53,14 +55,14 @@ fn slow_days(release: Release) -> List<time.Date> {
   var so_far = Curve.new(), found = List<time.Date>()
   for at, point in release.curve.points {
     so_far.add_day(release.curve.offers[at], point.reading, none)
-    judged = verdict.assess(
+    then = verdict.assess(
       so_far,
       release.earlier,
       defaults.max_exposure(),
       defaults.margin,
       release.interrupted,
     ) else continue
-    if judged.verdict is :slow { found.push(judged.point.reading.date) }
+    if then.verdict is :slow { found.push(then.point.reading.date) }
   }
 
   found
@@ -81,13 +83,11 @@ test "a release that's held back or unclear has the last day on which it would h
   if is_paused { offers.push(0) }
   offers.push(percentages[1])
   fleet = after_four_usual(offers, age, F64(uptake) / 100.0)
-  days = fleet.censuses()
-  releases = pace.study(days, fleet.rollouts(), defaults)
-  focus = Focus.choose(releases, days, none, defaults)
-  printed = write(releases, focus, defaults, retirement.plan(days, 0))
+  found = judged(fleet.censuses(), fleet.rollouts(), allowed: 0)
+  printed = write(found, defaults)
 
-  today = releases[4].comparison?.verdict
-  if today is some(:held_back | :unclear) and slow_days(releases[4]).last() is some(date) {
+  today = found.releases[4].comparison?.verdict
+  if today is some(:held_back | :unclear) and slow_days(found.releases[4]).last() is some(date) {
     expect not printed.contains("no sign that it's slow")
     expect printed.contains("\n  It was last found slow on {date}.\n\n")
   } else {
@@ -97,9 +97,7 @@ test "a release that's held back or unclear has the last day on which it would h
 }
 
 fn opening_of(fleet: Fleet) -> List<Text> {
-  days = fleet.censuses()
-  releases = pace.study(days, fleet.rollouts(), defaults)
-  focus = Focus.choose(releases, days, none, defaults) else panic("no release")
+  focus = judged(fleet.censuses(), fleet.rollouts()).focus else panic("no release")
   summary(focus, defaults).lines().map(line => "{line}")
 }
 
@@ -136,7 +134,7 @@ test "a rollout has been as it is since it last changed, or a pause last ended" 
   }
 
   log = fixtures.log([(0, "1", "20")] + lines.map(line => (Int(line.0), "1", line.1.text)))
-  release = pace.study([fixtures.census(last_day, [("1", 1)])], log, defaults)[0]
+  release = judged([fixtures.census(last_day, [("1", 1)])], log).releases[0]
   expect wording.evidence(release, defaults)
     .join(" ")
     .ends_with(" at {percentage.text}% since {fixtures.day(since)}.")
@@ -158,8 +156,7 @@ fn third_release(tallies: [Tally], more_log: [(Int, Str, Str)]) -> Focus {
   }
 
   log = fixtures.log([(0, "1.1", "100"), (7, "1.2", "100"), (14, "1.3", "50")] + more_log)
-  Focus.choose(pace.study(days, log, defaults), days, fixtures.version("1.3"), defaults)
-    else panic("no release")
+  judged(days, log, wanted: fixtures.version("1.3")).focus else panic("no release")
 }
 
 test "an interruption only excuses a release that no earlier day's report had left as slow" (
