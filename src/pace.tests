@@ -108,7 +108,7 @@ test "a release isn't blamed for a slow one that replaces it at the same percent
 }
 
 test "a release that's far behind after it's replaced is only slow if it already was" {
-  (uptake, expected) = each((0.3, Verdict.interrupted), (0.1, Verdict.slow))
+  (uptake, expected) = each((0.3, Verdict.interrupted(:never_slow)), (0.1, Verdict.slow))
   var fleet = after_four_usual([100], 7, uptake)
   fleet.launches.push(Launch { start: 30, percentages: [100], daily_uptake: 0.05 })
   expect fifth_verdict(fleet) == expected

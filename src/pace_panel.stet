@@ -66,7 +66,17 @@ pub fn draw(releases: [Release], focus: Focus, settings: Settings, today: time.D
   }
 }
 
-fn color_of(release: Release) -> Str { (release.comparison else return "unclear").verdict.name }
+// Returns a class in style.html.
+fn color_of(release: Release) -> Str {
+  match release.comparison?.verdict else :unclear {
+    :slow => "slow"
+    :held_back => "held_back"
+    :interrupted(_) => "interrupted"
+    :unclear => "unclear"
+    :on_pace => "on_pace"
+    :ahead => "ahead"
+  }
+}
 
 // A young release would be a speck in the whole window, so this shows about twice its exposure.
 fn zoomed_frame(release: Release, sure_shares: [SureShare], settings: Settings, top: F64) -> Frame {

@@ -181,7 +181,7 @@ test "an interruption only excuses a release that no earlier day's report had le
 
     focus = third_release(tallies[..at + 1], interruption)
     if plain is :slow and excuse is some(words) {
-      expect focus.release.comparison?.verdict == :interrupted
+      expect focus.release.comparison?.verdict is some(:interrupted(_))
       expect summary(focus, defaults).contains("\n  {words} before {fixtures.day(date)}, when ")
     } else {
       if plain is :slow { last_slow = fixtures.day(14 + at) }

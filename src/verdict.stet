@@ -8,27 +8,28 @@ import ./rollout { is_before }
 import ./share { Share, whole }
 import ./uptake { Uptake, reach }
 
-pub table Verdict | label: Str {
-  slow            | "slow"
-  held_back       | "held back"
-  interrupted     | "interrupted"
-  unclear         | "unclear"
-  on_pace         | "on pace"
-  ahead           | "ahead"
+pub type Verdict = slow | held_back | interrupted(Excuse) | unclear | on_pace | ahead
+
+// How a release stood before its interruption, if that may be why it has fallen behind since.
+pub type Excuse = never_slow | had_caught_up
+
+pub fn Verdict.label(self) -> Str {
+  match self {
+    :slow => "slow"
+    :held_back => "held back"
+    :interrupted(_) => "interrupted"
+    :unclear => "unclear"
+    :on_pace => "on pace"
+    :ahead => "ahead"
+  }
 }
 
-pub data Comparison {
-  point: Point,
-  band: Band,
-  sure_share: Share,
-  verdict: Verdict,
-  had_caught_up: Bool = false,  // It's interrupted, and before that it was slow and caught up.
-}
+pub data Comparison { point: Point, band: Band, sure_share: Share, verdict: Verdict }
 
 pub fn Comparison.is_below_band(self) -> Bool { @point.reading.share < @band.low }
 
 pub fn Comparison.rests_on_sure_share(self) -> Bool {
-  @is_below_band() or @verdict is :slow | :interrupted
+  @is_below_band() or @verdict is :slow | :interrupted(_)
 }
 
 // The share is within what the rollout was offered to, and the rollout reaches it with any uptake
@@ -87,7 +88,7 @@ pub fn assess(
   // Wherever its band lies, the sure share decides. So one that misses it is never on pace or
   // ahead.
   claim if result is some(found) {
-    (found.verdict is :slow | :interrupted) == found.misses_sure_share(margin)
+    (found.verdict is :slow | :interrupted(_)) == found.misses_sure_share(margin)
   }
 
   // After an interruption, a slow point stays slow exactly if the release was still slow before it.
@@ -102,10 +103,9 @@ pub fn assess(
   // It changes nothing but a verdict of slow, and doesn't hide that the release was slow before.
   claim result == compare(curve, earlier, window, margin)
     or result is some(found)
-      and found.verdict is :interrupted
-      and found.had_caught_up == was_ever_slow(curve, earlier, window, margin, interrupted)
-      and compare(curve, earlier, window, margin)
-        == Comparison { ..found, verdict: :slow, had_caught_up: false }
+      and found.verdict is :interrupted(excuse)
+      and (excuse is :had_caught_up) == was_ever_slow(curve, earlier, window, margin, interrupted)
+      and compare(curve, earlier, window, margin) == Comparison { ..found, verdict: :slow }
 
   latest = try compare(curve, earlier, window, margin)
   if latest.verdict is not :slow or is_before(latest.point.reading.date, interrupted) {
@@ -113,9 +113,9 @@ pub fn assess(
   }
 
   slow = find_last_slow(curve, earlier, window, margin, interrupted)
-    else return Comparison { ..latest, verdict: :interrupted }
+    else return Comparison { ..latest, verdict: :interrupted(:never_slow) }
   if caught_up_after(slow, curve, earlier, window, margin, interrupted) {
-    return Comparison { ..latest, verdict: :interrupted, had_caught_up: true }
+    return Comparison { ..latest, verdict: :interrupted(:had_caught_up) }
   }
 
   latest

@@ -25,7 +25,7 @@ pub fn headline(focus: Focus, settings: Settings) -> Text {
     :slow => "{version} is spreading slowly"
     :held_back if focus.last_slow is not none => "{version} was held back"
     :held_back => "{version} was held back, with no sign that it's slow"
-    :interrupted => {
+    :interrupted(_) => {
       mark = if comparison.is_below_band() { "the band" } else { "its sure share" }
       "{version} is below {mark}, but a pause or a newer release may be why"
     }
@@ -40,7 +40,7 @@ pub fn details(focus: Focus, settings: Settings) -> List<Text> {
   var lines = evidence(focus.release, settings)
   if focus.last_slow is some(date) { lines.push("It was last found slow on {date}.") }
   if focus.last_judged is some(found) {
-    lines.push("It was last judged on {found.point.reading.date}, as \"{found.verdict.label}\".")
+    lines.push("It was last judged on {found.point.reading.date}, as \"{found.verdict.label()}\".")
   }
 
   if focus.uncounted is some(rollout) {
@@ -86,9 +86,13 @@ pub fn evidence(release: Release, settings: Settings) -> List<Text> {
 
   sentences.push("Its rollout has been {rollout_state(release)} since {release.since}.")
   if release.comparison is some(found)
-      and found.verdict is :interrupted
+      and found.verdict is :interrupted(excuse)
       and release.interrupted is some(date) {
-    standing = if found.had_caught_up { "had caught up" } else { "wasn't found slow" }
+    standing = match excuse {
+      :never_slow => "wasn't found slow"
+      :had_caught_up => "had caught up"
+    }
+
     sentences.push("It {standing} before {date}, when it was paused or a newer one was on offer.")
   } else if release.is_overtaken {
     sentences.push("A newer release has overtaken it.")
@@ -100,7 +104,7 @@ pub fn evidence(release: Release, settings: Settings) -> List<Text> {
 pub fn verdict_label(release: Release, settings: Settings) -> Str {
   claim (result == "slow") == release.is_slow()
 
-  if release.comparison is some(comparison) { return comparison.verdict.label }
+  if release.comparison is some(comparison) { return comparison.verdict.label() }
   if release.last_point(settings) is none { "no counts" } else { "no band" }
 }
 
