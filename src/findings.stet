@@ -49,21 +49,20 @@ pub fn judge(
   claim result.releases == pace.study(own.days, rollouts, settings)
 
   // It leads with the wanted release, or else as if none were wanted.
-  claim if Focus.choose(result.releases, own.days, wanted, settings) is some(chosen) {
+  claim if Focus.choose(result.releases, own.days, wanted) is some(chosen) {
     result.focus == chosen and result.unstarted is none
   } else {
-    result.focus == Focus.choose(result.releases, own.days, none, settings)
-      and result.unstarted == wanted
+    result.focus == Focus.choose(result.releases, own.days, none) and result.unstarted == wanted
   }
 
   claim if result.focus is some(chosen) { result.releases.has(chosen.release) }
 
   releases = pace.study(own.days, rollouts, settings)
-  focus = Focus.choose(releases, own.days, wanted, settings)
+  focus = Focus.choose(releases, own.days, wanted)
   Findings {
     platform: own.platform,
     unstarted: if focus is none { wanted } else { none },
-    focus: focus else Focus.choose(releases, own.days, none, settings),
+    focus: focus else Focus.choose(releases, own.days, none),
     releases,
     plan: retirement.plan(own.days, allowed, span),
     last_day: own.days[own.days.size - 1],

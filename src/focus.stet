@@ -1,8 +1,7 @@
 // The release that the report and the chart lead with, and what they point out beside it.
 import time
-import ./band
 import ./census { Census }
-import ./pace { Release, Settings }
+import ./pace { Release }
 import ./rollout { Rollout }
 import ./verdict { Comparison }
 import ./version { Version }
@@ -20,26 +19,14 @@ pub data Focus {
 pub data Overlap { release: Version, higher: Version }
 
 // Leads with the release that's `wanted`, or else the newest. `releases` has the oldest first.
-pub fn Focus.choose(
-  releases: [Release],
-  days: [Census],
-  wanted: Version?,
-  settings: Settings,
-) -> Focus? {
+pub fn Focus.choose(releases: [Release], days: [Census], wanted: Version?) -> Focus? {
   claim if result is some(focus) { releases.has(focus.release) }
 
   // A held-back or unclear release has a last slow day exactly if it was ever slow.
   claim if result is some(focus) {
     own = focus.release
     (focus.last_slow is not none)
-      == (own.comparison?.verdict is some(:held_back | :unclear)
-        and verdict.was_ever_slow(
-          own.curve,
-          own.earlier,
-          settings.max_exposure(),
-          settings.margin,
-          own.interrupted,
-        ))
+      == (own.comparison?.verdict is some(:held_back | :unclear) and own.timeline.was_ever_slow())
   }
 
   chosen = try releases.last_where(release => {
@@ -50,37 +37,17 @@ pub fn Focus.choose(
   watched = if wanted is none { last_started(releases) } else { chosen.rollout }
   Focus {
     release: chosen,
-    last_slow: last_slow_day(chosen, settings),
-    last_judged: last_judged(chosen, settings),
+    last_slow: last_slow_day(chosen),
+    last_judged: if chosen.comparison is none { chosen.timeline.last_judged() } else { none },
     uncounted: releases.last_where(release => not release.is_counted)?.rollout,
     overlap: overlap_at_start(watched, releases),
     listed_as: listed_as(chosen.rollout.version, releases, days),
   }
 }
 
-fn last_slow_day(release: Release, settings: Settings) -> time.Date? {
+fn last_slow_day(release: Release) -> time.Date? {
   if release.comparison?.verdict is not some(:held_back | :unclear) { return none }
-  point = try verdict.last_slow_point(
-    release.curve,
-    release.earlier,
-    settings.max_exposure(),
-    settings.margin,
-    release.interrupted,
-  )
-  point.reading.date
-}
-
-fn last_judged(release: Release, settings: Settings) -> Comparison? {
-  if release.comparison is not none { return none }
-  last = try release.curve.points.last_where(point => {
-    point.exposure <= settings.max_exposure()
-      and band.at_exposure(release.earlier, point.exposure) is not none
-  })
-
-  // This is the verdict with a window that ends at that point.
-  verdict.assess(
-    release.curve, release.earlier, last.exposure, settings.margin, release.interrupted,
-  )
+  release.timeline.last_slow_point()?.reading.date
 }
 
 fn last_started(releases: [Release]) -> Rollout {

@@ -5,6 +5,7 @@ import ./census { Census, is_earliest_first }
 import ./curve { Curve, Exposure, Point, full_day }
 import ./rollout { Rollout, Step, is_before, is_oldest_first }
 import ./share { Share, whole }
+import ./timeline { Timeline }
 import ./uptake { Uptake, reach }
 import ./verdict { Comparison }
 import ./version { Version }
@@ -26,9 +27,7 @@ pub data Release {
   since: time.Date,  // When it came to be in that state.
   is_counted: Bool,  // The counts have a line for it, or for a newer version.
   is_overtaken: Bool,
-  interrupted: time.Date?,  // When it was first stopped, or a newer release was on offer.
-  curve: Curve,
-  earlier: List<Curve>,  // The curves that make its band.
+  timeline: Timeline,
   comparison: Comparison?,
 }
 
@@ -97,20 +96,16 @@ pub fn study(days: [Census], rollouts: [Rollout], settings: Settings) -> List<Re
   // Each release is judged by its own curve, against those of releases before it.
   claim every at, release in result {
     rollouts.has(release.rollout)
-      and release.curve.follows(release.rollout, days)
-      and are_before(release.earlier, result[..at], release.rollout.start())
-      and release.comparison == verdict.assess(
-        release.curve,
-        release.earlier,
-        settings.max_exposure(),
-        settings.margin,
-        release.interrupted,
-      )
+      and release.timeline.curve.follows(release.rollout, days)
+      and are_before(release.timeline.earlier, result[..at], release.rollout.start())
+      and release.timeline.window == settings.max_exposure()
+      and release.timeline.margin == settings.margin
+      and release.comparison == release.timeline.assess()
   }
 
   // No verdict is out of date.
   claim every release in result {
-    every point in release.curve.points {
+    every point in release.timeline.curve.points {
       if release.comparison is some(found) and point.exposure <= settings.max_exposure() {
         point.reading.date <= found.point.reading.date
       }
@@ -120,7 +115,9 @@ pub fn study(days: [Census], rollouts: [Rollout], settings: Settings) -> List<Re
   // So a slow release was slow before any pause or newer release, even if no uptake fits the fleet.
   claim every release in result {
     every date: time.Date {
-      if is_before(date, release.interrupted) { release.rollout.is_uninterrupted(rollouts, date) }
+      if is_before(date, release.timeline.interrupted) {
+        release.rollout.is_uninterrupted(rollouts, date)
+      }
     }
   }
 
@@ -133,14 +130,15 @@ pub fn study(days: [Census], rollouts: [Rollout], settings: Settings) -> List<Re
   // A release that's newer than anything in the counts has no verdict, so it's never slow.
   claim every release in result {
     release.is_counted == is_in_counts(release.rollout.version, days)
-      and (release.is_counted or release.curve.points.is_empty() and release.comparison is none)
+      and (release.is_counted
+        or release.timeline.curve.points.is_empty() and release.comparison is none)
   }
 
   today = days[days.size - 1].date
   var releases = List<Release>()
   for at, rollout in rollouts {
     invariant every release in releases { rollouts[..at].has(release.rollout) }
-    invariant every release in releases { release.curve.follows(release.rollout, days) }
+    invariant every release in releases { release.timeline.curve.follows(release.rollout, days) }
     invariant every release in releases {
       if release.is_slow() {
         is_truly_slow(release.rollout, rollouts, days, settings.margin)
@@ -160,20 +158,22 @@ pub fn study(days: [Census], rollouts: [Rollout], settings: Settings) -> List<Re
       Curve.new()
     }
 
-    earlier = earlier_curves(releases, rollout.start(), settings)
-    interrupted = rollout.interrupted_on(rollouts)
-    comparison =
-      verdict.assess(traced, earlier, settings.max_exposure(), settings.margin, interrupted)
+    timeline = Timeline {
+      curve: traced,
+      earlier: earlier_curves(releases, rollout.start(), settings),
+      window: settings.max_exposure(),
+      margin: settings.margin,
+      interrupted: rollout.interrupted_on(rollouts),
+    }
+
     release = Release {
       rollout,
       step,
       since: rollout.unchanged_since(step, today),
       is_counted,
       is_overtaken: overtaken is some(date) and date <= today,
-      interrupted,
-      curve: traced,
-      earlier,
-      comparison,
+      comparison: timeline.assess(),
+      timeline,
     }
 
     proof slow_is_truly_slow(release, releases, rollouts, days, settings.margin)
@@ -190,19 +190,20 @@ proof fn slow_is_truly_slow(
   days: [Census],
   margin: Share,
 ) {
-  require release.curve.follows(release.rollout, days),
-    are_before(release.earlier, older, release.rollout.start())
+  require release.timeline.curve.follows(release.rollout, days),
+    are_before(release.timeline.earlier, older, release.rollout.start())
   require every each in older {
-    rollouts.has(each.rollout) and each.curve.follows(each.rollout, days)
+    rollouts.has(each.rollout) and each.timeline.curve.follows(each.rollout, days)
   }
 
   require every date: time.Date {
-    if is_before(date, release.interrupted) { release.rollout.is_uninterrupted(rollouts, date) }
+    if is_before(date, release.timeline.interrupted) {
+      release.rollout.is_uninterrupted(rollouts, date)
+    }
   }
 
-  require if release.is_slow() {
-    verdict.fell_short_before(release.interrupted, release.curve, release.earlier, margin)
-  }
+  require release.timeline.margin == margin
+  require if release.is_slow() { release.timeline.fell_short() }
 
   claim if release.is_slow() { is_truly_slow(release.rollout, rollouts, days, margin) }
 }
@@ -229,12 +230,14 @@ pub proof fn one_pace_is_never_slow(
 
 // The latest point within the window.
 pub fn Release.last_point(self, settings: Settings) -> Point? {
-  @curve.last_within(settings.max_exposure())
+  @timeline.curve.last_within(settings.max_exposure())
 }
 
 pub spec fn are_before(curves: [Curve], older: [Release], start: time.Date) -> Bool {
   every peer in curves {
-    any release in older { release.curve == peer and release.rollout.start() < start }
+    any release in older {
+      release.timeline.curve == peer and release.rollout.start() < start
+    }
   }
 }
 
@@ -245,7 +248,7 @@ fn earlier_curves(older: [Release], start: time.Date, settings: Settings) -> Lis
   for release in reverse older {
     if curves.size == settings.history { break }
     if release.rollout.start() < start and release.last_point(settings) is not none {
-      curves.push(release.curve)
+      curves.push(release.timeline.curve)
     }
   }
 

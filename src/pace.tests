@@ -18,7 +18,8 @@ test "a band takes two earlier releases, and at most the history" {
   fleet = after_four_usual(usual_ramp, 7)
   releases = study(fleet.censuses(), fleet.rollouts(), Settings { ..defaults, history: 3 })
   expect releases.map(release => release.comparison is not none) == [false, false, true, true, true]
-  expect releases[4].earlier == [releases[3].curve, releases[2].curve, releases[1].curve]
+  expect releases[4].timeline.earlier
+    == [releases[3].timeline.curve, releases[2].timeline.curve, releases[1].timeline.curve]
 }
 
 test "a gap of a few devices isn't a verdict" {
@@ -97,7 +98,7 @@ test "a paused release isn't blamed for the slow one that replaces it" {
   var fleet = after_four_usual([5, 20, 0, 0, 0, 0, 0, 100], 12)
   fleet.launches.push(Launch { start: 31, percentages: [100], daily_uptake: 0.02 })
   releases = studied(fleet)
-  expect releases[4].is_overtaken and releases[4].curve.points.size == 2
+  expect releases[4].is_overtaken and releases[4].timeline.curve.points.size == 2
   expect releases[4..].map(release => release.comparison?.verdict) == [some(:on_pace), some(:slow)]
 }
 
@@ -226,7 +227,7 @@ test "the first newer release to join a rollout ends its sightings, and to overt
 
   first = studied(Fleet { launches, days: each(5, 9) })[0]
   expect first.is_overtaken
-  expect (first.curve.sightings.size, first.curve.points.size) == (2, 4)
+  expect (first.timeline.curve.sightings.size, first.timeline.curve.points.size) == (2, 4)
 }
 
 test "a release with no counts doesn't use up a place in the history" {
@@ -234,7 +235,7 @@ test "a release with no counts doesn't use up a place in the history" {
   fleet.launches[3].percentages = [5, 0]
   days = fleet.censuses().filter(census => census.date != day(21))
   releases = study(days, fleet.rollouts(), Settings { ..defaults, history: 2 })
-  expect releases[4].earlier == [releases[2].curve, releases[1].curve]
+  expect releases[4].timeline.earlier == [releases[2].timeline.curve, releases[1].timeline.curve]
 }
 
 test "an earlier release that wasn't counted at the window's end still covers it" {
@@ -290,7 +291,7 @@ test "if devices update at one pace, no schedule of holds, pauses and newer rele
   for release in releases {
     comparison = release.comparison else continue
     expect comparison.verdict != :slow
-    expect Focus.choose(releases, days, release.rollout.version, defaults)?.last_slow is none
+    expect Focus.choose(releases, days, release.rollout.version)?.last_slow is none
 
     // The margin could hide a sure share that's a little high. Rounding can cost a device or two.
     expect comparison.sure_share <= comparison.point.reading.share + 2

@@ -39,8 +39,8 @@ pub fn draw(releases: [Release], focus: Focus, settings: Settings, today: time.D
   sure_shares = sure_shares_of(chosen)
   frame = zoomed_frame(chosen, sure_shares, settings, plot_top)
   shapes.append(axes(frame, chosen))
-  shapes.append(frame.band(chosen.earlier))
-  for traced in chosen.earlier { shapes.push(frame.curve(traced, "earlier")) }
+  shapes.append(frame.band(chosen.timeline.earlier))
+  for traced in chosen.timeline.earlier { shapes.push(frame.curve(traced, "earlier")) }
   if not sure_shares.is_empty() {
     shapes.push(
       svg.line(sure_shares.map(sure => frame.spot(sure.exposure, sure.share)), sure_share_class)
@@ -84,7 +84,7 @@ fn zoomed_frame(release: Release, sure_shares: [SureShare], settings: Settings, 
   max_exposure = min((2 * reached).round_up(full_day), settings.max_exposure())
   var highest: Share = 0
   for sure in sure_shares { highest = max(highest, sure.share) }
-  for traced in release.earlier + [release.curve] {
+  for traced in release.timeline.earlier + [release.timeline.curve] {
     highest = max(highest, traced.share_at(max_exposure) else 0)
     for point in traced.points {
       if point.exposure <= max_exposure { highest = max(highest, point.reading.share) }
@@ -143,8 +143,8 @@ fn axes(frame: Frame, release: Release) -> List<Html> {
 
 fn curve_marks(frame: Frame, release: Release, today: time.Date) -> List<Html> {
   color = color_of(release)
-  var shapes: List<Html> = [frame.curve(release.curve, "curve {color}")]
-  for point in release.curve.points {
+  var shapes: List<Html> = [frame.curve(release.timeline.curve, "curve {color}")]
+  for point in release.timeline.curve.points {
     if point.exposure > frame.max_exposure { break }
     tooltip = "{point.reading.date}: {wording.percent(point.reading.share)}"
     shapes.push(svg.dot(frame.spot_of(point), 3.5, "ink {color}", tooltip))
@@ -163,7 +163,7 @@ fn curve_marks(frame: Frame, release: Release, today: time.Date) -> List<Html> {
 fn points_before_pauses(release: Release, today: time.Date) -> List<Point> {
   pauses = release.rollout.steps.filter(step => step.is_paused and step.date <= today)
   var points = pauses.filter_map(pause => {
-    release.curve.points.last_where(point => point.reading.date < pause.date)
+    release.timeline.curve.points.last_where(point => point.reading.date < pause.date)
   })
 
   points.dedup()
@@ -182,12 +182,12 @@ fn sure_shares_of(release: Release) -> List<SureShare> {
   judged = release.comparison else return []
   if not judged.rests_on_sure_share() { return [] }
 
-  before = release.curve.points.filter(point => point.exposure < judged.point.exposure)
+  before = release.timeline.curve.points.filter(point => point.exposure < judged.point.exposure)
   sampled = before.chunks(before.size / 30 + 1).map(chunk => chunk[0]) + [judged.point]
   sampled.filter_map(point => {
     SureShare {
       exposure: point.exposure,
-      share: try verdict.sure_share_at(release.curve, point, release.earlier),
+      share: try verdict.sure_share_at(release.timeline.curve, point, release.timeline.earlier),
     }
   })
 }
@@ -197,7 +197,7 @@ fn legend(release: Release, y: F64) -> List<Html> {
     svg.segment(44.0, y, 64.0, y, "curve {color_of(release)}"),
     svg.label(70.0, y + 4.0, "plain", "This release"),
     svg.segment(156.0, y, 176.0, y, "earlier"),
-    svg.label(182.0, y + 4.0, "plain", release.earlier.size.with_noun("earlier release")),
+    svg.label(182.0, y + 4.0, "plain", release.timeline.earlier.size.with_noun("earlier release")),
     svg.box(298.0, y - 6.0, 20.0, 12.0, "band"),
     svg.segment(298.0, y, 318.0, y, "median"),
     svg.label(324.0, y + 4.0, "plain", "Their middle half and median"),
@@ -230,8 +230,8 @@ fn tile(release: Release, at: Size, tiles_top: F64, settings: Settings) -> List<
     ),
     svg.box(frame.left, frame.top, frame.width, frame.height, "tile"),
   ]
-  shapes.append(frame.band(release.earlier))
-  shapes.push(frame.curve(release.curve, "curve small {color}"))
+  shapes.append(frame.band(release.timeline.earlier))
+  shapes.push(frame.curve(release.timeline.curve, "curve small {color}"))
   if release.last_point(settings) is some(point) {
     tooltip = wording.evidence(release, settings).join(" ")
     shapes.push(svg.dot(frame.spot_of(point), 3.0, "ink {color}", tooltip))

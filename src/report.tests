@@ -2,7 +2,7 @@ import time
 import ./curve { Curve }
 import ./fixtures { Word, defaults, judged }
 import ./fleet { Fleet, Launch, after_four_usual }
-import ./verdict
+import ./timeline { Timeline }
 
 type Day = Int where 0 <= it <= 6
 type Length = Int where 1 <= it <= 6
@@ -53,15 +53,9 @@ test "the report names the highest version that was on offer when the release st
 // Replays the curve a day at a time, and judges it on each. A fleet is counted every day.
 fn slow_days(release: Release) -> List<time.Date> {
   var so_far = Curve.new(), found = List<time.Date>()
-  for at, point in release.curve.points {
-    so_far.add_day(release.curve.offers[at], point.reading, none)
-    then = verdict.assess(
-      so_far,
-      release.earlier,
-      defaults.max_exposure(),
-      defaults.margin,
-      release.interrupted,
-    ) else continue
+  for at, point in release.timeline.curve.points {
+    so_far.add_day(release.timeline.curve.offers[at], point.reading, none)
+    then = Timeline { ..release.timeline, curve: so_far }.assess() else continue
     if then.verdict is :slow { found.push(then.point.reading.date) }
   }
 

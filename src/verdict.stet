@@ -1,5 +1,5 @@
-// Judges one release against earlier ones, by curves, which have no paused days.
-import time
+// Judges one point of a release's curve against earlier releases. Curves have no paused days, so
+// it's timeline.stet that turns a verdict of slow into interrupted.
 import ./band { Band }
 import ./census { Devices }
 import ./curve { Curve, Exposure, Point, Reading }
@@ -49,17 +49,6 @@ pub spec fn fell_short_at(curve: Curve, point: Point, earlier: [Curve], margin: 
     and point.reading.share * whole < sure_share * (whole - margin)
 }
 
-pub spec fn fell_short_before(
-  end: time.Date?,
-  curve: Curve,
-  earlier: [Curve],
-  margin: Share,
-) -> Bool {
-  any point in curve.points {
-    is_before(point.reading.date, end) and fell_short_at(curve, point, earlier, margin)
-  }
-}
-
 // The earlier release had the same offers up to this point, and got more than the margin further.
 spec fn is_ahead_on_same_offers(peer: Curve, curve: Curve, point: Point, margin: Share) -> Bool {
   point.open_days <= min(peer.offers.size, curve.offers.size)
@@ -70,55 +59,10 @@ spec fn is_ahead_on_same_offers(peer: Curve, curve: Curve, point: Point, margin:
 
 // It's below its sure share by more than the margin, and by over three times the root of that
 // share's devices.
-spec fn Comparison.misses_sure_share(self, margin: Share) -> Bool {
+pub spec fn Comparison.misses_sure_share(self, margin: Share) -> Bool {
   seen = @point.reading
   gap = @sure_share - seen.share
   gap * whole > @sure_share * margin and gap * gap * seen.total > 9 * @sure_share * whole
-}
-
-// Judges the release at its latest point. An interruption may be why it fell behind, so it's only
-// called slow if it was still slow before that.
-pub fn assess(
-  curve: Curve,
-  earlier: [Curve],
-  window: Exposure,
-  margin: Share,
-  interrupted: time.Date?,
-) -> Comparison? {
-  // Wherever its band lies, the sure share decides. So one that misses it is never on pace or
-  // ahead.
-  claim if result is some(found) {
-    (found.verdict is :slow | :interrupted(_)) == found.misses_sure_share(margin)
-  }
-
-  // After an interruption, a slow point stays slow exactly if the release was still slow before it.
-  claim (result?.verdict == :slow)
-    == (compare(curve, earlier, window, margin) is some(found)
-      and found.verdict is :slow
-      and (is_before(found.point.reading.date, interrupted)
-        or was_still_slow(curve, earlier, window, margin, interrupted)))
-
-  claim if result?.verdict == :slow { fell_short_before(interrupted, curve, earlier, margin) }
-
-  // It changes nothing but a verdict of slow, and doesn't hide that the release was slow before.
-  claim result == compare(curve, earlier, window, margin)
-    or result is some(found)
-      and found.verdict is :interrupted(excuse)
-      and (excuse is :had_caught_up) == was_ever_slow(curve, earlier, window, margin, interrupted)
-      and compare(curve, earlier, window, margin) == Comparison { ..found, verdict: :slow }
-
-  latest = try compare(curve, earlier, window, margin)
-  if latest.verdict is not :slow or is_before(latest.point.reading.date, interrupted) {
-    return latest
-  }
-
-  slow = find_last_slow(curve, earlier, window, margin, interrupted)
-    else return Comparison { ..latest, verdict: :interrupted(:never_slow) }
-  if caught_up_after(slow, curve, earlier, window, margin, interrupted) {
-    return Comparison { ..latest, verdict: :interrupted(:had_caught_up) }
-  }
-
-  latest
 }
 
 // Compares the release at its latest point within `window`, if that has a band.
@@ -163,7 +107,7 @@ pub fn compare(curve: Curve, earlier: [Curve], window: Exposure, margin: Share) 
 }
 
 // Compares the release at one of its points, if that has a band.
-fn compare_at(curve: Curve, point: Point, earlier: [Curve], margin: Share) -> Comparison? {
+pub fn compare_at(curve: Curve, point: Point, earlier: [Curve], margin: Share) -> Comparison? {
   proved require curve.points.has(point)
 
   // It's only slow if it's more than the margin short of what it was offered to.
@@ -180,105 +124,7 @@ fn compare_at(curve: Curve, point: Point, earlier: [Curve], margin: Share) -> Co
   Comparison { point, band: usual, sure_share, verdict }
 }
 
-// The release was slow at some point in the window, before anything interrupted it.
-pub spec fn was_ever_slow(
-  curve: Curve,
-  earlier: [Curve],
-  window: Exposure,
-  margin: Share,
-  interrupted: time.Date?,
-) -> Bool {
-  any point in curve.points {
-    point.exposure <= window
-      and is_before(point.reading.date, interrupted)
-      and compare_at(curve, point, earlier, margin)?.verdict == :slow
-  }
-}
-
-// It was slow at such a point, and wasn't on pace or ahead between that and the interruption.
-spec fn was_still_slow(
-  curve: Curve,
-  earlier: [Curve],
-  window: Exposure,
-  margin: Share,
-  interrupted: time.Date?,
-) -> Bool {
-  any at, point in curve.points {
-    point.exposure <= window
-      and is_before(point.reading.date, interrupted)
-      and compare_at(curve, point, earlier, margin)?.verdict == :slow
-      and every later in curve.points[at + 1..] {
-        if later.exposure <= window and is_before(later.reading.date, interrupted) {
-          compare_at(curve, later, earlier, margin)?.verdict is not some(:on_pace | :ahead)
-        }
-      }
-  }
-}
-
-// Returns the latest point at which `assess` would call the release slow, had its curve ended
-// there.
-pub fn last_slow_point(
-  curve: Curve,
-  earlier: [Curve],
-  window: Exposure,
-  margin: Share,
-  interrupted: time.Date?,
-) -> Point? {
-  claim (result is not none) == was_ever_slow(curve, earlier, window, margin, interrupted)
-  claim if result is some(point) {
-    curve.points.has(point) and compare_at(curve, point, earlier, margin)?.verdict == :slow
-  }
-
-  slow = try find_last_slow(curve, earlier, window, margin, interrupted)
-  if caught_up_after(slow, curve, earlier, window, margin, interrupted) {
-    return curve.points[slow]
-  }
-
-  later = curve.points.last_where(point => {
-    point.exposure <= window
-      and not is_before(point.reading.date, interrupted)
-      and is_slow_at(curve, point, earlier, margin)
-  })
-
-  later else curve.points[slow]
-}
-
-// Returns the position of the latest slow point in the window, before the interruption.
-fn find_last_slow(
-  curve: Curve,
-  earlier: [Curve],
-  window: Exposure,
-  margin: Share,
-  interrupted: time.Date?,
-) -> Size? {
-  claim if result is not none { fell_short_before(interrupted, curve, earlier, margin) }
-
-  curve.points.find_last_where(point => {
-    point.exposure <= window
-      and is_before(point.reading.date, interrupted)
-      and is_slow_at(curve, point, earlier, margin)
-  })
-}
-
-// Returns whether it was on pace or ahead between the point at this position and the interruption.
-fn caught_up_after(
-  at: Size,
-  curve: Curve,
-  earlier: [Curve],
-  window: Exposure,
-  margin: Share,
-  interrupted: time.Date?,
-) -> Bool {
-  require at < curve.points.size
-
-  curve.points[at + 1..].any(point => {
-    point.exposure <= window
-      and is_before(point.reading.date, interrupted)
-      and keeps_pace_at(curve, point, earlier, margin)
-  })
-}
-
-fn is_slow_at(curve: Curve, point: Point, earlier: [Curve], margin: Share) -> Bool {
+pub fn is_slow_at(curve: Curve, point: Point, earlier: [Curve], margin: Share) -> Bool {
   proved require curve.points.has(point)
 
   claim result == (compare_at(curve, point, earlier, margin)?.verdict == :slow)
@@ -288,7 +134,7 @@ fn is_slow_at(curve: Curve, point: Point, earlier: [Curve], margin: Share) -> Bo
     and compare_at(curve, point, earlier, margin)?.verdict == :slow
 }
 
-fn keeps_pace_at(curve: Curve, point: Point, earlier: [Curve], margin: Share) -> Bool {
+pub fn keeps_pace_at(curve: Curve, point: Point, earlier: [Curve], margin: Share) -> Bool {
   proved require curve.points.has(point)
 
   claim result == (compare_at(curve, point, earlier, margin)?.verdict is some(:on_pace | :ahead))

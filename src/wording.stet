@@ -87,7 +87,7 @@ pub fn evidence(release: Release, settings: Settings) -> List<Text> {
   sentences.push("Its rollout has been {rollout_state(release)} since {release.since}.")
   if release.comparison is some(found)
       and found.verdict is :interrupted(excuse)
-      and release.interrupted is some(date) {
+      and release.timeline.interrupted is some(date) {
     standing = match excuse {
       :never_slow => "wasn't found slow"
       :had_caught_up => "had caught up"
