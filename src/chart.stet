@@ -2,30 +2,29 @@
 import ./findings { Findings }
 import ./overview
 import ./overview_panel
-import ./pace { Settings }
 import ./pace_panel
 import ./stranding_panel
 import ./svg { Panel }
 import ./wording
 
 // With two or more platforms, an overview comes first, and each one's panels are under its name.
-pub fn draw_all(all: [Findings], settings: Settings) -> Text {
+pub fn draw_all(all: [Findings]) -> Text {
   require all.size > 0
 
   title = "App version adoption on {overview.last_date(all)}"
-  if all is [only] { return svg.document(title, [panels(only, settings)]) }
-  var rows: List<List<Panel>> = [[overview_panel.draw(all, settings)]]
+  if all is [only] { return svg.document(title, [panels(only)]) }
+  var rows: List<List<Panel>> = [[overview_panel.draw(all)]]
   for own in all {
     rows.push([overview_panel.banner(own.platform)])
-    rows.push(panels(own, settings))
+    rows.push(panels(own))
   }
 
   svg.document(title, rows)
 }
 
-fn panels(own: Findings, settings: Settings) -> List<Panel> {
+fn panels(own: Findings) -> List<Panel> {
   first = if own.focus is some(chosen) {
-    pace_panel.draw(own.releases, chosen, settings, own.plan.date)
+    pace_panel.draw(own.releases, chosen, own.plan.date)
   } else {
     Panel {
       shapes: [svg.label(0.0, 16.0, "heading", wording.no_releases(own.plan))],

@@ -4,10 +4,9 @@ import ./fixtures { Word, day, defaults, judged }
 import ./fleet { Fleet, after_four_usual }
 import ./report
 import ./share
+import ./pace
 
-fn picture_of(fleet: Fleet) -> Text {
-  draw_all([judged(fleet.censuses(), fleet.rollouts())], defaults)
-}
+fn picture_of(fleet: Fleet) -> Text { draw_all([judged(fleet.censuses(), fleet.rollouts())]) }
 
 test "the chart has the release's points, its pause, its band and a tile for each release" {
   picture = picture_of(after_four_usual([50, 0, 0, 50], 4))
@@ -66,10 +65,10 @@ test "any counts and log that are accepted give a report, and a chart that's ins
   days = counts.parse("date,version,devices\n{day(11)},0,1\n{counted.join("")}")[0].days
   starts = List.filled_by(5, minor => (0, "1.{minor}", Word.nobody.text))
   logged = starts + lines.map(line => (Int(line.0), "1.{line.1}", line.2.text))
-  settings = Settings { ..defaults, window }
+  settings = pace.Settings { ..defaults, window }
   found = judged(days, fixtures.log(logged), settings, allowed: allowed)
-  expect report.write(found, settings).contains("Suggested minimum")
-  picture = draw_all([found], settings)
+  expect report.write(found).contains("Suggested minimum")
+  picture = draw_all([found])
   expect not ["NaN", "inf", "'-", ",-"].any(word => picture.contains(word))
 }
 
@@ -84,7 +83,7 @@ test "a warning pushes the rest of the panel down, and is wrapped if it's too wi
   (typo, drop) = each(("15", 18), ("20260129.123456789.123456789.123456789.123456789.1", 36))
   fleet = after_four_usual([50], 3, 0.1)
   log = fleet.rollouts() + fixtures.log([(30, typo, "100")])
-  picture = draw_all([judged(fleet.censuses(), log, wanted: fixtures.version("1.5"))], defaults)
+  picture = draw_all([judged(fleet.censuses(), log, wanted: fixtures.version("1.5"))])
   expect y_of(picture, "A newer release has overtaken it.") == 112
   below = ["log.", "Share of devices on", "This release", "Each release against", ">no counts<"]
   expect below.map(words => y_of(picture, words) - drop) == [112, 138, 494, 528, 554]
@@ -97,7 +96,7 @@ fn picture_with_average(span: Span?) -> Text {
     fixtures.census(0, [("2.8", 20), ("2.9", 480), ("2.10", 9_500)]),
     fixtures.census(1, [("2.8", 2), ("2.9", 6), ("2.10", 492), ("2.11", 500)]),
   ]
-  draw_all([judged(days, span: span)], defaults)
+  draw_all([judged(days, span: span)])
 }
 
 test "the average is just below the suggestion, and pushes the rest of the panel down" {
@@ -125,7 +124,7 @@ test "the skipped day is named below any average and warning, and the rows keep 
   (last_total, span, y) = each<(Int, Span?, Int)>((100, none, 76), (70, none, 94), (70, 7, 112))
   totals = [100, 10, 100, last_total]
   days = List.filled_by(4, at => fixtures.census(at, [("1", totals[at])]))
-  picture = draw_all([judged(days, span: span)], defaults)
+  picture = draw_all([judged(days, span: span)])
   expect y_of(picture, ">The Safe column skips days that look incomplete, such as {day(1)}.<") == y
   expect y_of(picture, "1% allowed") == y + 25
 }

@@ -185,8 +185,8 @@ fn run(options: Options) {
   }
 
   // The report and the chart are made from those.
-  claim before report.write_all(all, _) { were_found(options, all) }
-  claim before chart.draw_all(all, _) { were_found(options, all) }
+  claim before report.write_all(all) { were_found(options, all) }
+  claim before chart.draw_all(all) { were_found(options, all) }
 
   // It prints and saves only what those two made.
   claim before print(text) {
@@ -217,12 +217,12 @@ fn run(options: Options) {
 
   all = judge_platforms(options, settings)
   if options.out is some(out) {
-    picture = chart.draw_all(all, settings)
+    picture = chart.draw_all(all)
     file = out.file() else return print(picture)
     save(file, picture, [options.counts, options.log])
   }
 
-  print(report.write_all(all, settings))
+  print(report.write_all(all))
 }
 
 fn save(file: cli.File, picture: Str, inputs: [cli.File]) {

@@ -4,7 +4,6 @@ import ./census { older_than }
 import ./counts { Counted, lines_for, older_on, total_on }
 import ./findings { Findings }
 import ./input { Cells }
-import ./pace { Settings }
 import ./platform { Platform }
 import ./share { Share, whole }
 import ./version { Version }
@@ -74,10 +73,10 @@ pub fn last_date(all: [Findings]) -> time.Date {
   all.map(own => own.plan.date).max() else panic("there's a platform")
 }
 
-pub fn headline(own: Findings, settings: Settings) -> Text {
+pub fn headline(own: Findings) -> Text {
   if own.unstarted is some(version) { return "{own.platform}: {version} hasn't started." }
   focus = own.focus else return "{own.platform}: {wording.no_releases(own.plan)}."
-  "{own.platform}: {wording.headline(focus, settings)}."
+  "{own.platform}: {wording.headline(focus)}."
 }
 
 pub fn advice(minimum: Minimum) -> Text {

@@ -3,7 +3,6 @@ import markup
 import unicode/wrapping
 import ./findings { Findings }
 import ./overview
-import ./pace { Settings }
 import ./platform { Platform }
 import ./svg { Panel }
 
@@ -11,8 +10,8 @@ const width = 1382.0  // A platform's two panels, with the gap between them.
 const line_height = 18.0
 const banner_height = 36.0
 
-pub fn draw(all: [Findings], settings: Settings) -> Panel {
-  sentences = all.map(own => (overview.headline(own, settings), "lead"))
+pub fn draw(all: [Findings]) -> Panel {
+  sentences = all.map(own => (overview.headline(own), "lead"))
     + [(overview.advice(overview.minimum_for(all)), "lead strong")]
     + overview.cautions(all).map(caution => (caution, "lead ink unsafe"))
   var shapes: List<Html> = [svg.label(0.0, 16.0, "heading", "All platforms")], y = 22.0

@@ -229,9 +229,7 @@ pub proof fn one_pace_is_never_slow(
 }
 
 // The latest point within the window.
-pub fn Release.last_point(self, settings: Settings) -> Point? {
-  @timeline.curve.last_within(settings.max_exposure())
-}
+pub fn Release.last_point(self) -> Point? { @timeline.curve.last_within(@timeline.window) }
 
 pub spec fn are_before(curves: [Curve], older: [Release], start: time.Date) -> Bool {
   every peer in curves {
@@ -247,7 +245,7 @@ fn earlier_curves(older: [Release], start: time.Date, settings: Settings) -> Lis
   var curves = List<Curve>()
   for release in reverse older {
     if curves.size == settings.history { break }
-    if release.rollout.start() < start and release.last_point(settings) is not none {
+    if release.rollout.start() < start and release.last_point() is not none {
       curves.push(release.timeline.curve)
     }
   }

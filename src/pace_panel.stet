@@ -4,7 +4,7 @@ import time
 import unicode/wrapping
 import ./curve { Exposure, Point, full_day }
 import ./focus { Focus }
-import ./pace { Release, Settings }
+import ./pace { Release }
 import ./plot { Frame }
 import ./share { Share, one_percent, whole }
 import ./svg { Panel }
@@ -22,10 +22,10 @@ const tile_width = 140.0
 const tile_height = 104.0
 const sure_share_class = "floor"
 
-pub fn draw(releases: [Release], focus: Focus, settings: Settings, today: time.Date) -> Panel {
+pub fn draw(releases: [Release], focus: Focus, today: time.Date) -> Panel {
   chosen = focus.release
-  var shapes: List<Html> = [svg.label(0.0, 16.0, "heading", wording.headline(focus, settings))]
-  lines = wording.details(focus, settings).flat_map(detail => {
+  var shapes: List<Html> = [svg.label(0.0, 16.0, "heading", wording.headline(focus))]
+  lines = wording.details(focus).flat_map(detail => {
     wrapping.at_spaces(detail, width, word => digit_width * F64(word.size))
   })
 
@@ -37,7 +37,7 @@ pub fn draw(releases: [Release], focus: Focus, settings: Settings, today: time.D
   legend_y = plot_top + plot_height + 58.0
   tiles_top = legend_y + 50.0
   sure_shares = sure_shares_of(chosen)
-  frame = zoomed_frame(chosen, sure_shares, settings, plot_top)
+  frame = zoomed_frame(chosen, sure_shares, plot_top)
   shapes.append(axes(frame, chosen))
   shapes.append(frame.band(chosen.timeline.earlier))
   for traced in chosen.timeline.earlier { shapes.push(frame.curve(traced, "earlier")) }
@@ -50,15 +50,10 @@ pub fn draw(releases: [Release], focus: Focus, settings: Settings, today: time.D
   shapes.append(curve_marks(frame, chosen, today))
   shapes.append(legend(chosen, legend_y))
 
-  shapes.push(
-    svg.label(
-      0.0,
-      tiles_top - 12.0,
-      "strong",
-      "Each release against its own band, over {settings.window.with_noun("day")} of exposure",
-    )
-  )
-  for at, release in releases.reversed() { shapes.append(tile(release, at, tiles_top, settings)) }
+  window = (chosen.timeline.window / full_day).with_noun("day")
+  tiles_title = "Each release against its own band, over {window} of exposure"
+  shapes.push(svg.label(0.0, tiles_top - 12.0, "strong", tiles_title))
+  for at, release in releases.reversed() { shapes.append(tile(release, at, tiles_top)) }
   Panel {
     shapes,
     width,
@@ -79,9 +74,9 @@ fn color_of(release: Release) -> Str {
 }
 
 // A young release would be a speck in the whole window, so this shows about twice its exposure.
-fn zoomed_frame(release: Release, sure_shares: [SureShare], settings: Settings, top: F64) -> Frame {
-  reached = release.last_point(settings)?.exposure else settings.max_exposure()
-  max_exposure = min((2 * reached).round_up(full_day), settings.max_exposure())
+fn zoomed_frame(release: Release, sure_shares: [SureShare], top: F64) -> Frame {
+  reached = release.last_point()?.exposure else release.timeline.window
+  max_exposure = min((2 * reached).round_up(full_day), release.timeline.window)
   var highest: Share = 0
   for sure in sure_shares { highest = max(highest, sure.share) }
   for traced in release.timeline.earlier + [release.timeline.curve] {
@@ -207,7 +202,7 @@ fn legend(release: Release, y: F64) -> List<Html> {
   ] + pause_mark(682.0, y)
 }
 
-fn tile(release: Release, at: Size, tiles_top: F64, settings: Settings) -> List<Html> {
+fn tile(release: Release, at: Size, tiles_top: F64) -> List<Html> {
   left = F64(at % tiles_per_row) * (width - tile_width) / F64(tiles_per_row - 1)
   top = tiles_top + tile_height * F64(at / tiles_per_row)
   frame = Frame {
@@ -215,25 +210,20 @@ fn tile(release: Release, at: Size, tiles_top: F64, settings: Settings) -> List<
     top: top + 20.0,
     width: tile_width,
     height: tile_height - 32.0,
-    max_exposure: settings.max_exposure(),
+    max_exposure: release.timeline.window,
     max_share: whole,
   }
 
   color = color_of(release)
   var shapes: List<Html> = [
     svg.label(left, top + 14.0, "strong", "{release.rollout.version}"),
-    svg.label(
-      left + tile_width,
-      top + 14.0,
-      "end ink {color}",
-      wording.verdict_label(release, settings),
-    ),
+    svg.label(left + tile_width, top + 14.0, "end ink {color}", wording.verdict_label(release)),
     svg.box(frame.left, frame.top, frame.width, frame.height, "tile"),
   ]
   shapes.append(frame.band(release.timeline.earlier))
   shapes.push(frame.curve(release.timeline.curve, "curve small {color}"))
-  if release.last_point(settings) is some(point) {
-    tooltip = wording.evidence(release, settings).join(" ")
+  if release.last_point() is some(point) {
+    tooltip = wording.evidence(release).join(" ")
     shapes.push(svg.dot(frame.spot_of(point), 3.0, "ink {color}", tooltip))
   }
 

@@ -3,31 +3,31 @@ import unicode
 import ./findings { Findings }
 import ./focus { Focus }
 import ./overview
-import ./pace { Release, Settings }
+import ./pace { Release }
 import ./retirement { Plan }
 import ./wording
 
 // With two or more platforms, an overview comes first, and each one's report is under its name.
-pub fn write_all(all: [Findings], settings: Settings) -> Text {
+pub fn write_all(all: [Findings]) -> Text {
   require all.size > 0
 
-  claim if all is [only] { result == write(only, settings) }
+  claim if all is [only] { result == write(only) }
   claim if all.size > 1 { result.contains(overview.advice(overview.minimum_for(all))) }
 
-  if all is [only] { return write(only, settings) }
-  headlines = all.map(own => "{overview.headline(own, settings)}\n").join("")
+  if all is [only] { return write(only) }
+  headlines = all.map(own => "{overview.headline(own)}\n").join("")
   advice = overview.advice(overview.minimum_for(all))
   cautions = overview.cautions(all).map(line => "  {line}\n").join("")
-  reports = all.map(own => "\n== {own.platform} ==\n{write(own, settings)}").join("")
+  reports = all.map(own => "\n== {own.platform} ==\n{write(own)}").join("")
   "{headlines}{advice}\n{cautions}{reports}"
 }
 
-pub fn write(own: Findings, settings: Settings) -> Text {
-  claim if own.focus is some(chosen) { result.starts_with(wording.headline(chosen, settings)) }
+pub fn write(own: Findings) -> Text {
+  claim if own.focus is some(chosen) { result.starts_with(wording.headline(chosen)) }
   claim result.contains(wording.advice(own.plan))
 
   pace_part = if own.focus is some(chosen) {
-    "{summary(chosen, settings)}\n{release_table(own.releases, settings)}"
+    "{summary(chosen)}\n{release_table(own.releases)}"
   } else {
     "{wording.no_releases(own.plan)}.\n"
   }
@@ -35,22 +35,22 @@ pub fn write(own: Findings, settings: Settings) -> Text {
   "{pace_part}\n{retirement_section(own.plan)}"
 }
 
-fn summary(focus: Focus, settings: Settings) -> Text {
-  details = wording.details(focus, settings).map(sentence => "  {sentence}\n")
-  "{wording.headline(focus, settings)}.\n{details.join("")}"
+fn summary(focus: Focus) -> Text {
+  details = wording.details(focus).map(sentence => "  {sentence}\n")
+  "{wording.headline(focus)}.\n{details.join("")}"
 }
 
-fn release_table(releases: [Release], settings: Settings) -> Text {
+fn release_table(releases: [Release]) -> Text {
   var rows: List<List<Text>> = [
     ["Release", "Verdict", "Rollout", "As of", "Exposure", "On it or newer", "Band"],
   ]
   for release in reverse releases {
     var row: List<Text> = [
       "{release.rollout.version}",
-      wording.verdict_label(release, settings),
+      wording.verdict_label(release),
       wording.rollout_state(release) + if release.is_overtaken { ", overtaken" } else { "" },
     ]
-    if release.last_point(settings) is some(point) {
+    if release.last_point() is some(point) {
       row.push("{point.reading.date}")
       row.push(wording.exposure(point.exposure))
       row.push(wording.percent(point.reading.share))

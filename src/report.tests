@@ -46,7 +46,7 @@ test "the report names the highest version that was on offer when the release st
   days = [fixtures.census(last_day, [("1.0", 100), ("3.0", 0)])]
   version = wanted.map(at => fixtures.version(names[at]))
   found = judged(days, fixtures.log(entries), wanted: version, allowed: 0)
-  lines = write(found, defaults).lines().map(line => "{line}")
+  lines = write(found).lines().map(line => "{line}")
   expect lines.filter(line => line.contains("called slow") or line.contains("beta")) == expected
 }
 
@@ -78,7 +78,7 @@ test "a release that's held back or unclear has the last day on which it would h
   offers.push(percentages[1])
   fleet = after_four_usual(offers, age, F64(uptake) / 100.0)
   found = judged(fleet.censuses(), fleet.rollouts(), allowed: 0)
-  printed = write(found, defaults)
+  printed = write(found)
 
   today = found.releases[4].comparison?.verdict
   if today is some(:held_back | :unclear) and slow_days(found.releases[4]).last() is some(date) {
@@ -92,7 +92,7 @@ test "a release that's held back or unclear has the last day on which it would h
 
 fn opening_of(fleet: Fleet) -> List<Text> {
   focus = judged(fleet.censuses(), fleet.rollouts()).focus else panic("no release")
-  summary(focus, defaults).lines().map(line => "{line}")
+  summary(focus).lines().map(line => "{line}")
 }
 
 test "a slow day after a pause counts, if the release was already slow before it" {
@@ -129,7 +129,7 @@ test "a rollout has been as it is since it last changed, or a pause last ended" 
 
   log = fixtures.log([(0, "1", "20")] + lines.map(line => (Int(line.0), "1", line.1.text)))
   release = judged([fixtures.census(last_day, [("1", 1)])], log).releases[0]
-  expect wording.evidence(release, defaults)
+  expect wording.evidence(release)
     .join(" ")
     .ends_with(" at {percentage.text}% since {fixtures.day(since)}.")
 }
@@ -176,7 +176,7 @@ test "an interruption only excuses a release that no earlier day's report had le
     focus = third_release(tallies[..at + 1], interruption)
     if plain is :slow and excuse is some(words) {
       expect focus.release.comparison?.verdict is some(:interrupted(_))
-      expect summary(focus, defaults).contains("\n  {words} before {fixtures.day(date)}, when ")
+      expect summary(focus).contains("\n  {words} before {fixtures.day(date)}, when ")
     } else {
       if plain is :slow { last_slow = fixtures.day(14 + at) }
       expect focus.release.comparison?.verdict == plain
@@ -201,8 +201,8 @@ test "once its band runs out, a release has no verdict, and its last one is give
   var sentence = ""
   for at in 0..tallies.size {
     focus = third_release(tallies[..at + 1], log)
-    label = wording.verdict_label(focus.release, defaults)
-    printed = summary(focus, defaults)
+    label = wording.verdict_label(focus.release)
+    printed = summary(focus)
     expect printed.contains("\n  On {fixtures.day(14 + at)}, ")
     if at < 2 * covered {
       expect label != "no band" and not printed.contains("last judged")

@@ -1,12 +1,12 @@
 // The words for each finding, which the report and the chart share.
 import ./curve { Exposure, full_day }
 import ./focus { Focus, Overlap }
-import ./pace { Release, Settings }
+import ./pace { Release }
 import ./retirement { Candidate, Plan }
 import ./share { Share, one_percent }
 import ./verdict { Comparison }
 
-pub fn headline(focus: Focus, settings: Settings) -> Text {
+pub fn headline(focus: Focus) -> Text {
   claim result.ends_with("slowly") == focus.release.is_slow()
   claim result.starts_with("{focus.release.rollout.version} ")
 
@@ -17,7 +17,7 @@ pub fn headline(focus: Focus, settings: Settings) -> Text {
   release = focus.release
   version = release.rollout.version
   comparison = release.comparison else {
-    if release.last_point(settings) is none { return "{version} has no counts to judge it by" }
+    if release.last_point() is none { return "{version} has no counts to judge it by" }
     return "{version} has too few earlier releases to compare with"
   }
 
@@ -36,8 +36,8 @@ pub fn headline(focus: Focus, settings: Settings) -> Text {
 }
 
 // Returns the lines that go below the headline.
-pub fn details(focus: Focus, settings: Settings) -> List<Text> {
-  var lines = evidence(focus.release, settings)
+pub fn details(focus: Focus) -> List<Text> {
+  var lines = evidence(focus.release)
   if focus.last_slow is some(date) { lines.push("It was last found slow on {date}.") }
   if focus.last_judged is some(found) {
     lines.push("It was last judged on {found.point.reading.date}, as \"{found.verdict.label()}\".")
@@ -66,9 +66,9 @@ pub fn details(focus: Focus, settings: Settings) -> List<Text> {
 }
 
 // Returns the sentences that back up a release's verdict.
-pub fn evidence(release: Release, settings: Settings) -> List<Text> {
+pub fn evidence(release: Release) -> List<Text> {
   var sentences = List<Text>()
-  if release.last_point(settings) is some(point) {
+  if release.last_point() is some(point) {
     sentences.push(
       "On {point.reading.date}, {percent(point.reading.share)} of devices were on it or newer, "
         + "after {exposure(point.exposure)} days of exposure."
@@ -101,11 +101,11 @@ pub fn evidence(release: Release, settings: Settings) -> List<Text> {
   sentences
 }
 
-pub fn verdict_label(release: Release, settings: Settings) -> Str {
+pub fn verdict_label(release: Release) -> Str {
   claim (result == "slow") == release.is_slow()
 
   if release.comparison is some(comparison) { return comparison.verdict.label() }
-  if release.last_point(settings) is none { "no counts" } else { "no band" }
+  if release.last_point() is none { "no counts" } else { "no band" }
 }
 
 pub fn rollout_state(release: Release) -> Text {
