@@ -1,11 +1,14 @@
 // The whole picture.
 import ./findings { Findings }
+import ./lead
 import ./overview
 import ./overview_panel
 import ./pace_panel
 import ./stranding_panel
 import ./svg { Panel }
 import ./wording
+
+const no_releases_width = 520.0
 
 // With two or more platforms, an overview comes first, and each one's panels are under its name.
 pub fn draw_all(all: [Findings]) -> Text {
@@ -26,11 +29,7 @@ fn panels(own: Findings) -> List<Panel> {
   first = if own.focus is some(chosen) {
     pace_panel.draw(own.releases, chosen, own.plan.date)
   } else {
-    Panel {
-      shapes: [svg.label(0.0, 16.0, "heading", wording.no_releases(own.plan))],
-      width: 520.0,
-      height: 24.0,
-    }
+    lead.panel(wording.no_releases(own.plan), [], no_releases_width)
   }
 
   [first, stranding_panel.draw(own.plan)]

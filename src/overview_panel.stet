@@ -1,28 +1,27 @@
 // The top of a chart of several platforms, and the banner above each one's panels.
-import markup
 import unicode/wrapping
 import ./findings { Findings }
+import ./lead { Line }
 import ./overview
+import ./pace_panel
 import ./platform { Platform }
+import ./stranding_panel
 import ./svg { Panel }
 
-const width = 1382.0  // A platform's two panels, with the gap between them.
-const line_height = 18.0
+const width = pace_panel.width + svg.gap + stranding_panel.width
 const banner_height = 36.0
 
 pub fn draw(all: [Findings]) -> Panel {
-  sentences = all.map(own => (overview.headline(own), "lead"))
-    + [(overview.advice(overview.minimum_for(all)), "lead strong")]
-    + overview.cautions(all).map(caution => (caution, "lead ink unsafe"))
-  var shapes: List<Html> = [svg.label(0.0, 16.0, "heading", "All platforms")], y = 22.0
-  for (sentence, classes) in sentences {
-    for line in wrapping.at_spaces(sentence, width, word => word.char_list().sum(room_for)) {
-      y += line_height
-      shapes.push(svg.label(0.0, y, classes, line))
-    }
-  }
+  sentences = all.map(own => Line { words: overview.headline(own) })
+    + [Line { words: overview.advice(overview.minimum_for(all)), tone: :strong }]
+    + overview.cautions(all).map(words => Line { words, tone: :warning })
+  lead.panel("All platforms", sentences.flat_map(wrapped), width)
+}
 
-  Panel { shapes, width, height: y + 4.0 }
+fn wrapped(sentence: Line) -> List<Line> {
+  wrapping
+    .at_spaces(sentence.words, width, word => word.char_list().sum(room_for))
+    .map(words => Line { words, tone: sentence.tone })
 }
 
 // A platform's name can be all wide letters, so an average won't do. These suit bold text.

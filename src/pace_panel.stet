@@ -4,6 +4,7 @@ import time
 import unicode/wrapping
 import ./curve { Exposure, Point, full_day }
 import ./focus { Focus }
+import ./lead { Line }
 import ./pace { Release }
 import ./plot { Frame }
 import ./share { Share, one_percent, whole }
@@ -11,8 +12,7 @@ import ./svg { Panel }
 import ./verdict
 import ./wording
 
-const width = 760.0
-const line_height = 18.0
+pub const width = 760.0
 const digit_width = 7.3  // In a line below the headline. Its words are narrower on average.
 const usual_lines = 5    // More than these push the rest of the panel down.
 const plot_left = 44.0
@@ -24,16 +24,14 @@ const sure_share_class = "floor"
 
 pub fn draw(releases: [Release], focus: Focus, today: time.Date) -> Panel {
   chosen = focus.release
-  var shapes: List<Html> = [svg.label(0.0, 16.0, "heading", wording.headline(focus))]
   lines = wording.details(focus).flat_map(detail => {
     wrapping.at_spaces(detail, width, word => digit_width * F64(word.size))
   })
 
-  for at, line in lines {
-    shapes.push(svg.label(0.0, 40.0 + line_height * F64(at), "lead", line))
-  }
+  var shapes: List<Html> = [lead.heading(wording.headline(focus))]
+  shapes.append(lead.labels(lines.map(words => Line { words })))
 
-  plot_top = 62.0 + line_height * F64(max(lines.size, usual_lines))
+  plot_top = lead.last_baseline(max(lines.size, usual_lines)) + 40.0
   legend_y = plot_top + plot_height + 58.0
   tiles_top = legend_y + 50.0
   sure_shares = sure_shares_of(chosen)

@@ -1,12 +1,12 @@
 // The chart's second panel: how many devices each minimum supported version would strand.
 import markup
+import ./lead { Line }
 import ./retirement { Candidate, Plan }
 import ./share { Share, whole }
 import ./svg { Panel, Spot }
 import ./wording
 
-const width = 590.0
-const line_height = 18.0
+pub const width = 590.0
 const row_height = 21.0
 const axis_left = 84.0
 const axis_right = 284.0
@@ -21,38 +21,37 @@ pub fn draw(plan: Plan) -> Panel {
     "Versions before {plan.minimum()} can be retired"
   }
 
-  var notes = List<(Text, Str)>()
-  if wording.caution(plan) is some(sentence) { notes.push((sentence, "lead ink unsafe")) }
-  if wording.skipped_days(plan) is some(sentence) { notes.push((sentence, "lead")) }
-
-  // The line about the average pushes the rest of the panel down, and so does a second note.
-  average = wording.average(plan)
-  advice_y = 40.0
-  total_y = advice_y + line_height * if average is none { 1.0 } else { 2.0 }
-  rows_top = total_y + 48.0 + line_height * F64(max(notes.size, 1))
+  // There's always room for one note. Any further line pushes the rows down.
+  (facts, notes) = (facts_of(plan), notes_on(plan))
+  rows_top = lead.last_baseline(facts.size + max(notes.size, 1)) + 48.0
   bottom = rows_top + row_height * F64(plan.candidates.size)
   suggested_top = bottom - row_height * F64(plan.suggested + 1)
-  var shapes: List<Html> = [
-    svg.label(0.0, 16.0, "heading", heading),
-    svg.label(0.0, advice_y, "lead", wording.advice(plan)),
-  ]
-  if average is some(sentence) {
-    shapes.push(svg.label(0.0, advice_y + line_height, "lead", sentence))
-  }
+  highlight = svg.box(0.0, suggested_top, width, row_height, "suggested")
 
-  total = "Out of {plan.total.with_noun("device")} counted on {plan.date}."
-  shapes.push(svg.label(0.0, total_y, "lead", total))
-  shapes.push(svg.box(0.0, suggested_top, width, row_height, "suggested"))
-  for at, (sentence, classes) in notes {
-    shapes.push(svg.label(0.0, total_y + line_height * F64(at + 1), classes, sentence))
-  }
-
+  // The order of the shapes is part of the output, which has the highlight before the notes.
+  var labels = lead.labels(facts + notes)
+  labels.insert(facts.size, highlight)
+  var shapes = [lead.heading(heading)] + labels
   shapes.append(axis(plan.allowed, rows_top, bottom))
   for at, candidate in plan.candidates {
     shapes.append(row(plan, candidate, at, bottom - row_height * (F64(at) + 0.5)))
   }
 
   Panel { shapes, width, height: bottom + 40.0 }
+}
+
+fn facts_of(plan: Plan) -> List<Line> {
+  var lines: List<Line> = [Line { words: wording.advice(plan) }]
+  if wording.average(plan) is some(words) { lines.push(Line { words }) }
+  lines.push(Line { words: "Out of {plan.total.with_noun("device")} counted on {plan.date}." })
+  lines
+}
+
+fn notes_on(plan: Plan) -> List<Line> {
+  var lines = List<Line>()
+  if wording.caution(plan) is some(words) { lines.push(Line { words, tone: :warning }) }
+  if wording.skipped_days(plan) is some(words) { lines.push(Line { words }) }
+  lines
 }
 
 // The shares that matter are far too small for a linear scale. This one has a step for each power

@@ -3,6 +3,9 @@ import markup
 
 const style: Html = embed "style.html"
 
+// The room between two panels, and around them all.
+pub const gap = 32.0
+
 pub data Spot { x: F64, y: F64 }
 
 // Part of the picture, drawn from its own top left corner.
@@ -34,20 +37,19 @@ pub fn dot(spot: Spot, radius: F64, classes: Str, tooltip: Str) -> Html {
 
 // Returns a whole file, with each row's panels side by side, and one row below another.
 pub fn document(title: Str, rows: [List<Panel>]) -> Text {
-  margin = 32.0
-  var groups = List<Html>(), width = margin, height = margin
+  var groups = List<Html>(), width = gap, height = gap
   for row in rows {
-    var left = margin, tallest = 0.0
+    var left = gap, tallest = 0.0
     for panel in row {
       groups.push(
         "<g transform='translate({number(left)} {number(height)})'>\n{panel.shapes}</g>\n"
       )
-      left += panel.width + margin
+      left += panel.width + gap
       tallest = max(tallest, panel.height)
     }
 
     width = max(width, left)
-    height += tallest + margin
+    height += tallest + gap
   }
 
   (w, h) = (number(width), number(height))
