@@ -9,7 +9,7 @@ import ./pace { Release }
 import ./plot { Frame }
 import ./share { Share, one_percent, whole }
 import ./svg { Panel }
-import ./verdict
+import ./verdict { Verdict }
 import ./wording
 
 pub const width = 760.0
@@ -59,9 +59,10 @@ pub fn draw(releases: [Release], focus: Focus, today: time.Date) -> Panel {
   }
 }
 
-// Returns a class in style.html.
-fn color_of(release: Release) -> Str {
-  match release.comparison?.verdict else :unclear {
+fn color_of(release: Release) -> Str { class_of(release.comparison?.verdict else :unclear) }
+
+fn class_of(found: Verdict) -> Str {
+  match found {
     :slow => "slow"
     :held_back => "held_back"
     :interrupted(_) => "interrupted"
