@@ -13,6 +13,16 @@ test "the example's report begins as README.md says, and has its one slow releas
   })
 }
 
+test "the example's minimum and its rows are as README.md says" with scenarios {
+  with_files(example_counts, example_log, () => {
+    lines = run_command("counts log").stdout.lines().map(line => "    {line}\n")
+    for start in ["Suggested minimum", "Minimum ", "2.17 ", "2.16 "] {
+      shown = lines.last_where(line => line.trim().starts_with(start)) else panic("no such line")
+      expect readme.contains(shown)
+    }
+  })
+}
+
 test "the example's average is as README.md says" with scenarios {
   with_files(example_counts, example_log, () => {
     command = "counts log --as-of 2027-01-04"
