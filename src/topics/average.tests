@@ -33,6 +33,20 @@ const week_counts = """
 
 const week_log = "date,version,rollout\n2027-01-01,2.10,100\n"
 
+type Percentage = Int where 0 <= it <= 100
+
+fn older_than_in(lines: [CountLine], minor: Int) -> Int {
+  lines.sum(line => if line.minor < minor { line.count() } else { 0 })
+}
+
+fn is_within(lines: [CountLine], minor: Int, allowed: Percentage) -> Bool {
+  older_than_in(lines, minor) * 100 <= allowed * lines.sum(line => line.count())
+}
+
+fn suggestions_in(printed: Str) -> List<Text> {
+  printed.lines().filter(line => line.starts_with("Suggested minimum")).map(line => "{line}")
+}
+
 test "a week's average lowers the minimum that its last day would give" with scenarios {
   expected = """
     2.10 has too few earlier releases to compare with.
@@ -276,16 +290,6 @@ test "--average changes nothing that's said or drawn of the releases" with scena
   })
 }
 
-type Percentage = Int where 0 <= it <= 100
-
-fn older_than_in(lines: [CountLine], minor: Int) -> Int {
-  lines.sum(line => if line.minor < minor { line.count() } else { 0 })
-}
-
-fn is_within(lines: [CountLine], minor: Int, allowed: Percentage) -> Bool {
-  older_than_in(lines, minor) * 100 <= allowed * lines.sum(line => line.count())
-}
-
 test "each platform's minimum and average are those of a plain model" (
   counted: [CountLine; 30],
   span: Day,
@@ -318,10 +322,6 @@ test "each platform's minimum and average are those of a plain model" (
 
     expect sections[0].contains("\nMinimum for all platforms: 1.{lowest}, ")
   })
-}
-
-fn suggestions_in(printed: Str) -> List<Text> {
-  printed.lines().filter(line => line.starts_with("Suggested minimum")).map(line => "{line}")
 }
 
 test "counts from outside the average's days never change a suggested minimum" (

@@ -5,6 +5,8 @@ import ../main { refusal, with_files }
 import ./exports { App, CountLine, export_counts, export_log }
 import ./samples { on_pace_report, platforms_counts, usual_counts }
 
+type FewDays = Int where 1 <= it <= 2
+
 test "a newest-first log is refused if two lines for one day differ" with scenarios {
   log = """
     date,version,rollout
@@ -61,8 +63,6 @@ test "a newest-first log is refused whichever platform or day is chosen" with sc
     expect ran.stderr.starts_with("adoption: log:4: 1.3 has different lines for 2027-01-05")
   })
 }
-
-type FewDays = Int where 1 <= it <= 2
 
 test "a log for several platforms gives the same report upside down, or is refused" (
   logged: List<(App?, FewDays, Bool)>,

@@ -7,6 +7,8 @@ import ./samples {
   empty_platform_log, mixed_case_counts, mixed_case_log, paused_counts, paused_log,
 }
 
+type Order = as_drawn | oldest_first | newest_first
+
 test "--platform gives one platform's report, which no other's pause touches" with scenarios {
   log = """
     date,platform,version,rollout
@@ -179,8 +181,6 @@ test "--release is refused only if it has started on none of the chosen platform
       == refusal("--release: no rollout of {version} had started by the last count")
   })
 }
-
-type Order = as_drawn | oldest_first | newest_first
 
 test "each platform gets the report that files of its own would give, or their refusal" (
   counted: List<CountLine>,
